@@ -3,6 +3,7 @@
 
 pub module
 
+import ./src/catalogs
 import ./src/geometry
 import ./src/rooms
 
@@ -17,3 +18,9 @@ pub type Room = rooms.Room
 pub type Door = rooms.Door
 pub type Window = rooms.Window
 pub type RoomError = rooms.RoomError
+
+pub type Object = catalogs.Object
+pub type Spot = catalogs.Spot
+pub type Companion = catalogs.Companion
+pub type Relation = catalogs.Relation
+pub type CatalogError = catalogs.CatalogError
