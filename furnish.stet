@@ -5,6 +5,7 @@ pub module
 
 import ./src/catalogs
 import ./src/geometry
+import ./src/layouts
 import ./src/rooms
 
 pub type Length = geometry.Length
@@ -24,3 +25,7 @@ pub type Spot = catalogs.Spot
 pub type Companion = catalogs.Companion
 pub type Relation = catalogs.Relation
 pub type CatalogError = catalogs.CatalogError
+
+pub type Placement = layouts.Placement
+pub type Rule = layouts.Rule
+pub type Refusal = layouts.Refusal

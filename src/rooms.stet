@@ -33,6 +33,7 @@ pub type RoomError =
   | solid_outside_room(Int)
   | door_off_wall(Int)
   | door_cannot_open(Int)
+  | door_unreachable(Int)
   | window_off_wall(Int)
 
 RoomError is Shown {
@@ -42,6 +43,7 @@ RoomError is Shown {
       :solid_outside_room(index) => "solid {index} is empty or isn't inside the room"
       :door_off_wall(index) => "door {index} isn't in a wall that has floor in front of it"
       :door_cannot_open(index) => "door {index} would swing into a wall"
+      :door_unreachable(index) => "nobody of the walking width could get to door {index}"
       :window_off_wall(index) => "window {index} isn't in a wall that has floor in front of it"
     }
   }

@@ -1,0 +1,137 @@
+// A room and what stands in it. `Layout.place` is the only way in, so whatever the search proposes,
+// it can't make objects overlap or block a door or a walkway.
+
+import ./catalogs { Companion, Object, Spot }
+import ./geometry { Direction, Distance, Edge, Rect }
+import ./rooms { Room, RoomError }
+import ./walkways { Floor, Walkways }
+
+// Why an object is wanted. A companion's case holds its host's position among the placements.
+pub type Rule = anchor(Spot) | companion(Size, Companion)
+
+pub data Placement {
+  object: Text,
+  area: Rect,
+  facing: Direction,
+  // The position of the placement that it stands on, or none for the floor.
+  surface: Size?,
+  // Where a person stands to use each access side. For an object on top of another, that's at the
+  // edge of the one that's on the floor.
+  access: List<Edge>,
+  clearance: Distance,
+  rule: Rule,
+}
+
+// Somewhere that an object might stand.
+internal data Position { area: Rect, facing: Direction, surface: Size? = none }
+
+// These are in the order in which they're tested, so a later one is a nearer miss.
+pub table Refusal | explanation: Str {
+  no_space        | "there's no space for it where it has to stand"
+  overlaps        | "it would overlap another object"
+  blocks_door     | "it would be in a door's swing"
+  blocks_window   | "it would block a window"
+  lacks_clearance | "an access side would lack its clearance"
+  cuts_walkway    | "an access side or a door would be cut off from the entrance"
+}
+
+internal type Layout { pub readonly room: Room, pub readonly placements: List<Placement> }
+
+internal fn Layout.new(room: Room) -> Layout {
+  room.validate()
+  walkways = Walkways(floor_of(room, []))
+  for index, door in room.doors {
+    if not walkways.reaches(room.doorway(door)) { fail RoomError.door_unreachable(index) }
+  }
+
+  Layout { room, placements: [] }
+}
+
+// Adds the object, or else changes nothing and says why.
+internal fn Layout.place(edit self, object: Object, position: Position, rule: Rule) -> Refusal? {
+  Position { area, facing, surface } = position
+  if not @is_on_surface(area, surface) { return :no_space }
+  if @is_taken(area, surface) { return :overlaps }
+  if @room.doors.any(door => @room.swing(door).overlaps(area)) { return :blocks_door }
+  if object.is_tall and @is_at_window(area) { return :blocks_window }
+
+  access = @access_edges(object, position)
+  clearance = object.clearance
+  placement = Placement { object: object.name, area, facing, surface, access, clearance, rule }
+  if not @keeps_clearances(placement) { return :lacks_clearance }
+  if not @keeps_walkways(placement) { return :cuts_walkway }
+
+  @placements.push(placement)
+  none
+}
+
+// Withdraws all but the first few placements.
+internal fn Layout.keep_first(edit self, count: Size) { @placements.truncate(count) }
+
+fn Layout.is_on_surface(self, area: Rect, surface: Size?) -> Bool {
+  if surface is some(below) {
+    @placements[below].area.contains(area)
+  } else {
+    @room.has_floor(area)
+  }
+}
+
+fn Layout.is_taken(self, area: Rect, surface: Size?) -> Bool {
+  @placements.any(other => other.surface == surface and other.area.overlaps(area))
+}
+
+fn Layout.is_at_window(self, area: Rect) -> Bool {
+  @room.windows.any(window => @room.sill(window).strip(1).overlaps(area))
+}
+
+fn Layout.access_edges(self, object: Object, position: Position) -> List<Edge> {
+  var base = position.area, surface = position.surface
+  while surface is some(below) {
+    base = @placements[below].area
+    surface = @placements[below].surface
+  }
+
+  object.access.map(side => {
+    toward = position.facing.toward(side)
+    Edge { ..position.area.edge(toward), line: base.edge(toward).line }
+  })
+}
+
+// Whether the new object has its own clearance, and leaves the others theirs.
+fn Layout.keeps_clearances(self, new: Placement) -> Bool {
+  for edge in new.access {
+    strip = edge.strip(new.clearance)
+    if not @room.has_floor(strip) or @is_taken(strip, none) { return false }
+  }
+
+  @placements.all(
+    other => other.access.all(edge => not edge.strip(other.clearance).overlaps(new.area))
+  )
+}
+
+// Whether every door and access side could be reached, if the new object were added.
+fn Layout.keeps_walkways(self, new: Placement) -> Bool {
+  if new.surface is not none and new.access.is_empty() { return true }
+
+  var floor = floor_of(@room, @placements)
+  if new.surface is none { floor.obstacles.push(new.area) }
+  walkways = Walkways(floor)
+  new.access.all(edge => walkways.reaches(edge))
+    and @room.doors.all(door => walkways.reaches(@room.doorway(door)))
+    and @placements.all(other => other.access.all(edge => walkways.reaches(edge)))
+}
+
+fn floor_of(room: Room, placements: [Placement]) -> Floor {
+  var obstacles = room.solids
+  for placement in placements {
+    if placement.surface is none { obstacles.push(placement.area) }
+  }
+
+  Floor {
+    width: room.width,
+    depth: room.depth,
+    walking_width: room.walking_width,
+    entrance: room.doorway(room.doors[0]),
+    obstacles,
+  }
+}
