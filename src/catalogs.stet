@@ -1,7 +1,7 @@
 // The objects that a room can be furnished with, and the companions that each attracts.
 
 import graph
-import ./geometry { Distance, Length, Side }
+import ./geometry { Direction, Distance, Length, Side }
 
 pub data Object {
   name: Text,
@@ -17,6 +17,11 @@ pub data Object {
   // A tall object is never put right in front of a window.
   is_tall: Bool = false,
   companions: List<Companion> = [],
+}
+
+// The extent from west to east and from north to south, when it faces the given way.
+internal fn Object.extent(self, facing: Direction) -> (Length, Length) {
+  if facing.is_north_or_south() { (@width, @depth) } else { (@depth, @width) }
 }
 
 // An object that's against a wall, in a corner or under a window has its back to the wall. One

@@ -33,6 +33,18 @@ internal fn Rect.contains(self, inner: Rect) -> Bool {
     and inner.depth <= @y + @depth - inner.y
 }
 
+// How many cells lie between the two, along the axis on which they're farther apart.
+internal fn Rect.gap_to(self, other: Rect) -> Int {
+  across = max(@x - other.x - other.width, other.x - @x - @width)
+  along = max(@y - other.y - other.depth, other.y - @y - @depth)
+  max(across, along)
+}
+
+// The rectangle with a border of one cell.
+internal fn Rect.padded(self) -> Rect {
+  Rect { x: @x - 1, y: @y - 1, width: @width + 2, depth: @depth + 2 }
+}
+
 // The edge on one side of the rectangle, looking outward.
 internal fn Rect.edge(self, toward: Direction) -> Edge {
   match toward {
@@ -63,4 +75,16 @@ internal fn Edge.reversed(self) -> Edge { Edge { ..self, toward: @toward.opposit
 // The edge, moved the way that it looks.
 internal fn Edge.advanced(self, cells: Int) -> Edge {
   Edge { ..self, line: if @toward is :south | :east { @line + cells } else { @line - cells } }
+}
+
+// The starts at which something of the given length lines up with the edge, from first to last.
+// There, the shorter of the two doesn't stick out past either end of the longer.
+internal fn Edge.aligned_starts(self, length: Int) -> (Int, Int) {
+  flush_with_end = @start + @length - length
+  (min(@start, flush_with_end), max(@start, flush_with_end))
+}
+
+// How far the middle of the other edge is from the middle of this one, in half cells.
+internal fn Edge.off_center(self, other: Edge) -> Int {
+  (2 * @start + @length - 2 * other.start - other.length).abs()
 }

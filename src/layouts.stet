@@ -2,7 +2,7 @@
 // it can't make objects overlap or block a door or a walkway.
 
 import ./catalogs { Companion, Object, Spot }
-import ./geometry { Direction, Distance, Edge, Rect }
+import ./geometry { Direction, Distance, Edge, Rect, Side }
 import ./rooms { Room, RoomError }
 import ./walkways { Floor, Walkways }
 
@@ -24,6 +24,8 @@ pub data Placement {
 
 // Somewhere that an object might stand.
 internal data Position { area: Rect, facing: Direction, surface: Size? = none }
+
+internal fn Position.edge(self, side: Side) -> Edge { @area.edge(@facing.toward(side)) }
 
 // These are in the order in which they're tested, so a later one is a nearer miss.
 pub table Refusal | explanation: Str {
@@ -92,8 +94,8 @@ fn Layout.access_edges(self, object: Object, position: Position) -> List<Edge> {
   }
 
   object.access.map(side => {
-    toward = position.facing.toward(side)
-    Edge { ..position.area.edge(toward), line: base.edge(toward).line }
+    edge = position.edge(side)
+    Edge { ..edge, line: base.edge(edge.toward).line }
   })
 }
 

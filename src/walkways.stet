@@ -39,12 +39,11 @@ internal fn Walkways.reaches(self, edge: Edge) -> Bool {
   positions_at(edge, @walking_width).any(((x, y)) => has_mark(@rows, x, y, :reached))
 }
 
-// The positions of a person who stands right in front of the edge. They don't stick out past either
-// end of it, unless it's narrower than they are, and then they cover all of it.
+// The positions of a person who stands right in front of the edge, and lines up with it.
 fn positions_at(edge: Edge, width: Length) -> List<(Int, Int)> {
-  flush_with_end = edge.start + edge.length - width
+  (first, last) = edge.aligned_starts(width)
   var positions = List<(Int, Int)>()
-  for start in min(edge.start, flush_with_end)..max(edge.start, flush_with_end) + 1 {
+  for start in first..last + 1 {
     square = Edge { ..edge, start, length: width }.strip(width)
     positions.push((square.x, square.y))
   }

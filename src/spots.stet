@@ -1,0 +1,88 @@
+// Where on the floor an object may stand, and which of those positions an anchor prefers.
+
+import random { Rng }
+import ./catalogs { Object, Spot }
+import ./geometry { Direction, Edge, Rect, Side }
+import ./layouts { Layout, Position }
+import ./rooms { Room }
+
+// Whether the position is on the floor, and is that kind of spot.
+internal fn is_spot(room: Room, position: Position, spot: Spot) -> Bool {
+  if not room.has_floor(position.area) { return false }
+
+  match spot {
+    :anywhere => true
+    :against_wall => has_wall(room, position, :back)
+    :in_corner => has_wall(room, position, :back)
+      and (has_wall(room, position, :left) or has_wall(room, position, :right))
+    :under_window => has_wall(room, position, :back) and window_behind(room, position) is not none
+    :in_the_open => room.has_floor(position.area.padded())
+  }
+}
+
+fn has_wall(room: Room, position: Position, side: Side) -> Bool {
+  room.is_walled(position.edge(side))
+}
+
+// The sill of a window that the back lines up with.
+fn window_behind(room: Room, position: Position) -> Edge? {
+  back = position.edge(:back)
+  for window in room.windows {
+    sill = room.sill(window)
+    (first, last) = sill.aligned_starts(back.length)
+    if sill.toward == position.facing and sill.line == back.line and first <= back.start <= last {
+      return sill
+    }
+  }
+
+  none
+}
+
+// Every position of the object's kind of spot, with the best first. The best leave the most room
+// around the anchor, where its companions can grow.
+internal fn anchor_positions(layout: Layout, object: Object, edit rng: Rng) -> List<Position> {
+  room = layout.room
+  neighbors = layout.placements.filter_map(it => if it.surface is none { it.area } else { none })
+    + room.doors.map(door => room.swing(door))
+  walls = room.solids + Direction.all.map(toward => room.bounds().edge(toward).strip(1))
+
+  var ranked = List<(Int, Position)>()
+  for facing in Direction.all {
+    // Chance favors a whole direction, so that plans vary but objects stay centered.
+    handicap = rng.below(3 * room.walking_width)
+    (width, depth) = object.extent(facing)
+    for y in 0..room.depth - depth + 1 {
+      for x in 0..room.width - width + 1 {
+        position = Position { area: Rect { x, y, width, depth }, facing }
+        if is_spot(room, position, object.spot) {
+          ranked.push((handicap + cost(room, neighbors, walls, position, object.spot), position))
+        }
+      }
+    }
+  }
+
+  best_first(ranked, edit rng)
+}
+
+fn cost(room: Room, neighbors: [Rect], walls: [Rect], position: Position, spot: Spot) -> Int {
+  back = position.edge(:back)
+  if spot is :under_window and window_behind(room, position) is some(sill) {
+    return sill.off_center(back)
+  }
+
+  var gap = Int(max(room.width, room.depth))
+  for neighbor in neighbors { gap = min(gap, position.area.gap_to(neighbor)) }
+  for wall in walls {
+    is_wanted = spot is :in_corner or (spot is :against_wall and wall.overlaps(back.strip(1)))
+    if not is_wanted { gap = min(gap, position.area.gap_to(wall)) }
+  }
+
+  -gap
+}
+
+// Sorts positions by their costs, and leaves ties to chance.
+internal fn best_first(take ranked: List<(Int, Position)>, edit rng: Rng) -> List<Position> {
+  rng.shuffle(edit ranked)
+  ranked.sort_by_int(((rank, _)) => rank)
+  ranked.map(((_, position)) => position)
+}
