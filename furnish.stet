@@ -5,7 +5,9 @@ pub module
 
 import ./src/catalogs
 import ./src/geometry
+import ./src/growth
 import ./src/layouts
+import ./src/plans
 import ./src/rooms
 
 pub type Length = geometry.Length
@@ -29,3 +31,19 @@ pub type CatalogError = catalogs.CatalogError
 pub type Placement = layouts.Placement
 pub type Rule = layouts.Rule
 pub type Refusal = layouts.Refusal
+
+pub type Options = growth.Options
+pub type Plan = plans.Plan
+pub type Unmet = plans.Unmet
+
+// Furnishes the room. `anchors` names the objects to start from, with the most wanted first, and
+// may name one several times. It fails if the room or the catalog makes no sense, and never because
+// something doesn't fit: that's reported in the plan's `unmet`.
+pub fn arrange(
+  room: Room,
+  catalog: [Object],
+  anchors: [Text],
+  options: Options = Options {},
+) -> Plan fails RoomError | CatalogError {
+  growth.arrange(room, catalog, anchors, options)
+}
