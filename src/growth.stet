@@ -4,6 +4,7 @@ import random
 import ./catalogs { Catalog, CatalogError, Object }
 import ./layouts { Layout, Position, Refusal, Rule }
 import ./plans { Plan, Unmet }
+import ./relations
 import ./rooms { Room, RoomError }
 import ./spots
 
@@ -24,6 +25,21 @@ pub fn arrange(room: Room, objects: [Object], anchors: [Text], options: Options)
     if grant(edit layout, object, :anchor(object.spot), 1, positions) is some(wish) {
       unmet.push(wish)
     }
+  }
+
+  // The placements are their own queue, so near companions come before the companions' own.
+  var host = 0
+  while host < layout.placements.size {
+    for companion in catalog.get(layout.placements[host].object).companions {
+      object = catalog.get(companion.object)
+      positions = relations.companion_positions(layout, catalog, host, companion, edit rng)
+      if grant(edit layout, object, :companion(host, companion), companion.count, positions)
+          is some(wish) {
+        unmet.push(wish)
+      }
+    }
+
+    host += 1
   }
 
   Plan(layout, unmet)

@@ -1,0 +1,155 @@
+// Where a companion may stand, given where its host does.
+
+import random { Rng }
+import ./catalogs { Catalog, Companion, Object }
+import ./geometry { Direction, Edge, Rect, Side }
+import ./layouts { Layout, Position }
+import ./spots
+
+// Every position in the companion's relation to the host, with the neatest first.
+internal fn companion_positions(
+  layout: Layout,
+  catalog: Catalog,
+  host_index: Size,
+  companion: Companion,
+  edit rng: Rng,
+) -> List<Position> {
+  placement = layout.placements[host_index]
+  host = Position { area: placement.area, facing: placement.facing, surface: placement.surface }
+  object = catalog.get(companion.object)
+
+  // Any wider gap would be outside the room.
+  widest = min(companion.gap + companion.slack, max(layout.room.width, layout.room.depth))
+  gaps = Gaps { narrowest: companion.gap, widest }
+  var ranked = match companion.relation {
+    :beside => beside(host, object, gaps)
+    :facing => turned_toward(host, [:front], object, gaps, companion.count)
+    :around => turned_toward(host, Side.all, object, gaps, companion.count)
+    :on_top => on_top(host, host_index, object, count_on_top(catalog.get(placement.object)))
+  }
+
+  if companion.relation is not :on_top and host.surface is none {
+    ranked.retain(((_, position)) => {
+      spots.is_spot(layout.room, position, object.spot)
+        and not is_walled_off(layout, host.area, position.area)
+    })
+  }
+
+  spots.best_first(ranked, edit rng)
+}
+
+data Gaps { narrowest: Int, widest: Int }
+
+// It's neatest when the two backs are in line.
+fn beside(host: Position, object: Object, gaps: Gaps) -> List<(Int, Position)> {
+  var ranked = List<(Int, Position)>()
+  for side in [Side.left, :right] {
+    for (extra_gap, area) in lined_up(host.edge(side), object.depth, object.width, gaps) {
+      position = Position { ..host, area }
+      stagger = (position.edge(:back).line - host.edge(:back).line).abs()
+      ranked.push((stagger + extra_gap, position))
+    }
+  }
+
+  ranked
+}
+
+// It's neatest when the companions are spread evenly over the sides.
+fn turned_toward(
+  host: Position,
+  sides: [Side],
+  object: Object,
+  gaps: Gaps,
+  count: Size,
+) -> List<(Int, Position)> {
+  edges = sides.map(side => host.edge(side))
+  shares = share_out(count, edges)
+  var ranked = List<(Int, Position)>()
+  for index, edge in edges {
+    for (extra_gap, area) in lined_up(edge, object.width, object.depth, gaps) {
+      position = Position { ..host, area, facing: edge.toward.opposite() }
+      ranked.push((off_slot(edge, shares[index], position.edge(:front)) + extra_gap, position))
+    }
+  }
+
+  ranked
+}
+
+// It's neatest when all that's on top makes an even row down the middle, and faces as the host
+// does.
+fn on_top(host: Position, host_index: Size, object: Object, count: Int) -> List<(Int, Position)> {
+  top = host.area
+  var ranked = List<(Int, Position)>()
+  for facing in Direction.all {
+    (width, depth) = object.extent(facing)
+    turning = if facing == host.facing { 0 } else { 2 * (top.width + top.depth) }
+    for y in top.y..top.y + top.depth - depth + 1 {
+      for x in top.x..top.x + top.width - width + 1 {
+        area = Rect { x, y, width, depth }
+        off_row = host.edge(:left).off_center(area.edge(host.facing.toward(:left)))
+        unevenness = off_slot(host.edge(:front), count, area.edge(host.facing))
+        ranked.push(
+          (turning + off_row + unevenness, Position { area, facing, surface: host_index })
+        )
+      }
+    }
+  }
+
+  ranked
+}
+
+// No row has more slots than the host is wide.
+fn count_on_top(host: Object) -> Int {
+  host.companions.filter(it => it.relation is :on_top).sum(it => min(it.count, host.width))
+}
+
+// Every area of the given size that lines up with the edge across one of the gaps. With each is how
+// much wider its gap is than the narrowest.
+fn lined_up(edge: Edge, length: Int, depth: Int, gaps: Gaps) -> List<(Int, Rect)> {
+  (first, last) = edge.aligned_starts(length)
+  var areas = List<(Int, Rect)>()
+  for gap in gaps.narrowest..=gaps.widest {
+    for start in first..=last {
+      areas.push((gap - gaps.narrowest, Edge { ..edge.advanced(gap), start, length }.strip(depth)))
+    }
+  }
+
+  areas
+}
+
+// Whether a solid stands between two areas that line up.
+fn is_walled_off(layout: Layout, a: Rect, b: Rect) -> Bool {
+  (x, width) = span_between(max(a.x, b.x), min(a.x + a.width, b.x + b.width))
+  (y, depth) = span_between(max(a.y, b.y), min(a.y + a.depth, b.y + b.depth))
+  layout.room.solids.any(solid => solid.overlaps(Rect { x, y, width, depth }))
+}
+
+fn span_between(a: Int, b: Int) -> (Int, Int) { (min(a, b), (a - b).abs()) }
+
+// How many companions each edge gets. Each goes to the edge where it would have the most space.
+fn share_out(count: Size, edges: [Edge]) -> List<Int> {
+  var shares = List.filled(edges.size, 0)
+  for _ in 0..min(count, edges.sum(edge => edge.length)) {
+    var best = 0
+    for index, edge in edges {
+      if edge.length * (shares[best] + 1) > edges[best].length * (shares[index] + 1) {
+        best = index
+      }
+    }
+
+    shares[best] += 1
+  }
+
+  shares
+}
+
+// Divides the edge into equal slots, and says how far the item is from the middle of the nearest,
+// in half cells. An edge with no slots is a last resort.
+fn off_slot(edge: Edge, slot_count: Int, item: Edge) -> Int {
+  if slot_count == 0 { return 2 * edge.length + edge.off_center(item) }
+
+  slots = min(slot_count, edge.length)
+  middle = 2 * (item.start - edge.start) + item.length
+  nearest = (middle * slots / (2 * edge.length)).clamp(0, slots - 1)
+  (middle * slots - (2 * nearest + 1) * edge.length).abs() / slots
+}
