@@ -2,15 +2,18 @@
 
 import random
 import ./catalogs { Catalog, CatalogError, Object }
-import ./layouts { Layout, Position, Refusal, Rule }
+import ./groups { Wish, grant }
+import ./layouts { Layout }
 import ./plans { Plan, Unmet }
-import ./relations
 import ./rooms { Room, RoomError }
 import ./spots
 
 pub data Options {
-  // The same input and seed give the same plan.
+  // The same input and options give the same plan.
   seed: Int = 0,
+  // How many setbacks the search for one group may have before it gives up. A setback is a position
+  // that would cut a walkway, or a member that's taken away to try it elsewhere.
+  effort: Size = 2_000,
 }
 
 pub fn arrange(room: Room, objects: [Object], anchors: [Text], options: Options) -> Plan
@@ -22,8 +25,9 @@ pub fn arrange(room: Room, objects: [Object], anchors: [Text], options: Options)
   for name in anchors {
     object = catalog.get(name)
     positions = spots.anchor_positions(layout, object, edit rng)
-    if grant(edit layout, object, :anchor(object.spot), 1, positions) is some(wish) {
-      unmet.push(wish)
+    wish = Wish { object, rule: :anchor(object.spot), count: 1, positions }
+    if grant(edit layout, catalog, wish, options.effort, edit rng) is some(rest) {
+      unmet.push(rest)
     }
   }
 
@@ -31,11 +35,10 @@ pub fn arrange(room: Room, objects: [Object], anchors: [Text], options: Options)
   var host = 0
   while host < layout.placements.size {
     for companion in catalog.get(layout.placements[host].object).companions {
-      object = catalog.get(companion.object)
-      positions = relations.companion_positions(layout, catalog, host, companion, edit rng)
-      if grant(edit layout, object, :companion(host, companion), companion.count, positions)
-          is some(wish) {
-        unmet.push(wish)
+      if companion.is_required { continue }
+      wish = Wish.of_companion(layout, catalog, host, companion, edit rng)
+      if grant(edit layout, catalog, wish, options.effort, edit rng) is some(rest) {
+        unmet.push(rest)
       }
     }
 
@@ -43,28 +46,4 @@ pub fn arrange(room: Room, objects: [Object], anchors: [Text], options: Options)
   }
 
   Plan(layout, unmet)
-}
-
-// Places `count` of the object, at the first positions that will do, and returns what's left over.
-fn grant(
-  edit layout: Layout,
-  object: Object,
-  rule: Rule,
-  count: Size,
-  positions: [Position],
-) -> Unmet? {
-  var left = count, nearest = Refusal.no_space
-  for position in positions {
-    if left == 0 { break }
-    match layout.place(object, position, rule) {
-      none => left -= 1
-      some(refusal) => if Int(refusal) > Int(nearest) { nearest = refusal }
-    }
-  }
-
-  if left == 0 {
-    none
-  } else {
-    Unmet { object: object.name, count: left, rule, refusal: nearest }
-  }
 }

@@ -10,8 +10,12 @@ pub data Unmet {
   object: Text,
   count: Size,
   rule: Rule,
-  // Why the position that came closest was refused.
+  // What was refused in the try that came closest, and why. If it's a required companion, and not
+  // the object itself, then the whole group was withdrawn.
+  misfit: Text,
   refusal: Refusal,
+  // Whether the search ran out of effort. If not, there's no way to add the group to this plan.
+  gave_up: Bool,
 }
 
 internal fn Plan.new(take layout: Layout, take unmet: List<Unmet>) -> Plan {

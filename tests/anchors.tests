@@ -22,10 +22,12 @@ test "anchors are placed in order, each with its rule" {
 test "an anchor that doesn't fit is reported, and the rest are still placed" {
   plan = arrange(room, catalog, ["desk", "stage", "shelf"])
   expect plan.placements().map(it => it.object) == ["shelf"]
-  expect plan.unmet == [
-    Unmet { object: "desk", count: 1, rule: :anchor(:under_window), refusal: :no_space },
-    Unmet { object: "stage", count: 1, rule: :anchor(:anywhere), refusal: :cuts_walkway },
+  expect plan.unmet.map(it => (it.object, it.count, it.rule, it.refusal)) == [
+    ("desk", 1, :anchor(:under_window), :no_space),
+    ("stage", 1, :anchor(:anywhere), :cuts_walkway),
   ]
+
+  expect plan.unmet.all(it => it.misfit == it.object and not it.gave_up)
 }
 
 test "a seed repeats its plan, and other seeds give others" {

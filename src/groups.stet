@@ -1,0 +1,178 @@
+// Places an object together with its required companions and theirs, or not at all.
+//
+// The search backtracks, so a member that doesn't fit makes those before it try other positions.
+// It relies on this: adding an object never makes room for another. So a position that has failed
+// needn't be tried again, and the order in which a group's members are added doesn't matter.
+
+import random { Rng }
+import ./catalogs { Catalog, Companion, Object }
+import ./layouts { Layout, Position, Refusal, Rule }
+import ./plans { Unmet }
+import ./relations
+
+// `count` of an object, wanted by a rule, at any of the positions. The best position is first.
+internal data Wish { object: read Object, rule: Rule, count: Size, positions: List<Position> }
+
+internal fn Wish.of_companion(
+  layout: Layout,
+  catalog: Catalog,
+  host: Size,
+  companion: Companion,
+  edit rng: Rng,
+) -> Wish {
+  from catalog
+
+  Wish {
+    object: catalog.get(companion.object),
+    rule: :companion(host, companion),
+    count: companion.count,
+    positions: relations.companion_positions(layout, catalog, host, companion, edit rng),
+  }
+}
+
+// Places as many of the wish's groups as fit, and returns what's left over. Each group may have
+// `effort` setbacks.
+internal fn grant(
+  edit layout: Layout,
+  catalog: Catalog,
+  wish: Wish,
+  effort: Size,
+  edit rng: Rng,
+) -> Unmet? {
+  var waiting = Deque.of(wish.positions), left = wish.count
+  var effort_left: Int = effort, turn = 1, nearest = Miss { object: wish.object.name }
+  while left > 0 and effort_left >= 0 and waiting.pop_front() is some(position) {
+    var search = Search {
+      start: layout.placements.size,
+      allowance: min(allowance_for(turn), effort_left),
+      nearest,
+    }
+
+    outcome = search.grow(edit layout, catalog, wish, position, edit rng)
+    if outcome is :whole {
+      left -= 1
+      effort_left = effort
+      continue
+    }
+
+    effort_left -= search.setbacks
+    nearest = search.nearest
+    if outcome is :undecided {
+      waiting.push_back(position)
+      turn += 1
+    }
+  }
+
+  if left == 0 { return none }
+  Unmet {
+    object: wish.object.name,
+    count: left,
+    rule: wish.rule,
+    misfit: nearest.object,
+    refusal: nearest.refusal,
+    gave_up: not waiting.is_empty(),
+  }
+}
+
+// How many setbacks a position may have before the next one gets its turn. It runs 16, 32, 16, 64,
+// 16 and so on, so a hopeless position can't use up all the effort, and a hard one still gets
+// enough.
+fn allowance_for(turn: Int) -> Int { 16 * (turn & -turn) }
+
+// A member that was refused, when `placed` others of its group were in place.
+data Miss { object: Text, placed: Int = 0, refusal: Refusal = :no_space }
+
+type Outcome = whole | impossible | undecided
+
+// The search for one group, with its first member at one position. The group is the placements from
+// `start` on. A setback is costly work that came to nothing: a position that would have cut a
+// walkway, or a step back.
+type Search { start: Size, allowance: Int, setbacks: Int = 0, nearest: Miss }
+
+// One of a host's companions, by the host's position among the placements and its own in the list.
+data Slot { host: Size, entry: Size }
+
+// The positions that have been chosen for a required companion, and the next to try. They only go
+// up, since trying the same ones in another order would be no use.
+type Choice { slot: Slot, wish: Wish, chosen: List<Size> = [], next: Size = 0 }
+
+// Leaves the layout as it was, unless the group is whole.
+fn Search.grow(
+  edit self,
+  edit layout: Layout,
+  catalog: Catalog,
+  wish: Wish,
+  position: Position,
+  edit rng: Rng,
+) -> Outcome {
+  if not @try_member(edit layout, wish, position) { return :impossible }
+
+  var choices = List<Choice>()
+  while @setbacks <= @allowance {
+    if choices.last() is not some(last) or last.chosen.size == last.wish.count {
+      from = choices.last().map(it => Slot { ..it.slot, entry: it.slot.entry + 1 })
+        else Slot { host: @start, entry: 0 }
+      (slot, companion) = next_required(layout, catalog, from) else return :whole
+      choices.push(Choice {
+        slot,
+        wish: Wish.of_companion(layout, catalog, slot.host, companion, edit rng),
+      })
+    }
+
+    edit choice = choices[choices.size - 1]
+    if choice.wish.positions.get(choice.next) is some(next) {
+      if @try_member(edit layout, choice.wish, next) { choice.chosen.push(choice.next) }
+      choice.next += 1
+    } else {
+      @note_miss(layout, choice.wish, :no_space)
+      @setbacks += 1
+      layout.keep_first(layout.placements.size - 1)
+      if not undo_last(edit choices) { return :impossible }
+    }
+  }
+
+  layout.keep_first(@start)
+  :undecided
+}
+
+fn Search.try_member(edit self, edit layout: Layout, wish: Wish, position: Position) -> Bool {
+  refusal = layout.place(wish.object, position, wish.rule) else return true
+  if refusal is :cuts_walkway { @setbacks += 1 }
+  @note_miss(layout, wish, refusal)
+  false
+}
+
+fn Search.note_miss(edit self, layout: Layout, wish: Wish, refusal: Refusal) {
+  placed = layout.placements.size - @start
+  if (placed, Int(refusal)) > (@nearest.placed, Int(@nearest.refusal)) {
+    @nearest = Miss { object: wish.object.name, placed, refusal }
+  }
+}
+
+// The first required companion at or after a slot, among those of the objects that are in place.
+fn next_required(layout: Layout, catalog: Catalog, from: Slot) -> (Slot, Companion)? {
+  for host in from.host..layout.placements.size {
+    for entry, companion in catalog.get(layout.placements[host].object).companions {
+      is_done = host == from.host and entry < from.entry
+      if companion.is_required and companion.count > 0 and not is_done {
+        return (Slot { host, entry }, companion)
+      }
+    }
+  }
+
+  none
+}
+
+// Moves on from the position that was chosen last. Returns false if none has been chosen.
+fn undo_last(edit choices: List<Choice>) -> Bool {
+  while edit choices.last() is some(choice) {
+    if choice.chosen.pop() is some(index) {
+      choice.next = index + 1
+      return true
+    }
+
+    _ = choices.pop()
+  }
+
+  false
+}

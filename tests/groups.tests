@@ -1,0 +1,80 @@
+import furnish { Companion, Door, Object, Options, Plan, Relation, Room, arrange }
+
+const room = Room {
+  width: 10,
+  depth: 8,
+  doors: [Door { wall: :south, offset: 0, width: 2 }],
+  walking_width: 2,
+}
+
+fn block(name: Str, width: Int, depth: Int, companions: [Companion] = []) -> Object {
+  Object { name, width, depth, companions }
+}
+
+fn needs(object: Str, relation: Relation, count: Size = 1) -> Companion {
+  Companion { object, relation, count, is_required: true }
+}
+
+fn names(plan: Plan) -> List<Text> { plan.placements().map(it => it.object) }
+
+test "a group is withdrawn if a member's own required companion doesn't fit" {
+  catalog = [
+    Object { ..block("bed", 4, 5, [needs("stand", :beside)]), spot: :in_corner },
+    block("stand", 1, 1, [needs("lamp", :on_top)]),
+    block("lamp", 2, 2),
+    block("piano", 8, 8),
+  ]
+
+  // The piano only fits because the bed has left nothing behind.
+  plan = arrange(room, catalog, ["bed", "piano"])
+  expect names(plan) == ["piano"]
+  expect plan.unmet.map(it => (it.object, it.misfit, it.refusal, it.gave_up))
+    == [("bed", "lamp", :no_space, false)]
+}
+
+test "an optional companion's group is withdrawn without its host" {
+  catalog = [
+    block("bed", 4, 5, [Companion { object: "stand", relation: :beside }]),
+    block("stand", 1, 1, [needs("lamp", :on_top, 2)]),
+    block("lamp", 1, 1),
+  ]
+
+  plan = arrange(room, catalog, ["bed"])
+  expect names(plan) == ["bed"]
+  expect plan.unmet.map(it => (it.object, it.misfit, it.refusal)) == [("stand", "lamp", :overlaps)]
+}
+
+test "an anchor leaves its favorite position for a required companion" (seed: Int) {
+  sofa = Object { ..block("sofa", 4, 2, [needs("organ", :beside)]), spot: :against_wall }
+  plan = arrange(room, [sofa, block("organ", 6, 2)], ["sofa"], Options { seed })
+  expect names(plan) == ["sofa", "organ"]
+}
+
+test "members make way for each other, even if only one packing works" (seed: Int) {
+  shelf = block("shelf", 7, 1, [needs("box", :on_top, 2), needs("radio", :on_top)])
+  plan =
+    arrange(room, [shelf, block("box", 2, 1), block("radio", 3, 1)], ["shelf"], Options { seed })
+  expect names(plan) == ["shelf", "box", "box", "radio"]
+}
+
+test "an optional companion doesn't take a later anchor's space" {
+  clutter = Companion { object: "box", relation: :around, count: 99, slack: 9 }
+  catalog = [
+    Object { ..block("stool", 1, 1, [clutter]), spot: :in_corner },
+    block("box", 1, 1),
+    block("bed", 6, 6),
+  ]
+  expect names(arrange(room, catalog, ["stool", "bed"]))[..3] == ["stool", "bed", "box"]
+}
+
+test "a search that can't finish says that it gave up, and leaves nothing behind" {
+  catalog = [block("tray", 6, 6, [needs("cup", :on_top, 37)]), block("cup", 1, 1)]
+  plan = arrange(room, catalog, ["tray"], Options { effort: each(0, 500) })
+  expect plan.placements().is_empty()
+  expect plan.unmet.map(it => (it.object, it.misfit, it.gave_up)) == [("tray", "cup", true)]
+}
+
+test "a large group that goes straight in takes no effort" {
+  catalog = [block("tray", 6, 6, [needs("cup", :on_top, 36)]), block("cup", 1, 1)]
+  expect arrange(room, catalog, ["tray"], Options { effort: 0 }).placements().size == 37
+}
