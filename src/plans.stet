@@ -1,6 +1,7 @@
 // A furnished room, and the wishes that couldn't be met.
 
 import ./layouts { Layout, Placement, Refusal, Rule }
+import ./pictures
 import ./rooms { Room }
 
 pub type Plan { layout: Layout, pub readonly unmet: List<Unmet> }
@@ -26,3 +27,11 @@ pub fn Plan.room(self) -> read Room { @layout.room }
 
 // These are in the order in which they were placed, so a host comes before its companions.
 pub fn Plan.placements(self) -> [Placement] { @layout.placements }
+
+// Draws the room from above, with north at the top and two characters for each cell. A placement
+// has the letter that `explain` gives it, and an arrow at its front. # is a wall, = is a window and
+// / is a door's swing.
+pub fn Plan.draw(self) -> Text { pictures.draw(self) }
+
+// Has a line for each placement, with the rule behind it, and then one for each unmet wish.
+pub fn Plan.explain(self) -> Text { pictures.explain(self) }

@@ -86,11 +86,11 @@ fn on_top(host: Position, host_index: Size, object: Object, count: Int) -> List<
     for y in top.y..top.y + top.depth - depth + 1 {
       for x in top.x..top.x + top.width - width + 1 {
         area = Rect { x, y, width, depth }
-        off_row = host.edge(:left).off_center(area.edge(host.facing.toward(:left)))
-        unevenness = off_slot(host.edge(:front), count, area.edge(host.facing))
-        ranked.push(
-          (turning + off_row + unevenness, Position { area, facing, surface: host_index })
-        )
+        ahead = (host.edge(:front).line - area.edge(host.facing).line).abs()
+        behind = (host.edge(:back).line - area.edge(host.facing.opposite()).line).abs()
+        off_row = (ahead - behind).abs() + Int(ahead < behind)  // A tie goes to the back.
+        cost = turning + off_row + off_slot(host.edge(:front), count, area.edge(host.facing))
+        ranked.push((cost, Position { area, facing, surface: host_index }))
       }
     }
   }
