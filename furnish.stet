@@ -33,6 +33,7 @@ pub type Rule = layouts.Rule
 pub type Refusal = layouts.Refusal
 
 pub type Options = growth.Options
+pub type Attempts = growth.Attempts
 pub type Plan = plans.Plan
 pub type Unmet = plans.Unmet
 

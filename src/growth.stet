@@ -1,34 +1,62 @@
-// The order in which wishes are tried.
+// The order in which wishes are tried, and the choice among several tries at the whole room.
 
-import random
+import random { Rng }
 import ./catalogs { Catalog, CatalogError, Object }
 import ./groups { Wish, grant }
 import ./layouts { Layout }
 import ./plans { Plan, Unmet }
 import ./rooms { Room, RoomError }
-import ./spots
+import ./spots { Taste }
 
 pub data Options {
   // The same input and options give the same plan.
   seed: Int = 0,
+  // How many times the room may be furnished from scratch, while some wish is still unmet.
+  attempts: Attempts = 24,
   // How many setbacks the search for one group may have before it gives up. A setback is a position
   // that would cut a walkway, or a member that's taken away to try it elsewhere.
   effort: Size = 2_000,
 }
 
+pub type Attempts = Int where it >= 1
+
+// Roomy plans look best, so the first attempts try only those.
+const roomy_attempts = 8
+
 pub fn arrange(room: Room, objects: [Object], anchors: [Text], options: Options) -> Plan
     fails RoomError | CatalogError {
-  var layout = Layout(room), unmet = List<Unmet>(), rng = random.new(options.seed)
+  empty = Layout(room)
   catalog = Catalog(objects)
   for name in anchors { catalog.expect_name(name) }
 
-  for name in anchors {
-    object = catalog.get(name)
-    positions = spots.anchor_positions(layout, object, edit rng)
-    wish = Wish { object, rule: :anchor(object.spot), count: 1, positions }
-    if grant(edit layout, catalog, wish, options.effort, edit rng) is some(rest) {
-      unmet.push(rest)
+  var rng = random.new(options.seed)
+  var steps = anchors.map(name => Step { anchor: name, taste: :roomy })
+  var best = grow(empty, catalog, steps, options.effort, edit rng)
+  for attempt in 1..options.attempts {
+    if best.unmet.is_empty() { break }
+
+    rng.shuffle(edit steps)
+    if attempt >= roomy_attempts {
+      for edit step in steps { step.taste = Taste.all[rng.below(Taste.all.size)] }
     }
+
+    plan = grow(empty, catalog, steps, options.effort, edit rng)
+    if merit(plan, anchors) > merit(best, anchors) { best = plan }
+  }
+
+  best
+}
+
+data Step { anchor: Text, taste: Taste }
+
+// One attempt. It places the anchors' groups, and then the optional companions' groups.
+fn grow(empty: Layout, catalog: Catalog, steps: [Step], effort: Size, edit rng: Rng) -> Plan {
+  var layout = empty, unmet = List<Unmet>()
+  for step in steps {
+    object = catalog.get(step.anchor)
+    positions = spots.anchor_positions(layout, object, step.taste, edit rng)
+    wish = Wish { object, rule: :anchor(object.spot), count: 1, positions }
+    if grant(edit layout, catalog, wish, effort, edit rng) is some(rest) { unmet.push(rest) }
   }
 
   // The placements are their own queue, so near companions come before the companions' own.
@@ -37,13 +65,28 @@ pub fn arrange(room: Room, objects: [Object], anchors: [Text], options: Options)
     for companion in catalog.get(layout.placements[host].object).companions {
       if companion.is_required { continue }
       wish = Wish.of_companion(layout, catalog, host, companion, edit rng)
-      if grant(edit layout, catalog, wish, options.effort, edit rng) is some(rest) {
-        unmet.push(rest)
-      }
+      if grant(edit layout, catalog, wish, effort, edit rng) is some(rest) { unmet.push(rest) }
     }
 
     host += 1
   }
 
   Plan(layout, unmet)
+}
+
+// Which of the anchors a plan has, and then how many objects. So an earlier anchor outweighs all
+// later ones, and any anchor outweighs all companions.
+fn merit(plan: Plan, anchors: [Text]) -> (List<Bool>, Int) {
+  var counts = Map<Text, Int>(), has_anchor = List<Bool>()
+  for placement in plan.placements() {
+    if placement.rule is :anchor(_) { counts.increment(placement.object) }
+  }
+
+  for name in anchors {
+    edit count = counts.get_or_insert(name, 0)
+    has_anchor.push(count > 0)
+    count -= 1
+  }
+
+  (has_anchor, plan.placements().size)
 }

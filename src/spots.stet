@@ -38,9 +38,17 @@ fn window_behind(room: Room, position: Position) -> Edge? {
   none
 }
 
-// Every position of the object's kind of spot, with the best first. The best leave the most room
-// around the anchor, where its companions can grow.
-internal fn anchor_positions(layout: Layout, object: Object, edit rng: Rng) -> List<Position> {
+// Which positions an anchor tries first. A roomy one leaves space for its companions, and a snug
+// one leaves the rest of the floor in one piece for other anchors.
+internal type Taste = roomy | snug | indifferent
+
+// Every position of the object's kind of spot, with the best first.
+internal fn anchor_positions(
+  layout: Layout,
+  object: Object,
+  taste: Taste,
+  edit rng: Rng,
+) -> List<Position> {
   room = layout.room
   neighbors = layout.placements.filter_map(it => if it.surface is none { it.area } else { none })
     + room.doors.map(door => room.swing(door))
@@ -54,9 +62,14 @@ internal fn anchor_positions(layout: Layout, object: Object, edit rng: Rng) -> L
     for y in 0..room.depth - depth + 1 {
       for x in 0..room.width - width + 1 {
         position = Position { area: Rect { x, y, width, depth }, facing }
-        if is_spot(room, position, object.spot) {
-          ranked.push((handicap + cost(room, neighbors, walls, position, object.spot), position))
+        if not is_spot(room, position, object.spot) { continue }
+        cost = match taste {
+          :roomy => handicap - roominess(room, neighbors, walls, position, object.spot)
+          :snug => handicap + roominess(room, neighbors, walls, position, object.spot)
+          :indifferent => 0
         }
+
+        ranked.push((cost, position))
       }
     }
   }
@@ -64,10 +77,12 @@ internal fn anchor_positions(layout: Layout, object: Object, edit rng: Rng) -> L
   best_first(ranked, edit rng)
 }
 
-fn cost(room: Room, neighbors: [Rect], walls: [Rect], position: Position, spot: Spot) -> Int {
+// The gap to the nearest thing that the object doesn't belong against. Under a window, it's higher
+// toward the middle instead.
+fn roominess(room: Room, neighbors: [Rect], walls: [Rect], position: Position, spot: Spot) -> Int {
   back = position.edge(:back)
   if spot is :under_window and window_behind(room, position) is some(sill) {
-    return sill.off_center(back)
+    return -sill.off_center(back)
   }
 
   var gap = Int(max(room.width, room.depth))
@@ -77,7 +92,7 @@ fn cost(room: Room, neighbors: [Rect], walls: [Rect], position: Position, spot: 
     if not is_wanted { gap = min(gap, position.area.gap_to(wall)) }
   }
 
-  -gap
+  gap
 }
 
 // Sorts positions by their costs, and leaves ties to chance.

@@ -10,9 +10,9 @@ const ell = Room {
   walking_width: 1,
 }
 
-fn positions(room: Room, spot: Spot, seed: Int = 0) -> List<Position> {
+fn positions(room: Room, spot: Spot, seed: Int = 0, taste: Taste = :roomy) -> List<Position> {
   var rng = random.new(seed)
-  anchor_positions(Layout(room), Object { name: "desk", width: 3, depth: 2, spot }, edit rng)
+  anchor_positions(Layout(room), Object { name: "desk", width: 3, depth: 2, spot }, taste, edit rng)
 }
 
 fn facing_south(x: Int, y: Int) -> Position {
@@ -42,4 +42,11 @@ test "an anchor prefers the middle of a free wall" (seed: Int) {
   room = Room { width: 9, depth: 20, doors: [door], walking_width: 1 }
   expect positions(room, :against_wall, seed).first_where(it => it.facing is :south)
     == facing_south(3, 0)
+}
+
+test "a snug anchor prefers the end of a wall" (seed: Int) {
+  door = Door { wall: :south, offset: 0, width: 1 }
+  room = Room { width: 9, depth: 20, doors: [door], walking_width: 1 }
+  best = positions(room, :against_wall, seed, :snug).first_where(it => it.facing is :south)
+  expect best == facing_south(0, 0) or best == facing_south(6, 0)
 }

@@ -1,0 +1,30 @@
+import furnish { Door, Object, Options, Plan, Room, Window, arrange }
+
+// Only the north wall is long enough for two shelves, and no other wall takes even one.
+const corridor = Room {
+  width: 12,
+  depth: 4,
+  doors: [Door { wall: :south, offset: 5, width: 2, opens_inward: false }],
+  windows: [Window { wall: :north, offset: 0, width: 5 }],
+  walking_width: 2,
+}
+
+const catalog: List<Object> = [
+  Object { name: "shelf", width: 6, depth: 1, access: [:front], spot: :against_wall },
+  Object { name: "bench", width: 5, depth: 1, spot: :under_window },
+  Object { name: "counter", width: 12, depth: 1, spot: :against_wall },
+]
+
+fn names(plan: Plan) -> List<Text> { plan.placements().map(it => it.object).sorted() }
+
+test "a later attempt finds what the first one spoiled" {
+  anchors: List<Text> = ["shelf", each("shelf", "bench")]
+  seed = each(0..5)
+  expect names(arrange(corridor, catalog, anchors, Options { seed, attempts: 1 })) == ["shelf"]
+  expect names(arrange(corridor, catalog, anchors, Options { seed })) == anchors.sorted()
+}
+
+test "an earlier anchor is never given up for later ones" (seed: Int) {
+  plan = arrange(corridor, catalog, ["counter", "shelf", "bench"], Options { seed })
+  expect names(plan) == ["counter"] and plan.unmet.size == 2
+}
