@@ -96,7 +96,9 @@ internal fn Catalog.expect_name(self, name: Str) {
 }
 
 internal fn Catalog.get(self, name: Str) -> read Object {
-  @objects.get(name) else panic("names are checked before anything is placed")
+  require @objects.has(name)
+
+  @objects.get(name) else panic("the name is in the catalog")
 }
 
 // Names an object that leads back to itself through companions of some kind, if there is one.

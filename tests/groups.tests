@@ -78,3 +78,20 @@ test "a large group that goes straight in takes no effort" {
   catalog = [block("tray", 6, 6, [needs("cup", :on_top, 36)]), block("cup", 1, 1)]
   expect arrange(room, catalog, ["tray"], Options { effort: 0 }).placements().size == 37
 }
+
+type Small = Int where 1 <= it <= 3
+type Row = List<(Small, Small)> where it.size <= 3
+type ShelfWidth = Int where 1 <= it <= 9
+
+// The neatest positions are spread out, so a tight row only fits if its members step back.
+test "a row fits on a shelf exactly when it's no wider" (row: Row, width: ShelfWidth, seed: Int) {
+  var shelf = Object { ..block("shelf", width, 1), spot: :in_corner }, catalog = List<Object>()
+  for index, (item_width, count) in row {
+    catalog.push(block("item {index}", item_width, 1))
+    shelf.companions.push(needs("item {index}", :on_top, count))
+  }
+
+  plan = arrange(room, catalog + [shelf], ["shelf"], Options { seed, attempts: 1, effort: 100_000 })
+  fits = row.sum(((item_width, count)) => item_width * count) <= width
+  expect plan.placements().size == if fits { 1 + row.sum(((_, count)) => count) } else { 0 }
+}

@@ -1,0 +1,270 @@
+// The rules of NOTES.md, worked out slowly and cell by cell. It uses the package's types, and none
+// of its functions, so that a mistake there isn't repeated here.
+
+import furnish { Companion, Direction, Door, Object, Rect, Room, Rule, Side, Spot, Window }
+
+pub data Item { object: Object, area: Rect, facing: Direction, surface: Size?, rule: Rule }
+
+data Cell { x: Int, y: Int }
+
+fn cells(area: Rect) -> List<Cell> {
+  var found = List<Cell>()
+  for y in area.y..area.y + area.depth {
+    for x in area.x..area.x + area.width { found.push(Cell { x, y }) }
+  }
+
+  found
+}
+
+fn has(area: Rect, cell: Cell) -> Bool {
+  area.x <= cell.x < area.x + area.width and area.y <= cell.y < area.y + area.depth
+}
+
+fn step(cell: Cell, toward: Direction, count: Int = 1) -> Cell {
+  match toward {
+    :north => Cell { ..cell, y: cell.y - count }
+    :east => Cell { ..cell, x: cell.x + count }
+    :south => Cell { ..cell, y: cell.y + count }
+    :west => Cell { ..cell, x: cell.x - count }
+  }
+}
+
+table clockwise(from: Direction) -> Direction {
+  :north => :east
+  :east  => :south
+  :south => :west
+  :west  => :north
+}
+
+fn pointing(facing: Direction, side: Side) -> Direction {
+  match side {
+    :front => facing
+    :right => clockwise(facing)
+    :back => clockwise(clockwise(facing))
+    :left => clockwise(clockwise(clockwise(facing)))
+  }
+}
+
+// The cells just outside one side of an area, or `gap` cells farther out.
+fn next_to(area: Rect, toward: Direction, gap: Int = 0) -> List<Cell> {
+  cells(area).filter(it => not has(area, step(it, toward))).map(it => step(it, toward, gap + 1))
+}
+
+fn is_floor(room: Room, cell: Cell) -> Bool {
+  0 <= cell.x < room.width and 0 <= cell.y < room.depth and not room.solids.any(it => has(it, cell))
+}
+
+fn is_free(room: Room, items: [Item], cell: Cell) -> Bool {
+  is_floor(room, cell) and not items.any(it => it.surface is none and has(it.area, cell))
+}
+
+// The cells just inside a door or a window.
+fn inside(room: Room, wall: Direction, offset: Int, width: Int, inset: Int) -> List<Cell> {
+  List.filled_by(width, i => match wall {
+    :north => Cell { x: offset + i, y: inset }
+    :south => Cell { x: offset + i, y: room.depth - 1 - inset }
+    :west => Cell { x: inset, y: offset + i }
+    :east => Cell { x: room.width - 1 - inset, y: offset + i }
+  })
+}
+
+fn inside_door(room: Room, door: Door) -> List<Cell> {
+  inside(room, door.wall, door.offset, door.width, door.inset)
+}
+
+fn inside_window(room: Room, window: Window) -> List<Cell> {
+  inside(room, window.wall, window.offset, window.width, window.inset)
+}
+
+// Whether an area's side that points `toward` takes up all of a row of cells, or lies all within
+// it.
+fn lines_up(area: Rect, toward: Direction, row: [Cell]) -> Bool {
+  side = cells(area).filter(it => not has(area, step(it, toward)))
+  side.all(it => row.has(it)) or row.all(it => side.has(it))
+}
+
+// Every square that a person can get to.
+fn walk(room: Room, items: [Item]) -> List<Rect> {
+  size = room.walking_width
+  squares = cells(Rect { x: 0, y: 0, width: room.width, depth: room.depth })
+    .map(it => Rect { x: it.x, y: it.y, width: size, depth: size })
+    .filter(square => cells(square).all(it => is_free(room, items, it)))
+  entrance = room.doors[0]
+  var reached = squares.filter(it => lines_up(it, entrance.wall, inside_door(room, entrance)))
+  var done = 0
+  while done < reached.size {
+    from = reached[done]
+    for square in squares {
+      if (square.x - from.x).abs() + (square.y - from.y).abs() == 1 { reached.push_unique(square) }
+    }
+
+    done += 1
+  }
+
+  reached
+}
+
+// The floor cells from which a side is used.
+fn used_from(items: [Item], item: Item, toward: Direction) -> List<Cell> {
+  below = item.surface else return next_to(item.area, toward)
+  own = next_to(item.area, toward)
+  used_from(items, items[below], toward).filter(cell => {
+    own.any(it => if toward is :north | :south { it.x == cell.x } else { it.y == cell.y })
+  })
+}
+
+// Names a rule about sharing the room that the items break, if there is one.
+pub fn broken_rule(room: Room, items: [Item]) -> Str? {
+  for index, item in items {
+    for cell in cells(item.area) {
+      is_held = if item.surface is some(below) {
+        has(items[below].area, cell)
+      } else {
+        is_floor(room, cell)
+      }
+
+      if not is_held { return "an object hangs over its surface" }
+      if items[..index].any(it => it.surface == item.surface and has(it.area, cell)) {
+        return "two objects overlap"
+      }
+
+      if item.object.is_tall and room.windows.any(it => inside_window(room, it).has(cell)) {
+        return "a window is blocked"
+      }
+    }
+  }
+
+  for door in room.doors {
+    for depth in 0..if door.opens_inward { door.width } else { 1 } {
+      swept = inside_door(room, door).map(it => step(it, door.wall, -depth))
+      if not swept.all(it => is_free(room, items, it)) { return "a door is blocked" }
+    }
+  }
+
+  reached = walk(room, items)
+  for door in room.doors {
+    if not reached.any(it => lines_up(it, door.wall, inside_door(room, door))) {
+      return "a door is cut off"
+    }
+  }
+
+  for item in items {
+    for side in item.object.access {
+      toward = pointing(item.facing, side)
+      row = used_from(items, item, toward)
+      if not reached.any(it => lines_up(it, pointing(toward, :back), row)) {
+        return "an access side is cut off"
+      }
+
+      for depth in 0..item.object.clearance {
+        if not row.all(it => is_free(room, items, step(it, toward, depth))) {
+          return "clearance is missing"
+        }
+      }
+    }
+  }
+
+  none
+}
+
+fn is_at_wall(room: Room, item: Item, side: Side) -> Bool {
+  not next_to(item.area, pointing(item.facing, side)).any(it => is_floor(room, it))
+}
+
+fn is_in_spot(room: Room, item: Item, spot: Spot) -> Bool {
+  back = pointing(item.facing, :back)
+  match spot {
+    :anywhere => true
+    :against_wall => is_at_wall(room, item, :back)
+    :in_corner => is_at_wall(room, item, :back)
+      and (is_at_wall(room, item, :left) or is_at_wall(room, item, :right))
+    :under_window => is_at_wall(room, item, :back)
+      and room.windows.any(
+        it => it.wall == back and lines_up(item.area, back, inside_window(room, it))
+      )
+    :in_the_open => cells(item.area).all(cell => {
+      cells(Rect { x: cell.x - 1, y: cell.y - 1, width: 3, depth: 3 }).all(it => is_floor(room, it))
+    })
+  }
+}
+
+// Whether the item is straight across an allowed gap from a side of the host, with no solid
+// between.
+fn is_across(room: Room, host: Item, side: Side, item: Item, wish: Companion) -> Bool {
+  toward = pointing(host.facing, side)
+  for gap in wish.gap..=wish.gap + wish.slack {
+    row = next_to(host.area, toward, gap)
+    if lines_up(item.area, pointing(toward, :back), row) {
+      shared = row.filter(it => has(item.area, it))
+      between = shared.flat_map(cell => List.filled_by(gap, i => step(cell, toward, -1 - i)))
+      return between.all(it => is_floor(room, it))
+    }
+  }
+
+  false
+}
+
+// Whether the item has its object's footprint, and stands as its rule says.
+pub fn follows_rule(room: Room, items: [Item], item: Item) -> Bool {
+  if next_to(item.area, item.facing).size != item.object.width
+      or cells(item.area).size != item.object.width * item.object.depth {
+    return false
+  }
+
+  if item.surface is none and not is_in_spot(room, item, item.object.spot) { return false }
+  match item.rule {
+    :anchor(spot) => item.surface is none and spot == item.object.spot
+    :companion(index, wish) => {
+      host = items[index]
+      sides: List<Side> = match wish.relation {
+        :on_top => return item.surface == index
+        :beside => if item.facing == host.facing { [:left, :right] } else { [] }
+        :facing => if pointing(item.facing, :back) == host.facing { [:front] } else { [] }
+        :around => Side.all.filter(it => pointing(host.facing, it) == pointing(item.facing, :back))
+      }
+
+      item.surface == host.surface and sides.any(it => is_across(room, host, it, item, wish))
+    }
+  }
+}
+
+// Whether there's any way at all to add the wanted objects, with all that they require.
+pub fn can_add(room: Room, catalog: [Object], items: [Item], wanted: [(Text, Rule)]) -> Bool {
+  (name, rule) = wanted.first() else return true
+  object = catalog.first_where(it => it.name == name) else panic("no such object")
+  surface: Size? = match rule {
+    :anchor(_) => none
+    :companion(host, wish) => if wish.relation is :on_top { host } else { items[host].surface }
+  }
+
+  var rest = copy wanted[1..]
+  for wish in object.companions {
+    if wish.is_required {
+      rest.grow_by(wish.count, (wish.object, :companion(items.size, wish)))
+    }
+  }
+
+  for cell in cells(Rect { x: 0, y: 0, width: room.width, depth: room.depth }) {
+    is_held = if surface is some(below) {
+      has(items[below].area, cell)
+    } else {
+      is_free(room, items, cell)
+    }
+
+    if not is_held { continue }
+    for facing in Direction.all {
+      area = if facing is :north | :south {
+        Rect { x: cell.x, y: cell.y, width: object.width, depth: object.depth }
+      } else {
+        Rect { x: cell.x, y: cell.y, width: object.depth, depth: object.width }
+      }
+
+      item = Item { object, area, facing, surface, rule }
+      if not follows_rule(room, items, item) { continue }
+      more = items + [item]
+      if broken_rule(room, more) is none and can_add(room, catalog, more, rest) { return true }
+    }
+  }
+
+  false
+}
