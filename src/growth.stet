@@ -53,6 +53,12 @@ data Step { anchor: Text, taste: Taste }
 fn grow(empty: Layout, catalog: Catalog, steps: [Step], effort: Size, edit rng: Rng) -> Plan {
   var layout = empty, unmet = List<Unmet>()
   for step in steps {
+    // The room has only filled up since another of these failed.
+    if edit unmet.first_where(it => it.object == step.anchor) is some(earlier) {
+      earlier.count += 1
+      continue
+    }
+
     object = catalog.get(step.anchor)
     positions = spots.anchor_positions(layout, object, step.taste, edit rng)
     wish = Wish { object, rule: :anchor(object.spot), count: 1, positions }

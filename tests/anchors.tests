@@ -48,3 +48,8 @@ test "a bad room or an unknown anchor is a failure" {
   expect arrange(room, catalog, ["piano"]) fails CatalogError.unknown("piano")
   expect arrange(Room { ..room, doors: [] }, catalog, []) fails RoomError.no_entrance
 }
+
+test "an anchor that's missing several times is reported once, with a count" {
+  plan = arrange(room, catalog, ["desk", "shelf", "desk", "desk"])
+  expect plan.unmet.map(it => (it.object, it.count)) == [("desk", 3)]
+}

@@ -1,0 +1,37 @@
+// Furnishes a hall that's far larger than a room, and asks for more than it can hold.
+
+import furnish { Companion, Door, Object, Options, Room }
+
+const catalog: List<Object> = [
+  Object {
+    name: "table",
+    width: 6,
+    depth: 4,
+    spot: :in_the_open,
+    companions: [
+      Companion { object: "chair", relation: :around, count: 6, is_required: true },
+      Companion { object: "candle", relation: :on_top, count: 2 },
+    ],
+  },
+  Object { name: "chair", width: 2, depth: 2, access: [:back] },
+  Object { name: "candle", width: 1, depth: 1 },
+]
+
+const hall = Room {
+  width: 100,
+  depth: 100,
+  doors: [Door { wall: :south, offset: 47, width: 6 }],
+  walking_width: 2,
+}
+
+fn main() -> u8 {
+  plan = furnish.arrange(hall, catalog, List.filled(120, Text("table")), Options { attempts: 1 })
+  tables = plan.placements().count(it => it.object == "table")
+  missing = plan.unmet.sum(it => it.count)
+  Console.print("{tables} tables, {plan.placements().size} objects and {missing} missing")
+  if tables >= 70 and tables + missing == 120 and plan.placements().size == 9 * tables {
+    0
+  } else {
+    1
+  }
+}
