@@ -41,7 +41,7 @@ internal type Layout { pub readonly room: Room, pub readonly placements: List<Pl
 
 internal fn Layout.new(room: Room) -> Layout {
   room.validate()
-  walkways = Walkways(floor_of(room, []))
+  walkways = Walkways(floor_of(room), room.solids)
   for index, door in room.doors {
     if not walkways.reaches(room.doorway(door)) { fail RoomError.door_unreachable(index) }
   }
@@ -115,25 +115,23 @@ fn Layout.keeps_clearances(self, new: Placement) -> Bool {
 fn Layout.keeps_walkways(self, new: Placement) -> Bool {
   if new.surface is not none and new.access.is_empty() { return true }
 
-  var floor = floor_of(@room, @placements)
-  if new.surface is none { floor.obstacles.push(new.area) }
-  walkways = Walkways(floor)
+  var obstacles = @room.solids
+  for other in @placements {
+    if other.surface is none { obstacles.push(other.area) }
+  }
+
+  if new.surface is none { obstacles.push(new.area) }
+  walkways = Walkways(floor_of(@room), obstacles)
   new.access.all(edge => walkways.reaches(edge))
     and @room.doors.all(door => walkways.reaches(@room.doorway(door)))
     and @placements.all(other => other.access.all(edge => walkways.reaches(edge)))
 }
 
-fn floor_of(room: Room, placements: [Placement]) -> Floor {
-  var obstacles = room.solids
-  for placement in placements {
-    if placement.surface is none { obstacles.push(placement.area) }
-  }
-
+fn floor_of(room: Room) -> Floor {
   Floor {
     width: room.width,
     depth: room.depth,
     walking_width: room.walking_width,
     entrance: room.doorway(room.doors[0]),
-    obstacles,
   }
 }

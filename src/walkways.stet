@@ -1,46 +1,63 @@
 // Where a person can walk. A person is a square as wide as the walking width, who moves one cell at
 // a time and never diagonally. Their position is the square's north-west cell.
 
+part walking
+
 import ./geometry { Edge, Length, Rect }
 
-// What there is to walk on, and around.
-internal data Floor {
-  width: Length,
-  depth: Length,
-  walking_width: Length,
-  entrance: Edge,
-  obstacles: List<Rect>,
-}
+// The empty floor. Obstacles are given separately, since they come and go.
+internal data Floor { width: Length, depth: Length, walking_width: Length, entrance: Edge }
 
 type Mark = blocked | open | reached
 
 // Has a mark for each position at which a person would be inside the room.
-internal type Walkways { walking_width: Length, rows: List<List<Mark>> }
+internal type Walkways {
+  pub readonly floor: Floor,
+  pub readonly obstacles: List<Rect>,
+  rows: List<List<Mark>>,
+}
+  claim marks_are_true(@floor, @obstacles, @rows)
 
 // Finds every position that can be reached from the entrance.
-internal fn Walkways.new(floor: Floor) -> Walkways {
-  var rows = open_positions(floor), pending = List<(Int, Int)>()
+internal fn Walkways.new(floor: Floor, take obstacles: List<Rect>) -> Walkways {
+  claim result.floor == floor and result.obstacles == old obstacles
+
+  var rows = open_positions(floor, obstacles), pending = List<(Int, Int)>()
   for (x, y) in positions_at(floor.entrance, floor.walking_width) {
+    invariant marks_are_true(floor, obstacles, rows)
+    invariant every (px, py) in pending { is_reachable(floor, obstacles, px, py) }
+
+    proof enter(floor, obstacles, x, y)
     visit(edit rows, edit pending, x, y)
   }
 
   while pending.pop() is some((x, y)) {
-    visit(edit rows, edit pending, x - 1, y)
-    visit(edit rows, edit pending, x + 1, y)
-    visit(edit rows, edit pending, x, y - 1)
-    visit(edit rows, edit pending, x, y + 1)
+    invariant marks_are_true(floor, obstacles, rows)
+    invariant every (px, py) in pending { is_reachable(floor, obstacles, px, py) }
+
+    for (next_x, next_y) in [(x - 1, y), (x + 1, y), (x, y - 1), (x, y + 1)] {
+      invariant marks_are_true(floor, obstacles, rows)
+      invariant every (px, py) in pending { is_reachable(floor, obstacles, px, py) }
+
+      proof step(floor, obstacles, x, y, next_x, next_y)
+      visit(edit rows, edit pending, next_x, next_y)
+    }
   }
 
-  Walkways { walking_width: floor.walking_width, rows }
+  Walkways { floor, obstacles, rows }
 }
 
 // Whether a person can walk from the entrance and stand at the edge.
 internal fn Walkways.reaches(self, edge: Edge) -> Bool {
-  positions_at(edge, @walking_width).any(((x, y)) => has_mark(@rows, x, y, :reached))
+  claim if result { can_reach(@floor, @obstacles, edge) }
+
+  positions_at(edge, @floor.walking_width).any(((x, y)) => has_mark(@rows, x, y, :reached))
 }
 
 // The positions of a person who stands right in front of the edge, and lines up with it.
 fn positions_at(edge: Edge, width: Length) -> List<(Int, Int)> {
+  claim every (x, y) in result { is_standing_at(edge, width, x, y) }
+
   (first, last) = edge.aligned_starts(width)
   var positions = List<(Int, Int)>()
   for start in first..last + 1 {
@@ -51,20 +68,45 @@ fn positions_at(edge: Edge, width: Length) -> List<(Int, Int)> {
   positions
 }
 
-fn open_positions(floor: Floor) -> List<List<Mark>> {
+fn open_positions(floor: Floor, obstacles: [Rect]) -> List<List<Mark>> {
+  claim marks_are_true(floor, obstacles, result)
+
   overhang = floor.walking_width - 1
   column_count = max(floor.width - overhang, 0)
   row_count = max(floor.depth - overhang, 0)
   var rows = List.filled(row_count, List.filled(column_count, Mark.open))
-  for obstacle in floor.obstacles {
-    for y in max(obstacle.y - overhang, 0)..min(obstacle.y + obstacle.depth, row_count) {
-      for x in max(obstacle.x - overhang, 0)..min(obstacle.x + obstacle.width, column_count) {
-        rows[y][x] = :blocked
+  for index, obstacle in obstacles {
+    invariant rows.size == row_count and every row in rows { row.size == column_count }
+    invariant every y, row in rows {
+      every x, mark in row {
+        mark is :blocked or (mark is :open and can_stand(floor, obstacles[..index], x, y))
       }
     }
+
+    block(
+      edit rows,
+      obstacle.x - overhang,
+      obstacle.x + obstacle.width,
+      obstacle.y - overhang,
+      obstacle.y + obstacle.depth,
+    )
   }
 
   rows
+}
+
+// Blocks the positions from (left, top) up to (right, bottom), as far as there are any.
+fn block(edit rows: List<List<Mark>>, left: Int, right: Int, top: Int, bottom: Int) {
+  claim rows.size == (old rows).size
+  claim every y, row in rows {
+    row.size == (old rows)[y].size and every x, mark in row {
+      mark == if left <= x < right and top <= y < bottom { Mark.blocked } else { (old rows)[y][x] }
+    }
+  }
+
+  for y in max(top, 0)..min(bottom, rows.size) {
+    for x in max(left, 0)..min(right, rows[y].size) { rows[y][x] = :blocked }
+  }
 }
 
 fn visit(edit rows: List<List<Mark>>, edit pending: List<(Int, Int)>, x: Int, y: Int) {

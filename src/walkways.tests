@@ -9,7 +9,7 @@ fn walkways_in(drawing: Str, walking_width: Length) -> Walkways {
   }
 
   entrance = Edge { toward: :east, line: 0, start: 0, length: lines.size }
-  Walkways(Floor { width: lines[0].size, depth: lines.size, walking_width, entrance, obstacles })
+  Walkways(Floor { width: lines[0].size, depth: lines.size, walking_width, entrance }, obstacles)
 }
 
 fn can_cross(drawing: Str, walking_width: Length) -> Bool {

@@ -1,0 +1,128 @@
+// What it means to be able to walk somewhere. This is only for proofs, and is never compiled.
+
+part of walkways
+
+// Whether a person at (x, y) is wholly inside the room, and clear of every obstacle.
+spec fn can_stand(floor: Floor, obstacles: [Rect], x: Int, y: Int) -> Bool {
+  size = floor.walking_width
+  0 <= x <= floor.width - size and 0 <= y <= floor.depth - size and every it in obstacles {
+    x + size <= it.x or it.x + it.width <= x or y + size <= it.y or it.y + it.depth <= y
+  }
+}
+
+// Whether a person at (x, y) touches the edge from in front, with all of one of their sides or else
+// along all of the edge.
+spec fn is_standing_at(edge: Edge, size: Int, x: Int, y: Int) -> Bool {
+  (near_side, start) = match edge.toward {
+    :north => (y + size, x)
+    :south => (y, x)
+    :west => (x + size, y)
+    :east => (x, y)
+  }
+
+  shared = min(start + size, edge.start + edge.length) - max(start, edge.start)
+  near_side == edge.line and shared >= min(size, edge.length)
+}
+
+// Whether a person can get from the entrance to (x, y) in at most that many steps.
+spec fn can_walk(floor: Floor, obstacles: [Rect], x: Int, y: Int, steps: Int) -> Bool {
+  if not can_stand(floor, obstacles, x, y) { return false }
+  if is_standing_at(floor.entrance, floor.walking_width, x, y) { return true }
+  if steps <= 0 { return false }
+
+  can_walk(floor, obstacles, x - 1, y, steps - 1)
+    or can_walk(floor, obstacles, x + 1, y, steps - 1)
+    or can_walk(floor, obstacles, x, y - 1, steps - 1)
+    or can_walk(floor, obstacles, x, y + 1, steps - 1)
+}
+
+spec data Steps { count: Int }
+
+spec fn is_reachable(floor: Floor, obstacles: [Rect], x: Int, y: Int) -> Bool {
+  any steps: Steps {
+    steps.count >= 0 and can_walk(floor, obstacles, x, y, steps.count)
+  }
+}
+
+// Whether a person can walk from the entrance and stand at the edge.
+internal spec fn can_reach(floor: Floor, obstacles: [Rect], edge: Edge) -> Bool {
+  any x: Int {
+    any y: Int {
+      is_standing_at(edge, floor.walking_width, x, y) and is_reachable(floor, obstacles, x, y)
+    }
+  }
+}
+
+spec fn marks_are_true(floor: Floor, obstacles: [Rect], rows: [List<Mark>]) -> Bool {
+  every y, row in rows {
+    every x, mark in row {
+      match mark {
+        :blocked => true
+        :open => can_stand(floor, obstacles, x, y)
+        :reached => is_reachable(floor, obstacles, x, y)
+      }
+    }
+  }
+}
+
+proof fn walked(floor: Floor, obstacles: [Rect], x: Int, y: Int, steps: Steps) {
+  claim if steps.count >= 0 and can_walk(floor, obstacles, x, y, steps.count) {
+    is_reachable(floor, obstacles, x, y)
+  }
+}
+
+proof fn enter(floor: Floor, obstacles: [Rect], x: Int, y: Int) {
+  require is_standing_at(floor.entrance, floor.walking_width, x, y)
+  claim if can_stand(floor, obstacles, x, y) { is_reachable(floor, obstacles, x, y) }
+
+  walked(floor, obstacles, x, y, Steps { count: 0 })
+}
+
+proof fn step(floor: Floor, obstacles: [Rect], x: Int, y: Int, next_x: Int, next_y: Int) {
+  require is_reachable(floor, obstacles, x, y), (next_x - x).abs() + (next_y - y).abs() == 1
+  claim if can_stand(floor, obstacles, next_x, next_y) {
+    is_reachable(floor, obstacles, next_x, next_y)
+  }
+
+  prove every steps: Steps {
+    if steps.count >= 0
+        and can_walk(floor, obstacles, x, y, steps.count)
+        and can_stand(floor, obstacles, next_x, next_y) {
+      is_reachable(floor, obstacles, next_x, next_y)
+    }
+  } by {
+    walked(floor, obstacles, next_x, next_y, Steps { count: steps.count + 1 })
+  }
+}
+
+proof fn walk_with_fewer(floor: Floor, more: [Rect], fewer: [Rect], x: Int, y: Int, steps: Int) {
+  require every it in fewer { more.has(it) }
+  claim if can_walk(floor, more, x, y, steps) { can_walk(floor, fewer, x, y, steps) }
+
+  if steps > 0 {
+    walk_with_fewer(floor, more, fewer, x - 1, y, steps - 1)
+    walk_with_fewer(floor, more, fewer, x + 1, y, steps - 1)
+    walk_with_fewer(floor, more, fewer, x, y - 1, steps - 1)
+    walk_with_fewer(floor, more, fewer, x, y + 1, steps - 1)
+  }
+}
+
+// Taking obstacles away cuts nothing off.
+internal proof fn reach_with_fewer(floor: Floor, more: [Rect], fewer: [Rect]) {
+  require every it in fewer { more.has(it) }
+  claim every edge: Edge {
+    if can_reach(floor, more, edge) { can_reach(floor, fewer, edge) }
+  }
+
+  prove every x: Int {
+    every y: Int {
+      if is_reachable(floor, more, x, y) { is_reachable(floor, fewer, x, y) }
+    }
+  } by {
+    prove every steps: Steps {
+      if can_walk(floor, more, x, y, steps.count) { can_walk(floor, fewer, x, y, steps.count) }
+    } by {
+      walk_with_fewer(floor, more, fewer, x, y, steps.count)
+    }
+  }
+}
