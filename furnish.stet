@@ -46,5 +46,7 @@ pub fn arrange(
   anchors: [Text],
   options: Options = Options {},
 ) -> Plan fails RoomError | CatalogError {
+  claim if succeeds { result.room() == room }
+
   growth.arrange(room, catalog, anchors, options)
 }

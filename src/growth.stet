@@ -25,6 +25,8 @@ const roomy_attempts = 8
 
 pub fn arrange(room: Room, objects: [Object], anchors: [Text], options: Options) -> Plan
     fails RoomError | CatalogError {
+  claim if succeeds { result.room() == room }
+
   empty = Layout(room)
   catalog = Catalog(objects)
   for name in anchors { catalog.expect_name(name) }
@@ -33,6 +35,8 @@ pub fn arrange(room: Room, objects: [Object], anchors: [Text], options: Options)
   var steps = anchors.map(name => Step { anchor: name, taste: :roomy })
   var best = grow(empty, catalog, steps, options.effort, edit rng)
   for attempt in 1..options.attempts {
+    invariant best.room() == room
+
     if best.unmet.is_empty() { break }
 
     rng.shuffle(edit steps)
@@ -51,6 +55,8 @@ data Step { anchor: Text, taste: Taste }
 
 // One attempt. It places the anchors' groups, and then the optional companions' groups.
 fn grow(empty: Layout, catalog: Catalog, steps: [Step], effort: Size, edit rng: Rng) -> Plan {
+  claim result.room() == empty.room
+
   var layout = empty, unmet = List<Unmet>()
   for step in steps {
     // The room has only filled up since another of these failed.

@@ -1,10 +1,12 @@
 // A room and what stands in it. `Layout.place` is the only way in, so whatever the search proposes,
 // it can't make objects overlap or block a door or a walkway.
 
+part promises
+
 import ./catalogs { Companion, Object, Spot }
 import ./geometry { Direction, Distance, Edge, Rect, Side }
-import ./rooms { Room, RoomError }
-import ./walkways { Floor, Walkways }
+import ./rooms { Door, Room, RoomError }
+import ./walkways { Floor, Walkways, can_reach, reach_with_fewer }
 
 // Why an object is wanted. A companion's case holds its host's position among the placements.
 pub type Rule = anchor(Spot) | companion(Size, Companion)
@@ -38,8 +40,14 @@ pub table Refusal | explanation: Str {
 }
 
 internal type Layout { pub readonly room: Room, pub readonly placements: List<Placement> }
+  claim has_no_overlaps(@placements)
+  claim is_all_supported(@room, @placements)
+  claim doors_can_open(@room, @placements)
+  claim is_all_reachable(@room, @placements)
 
 internal fn Layout.new(room: Room) -> Layout {
+  claim if succeeds { result.room == room }
+
   room.validate()
   walkways = Walkways(floor_of(room), room.solids)
   for index, door in room.doors {
@@ -51,6 +59,9 @@ internal fn Layout.new(room: Room) -> Layout {
 
 // Adds the object, or else changes nothing and says why.
 internal fn Layout.place(edit self, object: Object, position: Position, rule: Rule) -> Refusal? {
+  claim @room == old @room
+  claim if result is not none { @placements == old @placements }
+
   Position { area, facing, surface } = position
   if not @is_on_surface(area, surface) { return :no_space }
   if @is_taken(area, surface) { return :overlaps }
@@ -68,7 +79,11 @@ internal fn Layout.place(edit self, object: Object, position: Position, rule: Ru
 }
 
 // Withdraws all but the first few placements.
-internal fn Layout.keep_first(edit self, count: Size) { @placements.truncate(count) }
+internal fn Layout.keep_first(edit self, count: Size) {
+  spec before = obstacles_in(@room, @placements)
+  @placements.truncate(count)
+  proof reach_with_fewer(floor_of(@room), before, obstacles_in(@room, @placements))
+}
 
 fn Layout.is_on_surface(self, area: Rect, surface: Size?) -> Bool {
   if surface is some(below) {
@@ -113,14 +128,19 @@ fn Layout.keeps_clearances(self, new: Placement) -> Bool {
 
 // Whether every door and access side could be reached, if the new object were added.
 fn Layout.keeps_walkways(self, new: Placement) -> Bool {
+  claim if result { is_all_reachable(@room, @placements + [new]) }
+
   if new.surface is not none and new.access.is_empty() { return true }
 
   var obstacles = @room.solids
-  for other in @placements {
+  for index, other in @placements {
+    invariant obstacles == obstacles_in(@room, @placements[..index])
+
     if other.surface is none { obstacles.push(other.area) }
   }
 
   if new.surface is none { obstacles.push(new.area) }
+  prove obstacles == obstacles_in(@room, @placements + [new])
   walkways = Walkways(floor_of(@room), obstacles)
   new.access.all(edge => walkways.reaches(edge))
     and @room.doors.all(door => walkways.reaches(@room.doorway(door)))
@@ -128,6 +148,9 @@ fn Layout.keeps_walkways(self, new: Placement) -> Bool {
 }
 
 fn floor_of(room: Room) -> Floor {
+  require room.doors.size > 0
+  claim never panics
+
   Floor {
     width: room.width,
     depth: room.depth,

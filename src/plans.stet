@@ -26,7 +26,12 @@ internal fn Plan.new(take layout: Layout, take unmet: List<Unmet>) -> Plan {
 pub fn Plan.room(self) -> read Room { @layout.room }
 
 // These are in the order in which they were placed, so a host comes before its companions.
-pub fn Plan.placements(self) -> [Placement] { @layout.placements }
+pub fn Plan.placements(self) -> [Placement] {
+  claim layouts.has_no_overlaps(result) and layouts.is_all_supported(@room(), result)
+  claim layouts.doors_can_open(@room(), result) and layouts.is_all_reachable(@room(), result)
+
+  @layout.placements
+}
 
 // Draws the room from above, with north at the top and two characters for each cell. A placement
 // has the letter that `explain` gives it, and an arrow at its front. # is a wall, = is a window and
