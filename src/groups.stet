@@ -6,7 +6,7 @@
 
 import random { Rng }
 import ./catalogs { Catalog, Companion, Object }
-import ./layouts { Layout, Position, Refusal, Rule }
+import ./layouts { Layout, Placement, Position, Refusal, Rule }
 import ./plans { Unmet }
 import ./relations
 
@@ -72,6 +72,26 @@ internal fn grant(
     refusal: nearest.refusal,
     gave_up: not waiting.is_empty(),
   }
+}
+
+// Whether every placement has exactly the companions that it requires.
+internal fn are_whole(catalog: Catalog, placements: [Placement]) -> Bool {
+  var owed = Map<Rule, Int>()
+  for host, placement in placements {
+    for companion in catalog.get(placement.object).companions {
+      if companion.is_required {
+        owed.get_or_insert(:companion(host, companion), 0) += companion.count
+      }
+    }
+  }
+
+  for placement in placements {
+    if placement.rule is :companion(_, companion) and companion.is_required {
+      owed.get_or_insert(placement.rule, 0) -= 1
+    }
+  }
+
+  owed.all((_, count) => count == 0)
 }
 
 // How many setbacks a position may have before the next one gets its turn. It runs 16, 32, 16, 64,

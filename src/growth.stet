@@ -2,7 +2,7 @@
 
 import random { Rng }
 import ./catalogs { Catalog, CatalogError, Object }
-import ./groups { Wish, grant }
+import ./groups { Wish, are_whole, grant }
 import ./layouts { Layout }
 import ./plans { Plan, Unmet }
 import ./rooms { Room, RoomError }
@@ -56,6 +56,7 @@ data Step { anchor: Text, taste: Taste }
 // One attempt. It places the anchors' groups, and then the optional companions' groups.
 fn grow(empty: Layout, catalog: Catalog, steps: [Step], effort: Size, edit rng: Rng) -> Plan {
   claim result.room() == empty.room
+  claim are_whole(catalog, result.placements())
 
   var layout = empty, unmet = List<Unmet>()
   for step in steps {
@@ -83,6 +84,7 @@ fn grow(empty: Layout, catalog: Catalog, steps: [Step], effort: Size, edit rng: 
     host += 1
   }
 
+  if not are_whole(catalog, layout.placements) { panic("a group lacks a required member") }
   Plan(layout, unmet)
 }
 
