@@ -49,6 +49,8 @@ internal fn Layout.new(room: Room) -> Layout {
   claim if succeeds { result.room == room }
 
   room.validate()
+  if room.walking_width > min(room.width, room.depth) { fail RoomError.door_unreachable(0) }
+
   walkways = Walkways(floor_of(room), room.solids)
   for index, door in room.doors {
     if not walkways.reaches(room.doorway(door)) { fail RoomError.door_unreachable(index) }

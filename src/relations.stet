@@ -18,8 +18,11 @@ internal fn companion_positions(
   host = Position { area: placement.area, facing: placement.facing, surface: placement.surface }
   object = catalog.get(companion.object)
 
-  // Any wider gap would be outside the room.
-  widest = min(companion.gap + companion.slack, max(layout.room.width, layout.room.depth))
+  // Nothing longer than the room can be in it, and listing its positions could take forever.
+  longest = max(layout.room.width, layout.room.depth)
+  if max(object.width, object.depth) > longest { return [] }
+
+  widest = min(companion.gap + companion.slack, longest)
   gaps = Gaps { narrowest: companion.gap, widest }
   var ranked = match companion.relation {
     :beside => beside(host, object, gaps)
