@@ -32,14 +32,22 @@ pub fn arrange(room: Room, objects: [Object], anchors: [Text], options: Options)
   for name in anchors { catalog.expect_name(name) }
 
   var rng = random.new(options.seed)
-  var steps = anchors.map(name => Step { anchor: name, taste: :roomy })
-  var best = grow(empty, catalog, steps, options.effort, edit rng)
+  in_order = anchors.map(name => Step { anchor: name, taste: :roomy })
+  var best = grow(empty, catalog, in_order, options.effort, edit rng)
   for attempt in 1..options.attempts {
     invariant best.room() == room
 
     if best.unmet.is_empty() { break }
 
-    rng.shuffle(edit steps)
+    // Every other attempt is for the most wanted anchor that's missing, so later ones stay behind
+    // it.
+    var steps = copy in_order
+    if attempt % 2 == 1 and has_anchors(best, anchors).find(false) is some(missing) {
+      rng.shuffle(edit steps[..missing + 1])
+    } else {
+      rng.shuffle(edit steps)
+    }
+
     if attempt >= roomy_attempts {
       for edit step in steps { step.taste = Taste.all[rng.below(Taste.all.size)] }
     }
@@ -91,6 +99,10 @@ fn grow(empty: Layout, catalog: Catalog, steps: [Step], effort: Size, edit rng: 
 // Which of the anchors a plan has, and then how many objects. So an earlier anchor outweighs all
 // later ones, and any anchor outweighs all companions.
 fn merit(plan: Plan, anchors: [Text]) -> (List<Bool>, Int) {
+  (has_anchors(plan, anchors), plan.placements().size)
+}
+
+fn has_anchors(plan: Plan, anchors: [Text]) -> List<Bool> {
   var counts = Map<Text, Int>(), has_anchor = List<Bool>()
   for placement in plan.placements() {
     if placement.rule is :anchor(_) { counts.increment(placement.object) }
@@ -102,5 +114,5 @@ fn merit(plan: Plan, anchors: [Text]) -> (List<Bool>, Int) {
     count -= 1
   }
 
-  (has_anchor, plan.placements().size)
+  has_anchor
 }
