@@ -153,6 +153,11 @@ fn floor_of(room: Room) -> Floor {
   require room.doors.size > 0
   claim never panics
 
+  // The code and its promises both call this, so a slip here would otherwise go unnoticed.
+  claim result.width == room.width and result.depth == room.depth
+  claim result.walking_width == room.walking_width
+    and result.entrance == room.doorway(room.doors[0])
+
   Floor {
     width: room.width,
     depth: room.depth,
