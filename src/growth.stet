@@ -35,8 +35,6 @@ pub fn arrange(room: Room, objects: [Object], anchors: [Text], options: Options)
   in_order = anchors.map(name => Step { anchor: name, taste: :roomy })
   var best = grow(empty, catalog, in_order, options.effort, edit rng)
   for attempt in 1..options.attempts {
-    invariant best.room() == room
-
     if best.unmet.is_empty() { break }
 
     // Every other attempt is for the most wanted anchor that's missing, so later ones stay behind

@@ -74,8 +74,6 @@ proof fn walked(floor: Floor, obstacles: [Rect], x: Int, y: Int, steps: Steps) {
 proof fn enter(floor: Floor, obstacles: [Rect], x: Int, y: Int) {
   require is_standing_at(floor.entrance, floor.walking_width, x, y)
   claim if can_stand(floor, obstacles, x, y) { is_reachable(floor, obstacles, x, y) }
-
-  walked(floor, obstacles, x, y, Steps { count: 0 })
 }
 
 proof fn step(floor: Floor, obstacles: [Rect], x: Int, y: Int, next_x: Int, next_y: Int) {

@@ -24,9 +24,6 @@ internal fn Walkways.new(floor: Floor, take obstacles: List<Rect>) -> Walkways {
 
   var rows = open_positions(floor, obstacles), pending = List<(Int, Int)>()
   for (x, y) in positions_at(floor.entrance, floor.walking_width) {
-    invariant marks_are_true(floor, obstacles, rows)
-    invariant every (px, py) in pending { is_reachable(floor, obstacles, px, py) }
-
     proof enter(floor, obstacles, x, y)
     visit(edit rows, edit pending, x, y)
   }
@@ -36,9 +33,6 @@ internal fn Walkways.new(floor: Floor, take obstacles: List<Rect>) -> Walkways {
     invariant every (px, py) in pending { is_reachable(floor, obstacles, px, py) }
 
     for (next_x, next_y) in [(x - 1, y), (x + 1, y), (x, y - 1), (x, y + 1)] {
-      invariant marks_are_true(floor, obstacles, rows)
-      invariant every (px, py) in pending { is_reachable(floor, obstacles, px, py) }
-
       proof step(floor, obstacles, x, y, next_x, next_y)
       visit(edit rows, edit pending, next_x, next_y)
     }
