@@ -14,3 +14,26 @@
 4. An object is never there without all of its required companions.
 5. Each object really stands as the rule that's given for it says.
 6. Every wish is either met or reported, and is only said not to fit if it doesn't.
+
+## Other rules that a user would notice
+- A person is a square as wide as the walking width, and never moves diagonally. They may cross a
+  door's swing, and pass through a door that's narrower than they are.
+- A door that opens inward keeps a square clear, as deep as the door is wide. Any other door keeps
+  one row of cells clear.
+- A room is rejected if one of its doors can't open or be reached even when it's empty.
+- An object on top of another is used from the floor, at the edge of the lowest object and in line
+  with it. Other things on that top don't get in its way.
+- Any object can carry others, on its whole footprint. Heights aren't modeled: a tall object only
+  stays out of the row of cells in front of a window.
+- Clearances may overlap each other, and a door's swing.
+- A companion that's beside, facing or around its host is on the host's surface, and the shorter of
+  their two sides doesn't stick out past the longer. Furniture may stand in the gap, but a solid
+  may not.
+- An object's spot binds it whenever it's on the floor, even as a companion.
+- An optional companion is withdrawn with its own required companions, and its host stays. The
+  wishes of an object that's absent aren't reported.
+- A catalog is rejected if an object requires itself or is stacked on itself, even through others.
+  Any other cycle grows until there's no space.
+- The best plan has the earliest anchors, and then the most objects. It needn't have placed its
+  anchors in the order given.
+- Sizes and gaps go up to 1,000,000,000 cells, so that their products fit in an Int.
