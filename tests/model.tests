@@ -1,7 +1,9 @@
 // The rules of NOTES.md, worked out slowly and cell by cell. It uses the package's types, and none
 // of its functions, so that a mistake there isn't repeated here.
 
-import furnish { Companion, Direction, Door, Object, Rect, Room, Rule, Side, Spot, Window }
+import furnish {
+  CatalogError, Companion, Direction, Door, Object, Rect, Room, RoomError, Rule, Side, Spot, Window,
+}
 
 pub data Item { object: Object, area: Rect, facing: Direction, surface: Size?, rule: Rule }
 
@@ -76,6 +78,11 @@ fn inside_window(room: Room, window: Window) -> List<Cell> {
   inside(room, window.wall, window.offset, window.width, window.inset)
 }
 
+fn swept_by(room: Room, door: Door) -> List<Cell> {
+  depth = if door.opens_inward { door.width } else { 1 }
+  inside_door(room, door).flat_map(cell => List.filled_by(depth, i => step(cell, door.wall, -i)))
+}
+
 // Whether an area's side that points `toward` takes up all of a row of cells, or lies all within
 // it.
 fn lines_up(area: Rect, toward: Direction, row: [Cell]) -> Bool {
@@ -135,10 +142,7 @@ pub fn broken_rule(room: Room, items: [Item]) -> Str? {
   }
 
   for door in room.doors {
-    for depth in 0..if door.opens_inward { door.width } else { 1 } {
-      swept = inside_door(room, door).map(it => step(it, door.wall, -depth))
-      if not swept.all(it => is_free(room, items, it)) { return "a door is blocked" }
-    }
+    if not swept_by(room, door).all(it => is_free(room, items, it)) { return "a door is blocked" }
   }
 
   reached = walk(room, items)
@@ -267,4 +271,76 @@ pub fn can_add(room: Room, catalog: [Object], items: [Item], wanted: [(Text, Rul
   }
 
   false
+}
+
+// Whether an opening has floor in front of it, and none behind.
+pub fn is_in_wall(room: Room, opening: Window) -> Bool {
+  inside_window(room, opening)
+    .all(it => is_floor(room, it) and not is_floor(room, step(it, opening.wall)))
+}
+
+// Everything that's wrong with a room.
+pub fn room_faults(room: Room) -> List<RoomError> {
+  if room.doors.is_empty() { return [:no_entrance] }
+
+  var faults = List<RoomError>()
+  bare = Room { ..room, solids: [] }
+  for index, solid in room.solids {
+    if cells(solid).is_empty() or not cells(solid).all(it => is_floor(bare, it)) {
+      faults.push(:solid_outside_room(index))
+    }
+  }
+
+  reached = walk(room, [])
+  for index, door in room.doors {
+    opening = Window { wall: door.wall, offset: door.offset, width: door.width, inset: door.inset }
+    if not is_in_wall(room, opening) {
+      faults.push(:door_off_wall(index))
+    } else if not swept_by(room, door).all(it => is_floor(room, it)) {
+      faults.push(:door_cannot_open(index))
+    } else if not reached.any(it => lines_up(it, door.wall, inside_door(room, door))) {
+      faults.push(:door_unreachable(index))
+    }
+  }
+
+  for index, window in room.windows {
+    if not is_in_wall(room, window) { faults.push(:window_off_wall(index)) }
+  }
+
+  faults
+}
+
+// Whether an object invites itself, even through others, by companions of some kind.
+pub fn invites_itself(catalog: [Object], name: Str, is_followed: fn(Companion) -> Bool) -> Bool {
+  var invited = List<Text>()
+  for _ in catalog {
+    for host in catalog {
+      if host.name != name and not invited.has(host.name) { continue }
+      for wish in host.companions {
+        if wish.count > 0 and is_followed(wish) { invited.push_unique(wish.object) }
+      }
+    }
+  }
+
+  invited.has(name)
+}
+
+// Everything that's wrong with a catalog, and the anchors that are wanted from it.
+pub fn catalog_faults(catalog: [Object], anchors: [Text]) -> List<CatalogError> {
+  names = catalog.map(it => it.name)
+  wanted = anchors + catalog.flat_map(object => object.companions.map(it => it.object))
+  var faults = List<CatalogError>()
+  for name in wanted {
+    if not names.has(name) { faults.push(:unknown(name)) }
+  }
+
+  for name in names {
+    if names.count(it => it == name) > 1 { faults.push(:duplicate(name)) }
+    if invites_itself(catalog, name, it => it.is_required) { faults.push(:requires_itself(name)) }
+    if invites_itself(catalog, name, it => it.relation is :on_top) {
+      faults.push(:stacks_forever(name))
+    }
+  }
+
+  faults
 }

@@ -1,0 +1,129 @@
+// Draws random rooms and catalogs. The model says which are valid, and never the package, so one
+// that's wrongly rejected fails the test that drew it.
+
+import furnish {
+  Companion, Direction, Door, Object, Options, Plan, Rect, Relation, Room, Side, Spot, Window,
+  arrange,
+}
+import random { Rng }
+import ./model { Item, catalog_faults, is_in_wall, room_faults }
+
+pub const names: List<Text> = ["a", "b", "c", "d", "e"]
+
+pub fn pick<T: Copy>(edit rng: Rng, choices: [T]) -> T { choices[rng.below(choices.size)] }
+
+// A stretch of an outer wall or of a solid's face, which may stick out or be hidden.
+fn any_opening(edit rng: Rng, room: Room) -> Window {
+  wall = pick(edit rng, Direction.all)
+  width = rng.between(1, 3)
+  runs_east = wall is :north | :south
+  if room.solids.is_empty() or rng.chance(0.6) {
+    offset = rng.below(if runs_east { room.width } else { room.depth })
+    return Window { wall, offset, width, inset: pick(edit rng, [0, 0, 0, 1, 2]) }
+  }
+
+  solid = pick(edit rng, room.solids)
+  inset = match wall {
+    :north => solid.y + solid.depth
+    :south => room.depth - solid.y
+    :west => solid.x + solid.width
+    :east => room.width - solid.x
+  }
+
+  Window { wall, offset: (if runs_east { solid.x } else { solid.y }) + rng.below(2), width, inset }
+}
+
+// Most openings have to be in a wall, or few rooms that had several would be valid.
+fn likely_opening(edit rng: Rng, room: Room) -> Window {
+  loop {
+    opening = any_opening(edit rng, room)
+    if is_in_wall(room, opening) or rng.chance(0.05) { return opening }
+  }
+}
+
+// A room that may or may not be valid.
+pub fn any_room(edit rng: Rng, largest: Int) -> Room {
+  width = rng.between(3, largest)
+  depth = rng.between(3, largest)
+  var room = Room { width, depth, doors: [], walking_width: pick(edit rng, [1, 1, 2, 2, 3]) }
+  for _ in 0..rng.below(4) {
+    (x, y) = (rng.below(width), rng.below(depth))
+    room.solids.push(Rect { x, y, width: rng.between(1, 3), depth: rng.between(1, 3) })
+  }
+
+  for _ in 0..pick(edit rng, [0, 1, 1, 1, 1, 2, 2, 2, 3, 3, 4]) {
+    Window { wall, offset, width: door_width, inset } = likely_opening(edit rng, room)
+    room.doors.push(Door { wall, offset, width: door_width, opens_inward: rng.chance(0.7), inset })
+  }
+
+  for _ in 0..rng.below(4) { room.windows.push(likely_opening(edit rng, room)) }
+
+  room
+}
+
+pub fn valid_room(edit rng: Rng, largest: Int) -> Room {
+  loop {
+    room = any_room(edit rng, largest)
+    if room_faults(room).is_empty() { return room }
+  }
+}
+
+// A catalog that may have any kind of cycle. Later objects tend to be smaller, and to be the ones
+// that are invited, so that some fit on top.
+pub fn any_catalog(edit rng: Rng) -> List<Object> {
+  var catalog = List<Object>()
+  for index, name in names {
+    largest = 3 - index / 2
+    var object = Object {
+      name,
+      width: rng.between(1, largest),
+      depth: rng.between(1, largest),
+      clearance: pick(edit rng, [0, 0, 1, 2]),
+      spot: if rng.chance(0.5) { :anywhere } else { pick(edit rng, Spot.all) },
+      is_tall: rng.chance(0.3),
+    }
+
+    for _ in 0..rng.below(3) { object.access.push(pick(edit rng, Side.all)) }
+    for _ in 0..rng.below(3) {
+      first = if rng.chance(0.5) { index } else { 0 }
+      object.companions.push(Companion {
+        object: pick(edit rng, names[first..]),
+        relation: pick(edit rng, Relation.all),
+        count: pick(edit rng, [0, 1, 1, 1, 2]),
+        is_required: rng.chance(0.4),
+        gap: pick(edit rng, [0, 0, 1]),
+        slack: pick(edit rng, [0, 0, 2]),
+      })
+    }
+
+    catalog.push(object)
+  }
+
+  catalog
+}
+
+fn valid_catalog(edit rng: Rng) -> List<Object> {
+  loop {
+    catalog = any_catalog(edit rng)
+    if catalog_faults(catalog, []).is_empty() { return catalog }
+  }
+}
+
+pub data Case { room: Room, catalog: List<Object>, anchors: List<Text>, plan: Plan }
+
+pub fn random_case(seed: Int, largest: Int, effort: Size) -> Case {
+  var rng = random.new(seed)
+  room = valid_room(edit rng, largest)
+  catalog = valid_catalog(edit rng)
+  anchors = List.filled_by(rng.between(1, 4), _ => pick(edit rng, names[..3]))
+  options = Options { seed, effort, attempts: pick(edit rng, [1, 1, 2, 10]) }
+  Case { room, catalog, anchors, plan: arrange(room, catalog, anchors, options) }
+}
+
+pub fn Case.items(self) -> List<Item> {
+  @plan.placements().map(it => {
+    object =
+      @catalog.first_where(each_object => each_object.name == it.object) else panic("unknown")
+    Item { object, area: it.area, facing: it.facing, surface: it.surface, rule: it.rule }
+  })
+}
