@@ -144,7 +144,7 @@ fn Search.grow(
       if @try_member(edit layout, choice.wish, next) { choice.chosen.push(choice.next) }
       choice.next += 1
     } else {
-      @note_miss(layout, choice.wish, :no_space)
+      @note_dead_end(layout, choice)
       @setbacks += 1
       layout.keep_first(layout.placements.size - 1)
       if not undo_last(edit choices) { return :impossible }
@@ -166,6 +166,23 @@ fn Search.note_miss(edit self, layout: Layout, wish: Wish, refusal: Refusal) {
   placed = layout.placements.size - @start
   if (placed, Int(refusal)) > (@nearest.placed, Int(@nearest.refusal)) {
     @nearest = Miss { object: wish.object.name, placed, refusal }
+  }
+}
+
+// Notes that a member has no position left to try. Before that's put down to a lack of space, it
+// looks at the positions that earlier members of the same wish passed over.
+fn Search.note_dead_end(edit self, layout: Layout, choice: Choice) {
+  wish = choice.wish
+  @note_miss(layout, wish, :no_space)
+  if @nearest.refusal is not :no_space or @nearest.placed > layout.placements.size - @start {
+    return
+  }
+
+  for index, position in wish.positions[..choice.chosen.last() else 0] {
+    if choice.chosen.has(index) { continue }
+    if layout.refusal(wish.object, position, wish.rule) is some(refusal) {
+      @note_miss(layout, wish, refusal)
+    }
   }
 }
 

@@ -64,19 +64,24 @@ internal fn Layout.place(edit self, object: Object, position: Position, rule: Ru
   claim @room == old @room
   claim if result is not none { @placements == old @placements }
 
-  Position { area, facing, surface } = position
+  if @refusal(object, position, rule) is some(refusal) { return refusal }
+
+  @placements.push(@placement_of(object, position, rule))
+  none
+}
+
+// Why the object can't be added, if it can't.
+internal fn Layout.refusal(self, object: Object, position: Position, rule: Rule) -> Refusal? {
+  Position { area, surface, .. } = position
   if not @is_on_surface(area, surface) { return :no_space }
   if @is_taken(area, surface) { return :overlaps }
   if @room.doors.any(door => @room.swing(door).overlaps(area)) { return :blocks_door }
   if object.is_tall and @is_at_window(area) { return :blocks_window }
 
-  access = @access_edges(object, position)
-  clearance = object.clearance
-  placement = Placement { object: object.name, area, facing, surface, access, clearance, rule }
+  placement = @placement_of(object, position, rule)
   if not @keeps_clearances(placement) { return :lacks_clearance }
   if not @keeps_walkways(placement) { return :cuts_walkway }
 
-  @placements.push(placement)
   none
 }
 
@@ -85,6 +90,20 @@ internal fn Layout.keep_first(edit self, count: Size) {
   spec before = obstacles_in(@room, @placements)
   @placements.truncate(count)
   proof reach_with_fewer(floor_of(@room), before, obstacles_in(@room, @placements))
+}
+
+fn Layout.placement_of(self, object: Object, position: Position, rule: Rule) -> Placement {
+  Position { area, facing, surface } = position
+  access = @access_edges(object, position)
+  Placement {
+    object: object.name,
+    area,
+    facing,
+    surface,
+    access,
+    clearance: object.clearance,
+    rule,
+  }
 }
 
 fn Layout.is_on_surface(self, area: Rect, surface: Size?) -> Bool {

@@ -85,10 +85,10 @@ pub fn any_catalog(edit rng: Rng) -> List<Object> {
 
     for _ in 0..rng.below(3) { object.access.push(pick(edit rng, Side.all)) }
     for _ in 0..rng.below(3) {
-      first = if rng.chance(0.5) { index } else { 0 }
+      first = pick(edit rng, [0, index, min(index + 1, names.size - 1)])
       object.companions.push(Companion {
         object: pick(edit rng, names[first..]),
-        relation: pick(edit rng, Relation.all),
+        relation: if rng.chance(0.2) { :on_top } else { pick(edit rng, Relation.all) },
         count: pick(edit rng, [0, 1, 1, 1, 2]),
         is_required: rng.chance(0.4),
         gap: pick(edit rng, [0, 0, 1]),
@@ -97,6 +97,16 @@ pub fn any_catalog(edit rng: Rng) -> List<Object> {
     }
 
     catalog.push(object)
+  }
+
+  // Chance alone seldom closes a ring that's allowed.
+  ring_size = pick(edit rng, [0, 0, 0, 0, 0, 2, 3, 4])
+  for index in 0..ring_size {
+    next = names[(index + 1) % ring_size]
+    catalog[index].companions.push(Companion {
+      object: next,
+      relation: pick(edit rng, Relation.all),
+    })
   }
 
   catalog

@@ -2,7 +2,7 @@
 
 import furnish { Rule }
 import ./draws { names, random_case }
-import ./model { broken_rule, can_add, follows_rule, invites_itself }
+import ./model { broken_rule, follows_rule, invites_itself, is_access_of }
 
 test "a plan keeps every rule, and accounts for every wish" (seed: Int) {
   case = random_case(seed, 12, each(0, 200))
@@ -33,12 +33,12 @@ test "a plan keeps every rule, and accounts for every wish" (seed: Int) {
   }
 }
 
-test "a wish that's said not to fit can't be added in any way" (seed: Int) {
-  set_time_limit(120s)
-  case = random_case(seed, 6, 200)
-  for wish in case.plan.unmet {
-    expect wish.gave_up
-      or not can_add(case.room, case.catalog, case.items(), [(wish.object, wish.rule)])
+test "a placement gives its object's clearance, and where each access side is used" (seed: Int) {
+  case = random_case(seed, 12, 200)
+  items = case.items()
+  for index, placement in case.plan.placements() {
+    expect placement.clearance == items[index].object.clearance
+    expect is_access_of(items, items[index], placement.access)
   }
 }
 
@@ -47,6 +47,11 @@ test "the random cases include the rarer kinds of room and catalog" {
   expect cases.count(it => it.room.doors.size >= 3) >= 10
   expect cases.count(it => it.room.doors.any(door => door.inset > 0)) >= 10
   expect cases.count(it => it.room.windows.any(window => window.inset > 0)) >= 10
+
+  // Something is used from two surfaces down.
+  expect cases.any(case => case.plan.placements().any(it => {
+    it.access.size > 0 and it.surface is some(below) and case.items()[below].surface is not none
+  }))
 
   // Something that's placed invites itself, but only through other objects.
   expect cases.count(case => case.items().any(item => {

@@ -1,4 +1,4 @@
-import furnish { Companion, Door, Object, Options, Plan, Relation, Room, arrange }
+import furnish { Companion, Door, Object, Options, Plan, Relation, Room, Window, arrange }
 
 const room = Room {
   width: 10,
@@ -42,6 +42,19 @@ test "an optional companion's group is withdrawn without its host" {
   plan = arrange(room, catalog, ["bed"])
   expect names(plan) == ["bed"]
   expect plan.unmet.map(it => (it.object, it.misfit, it.refusal)) == [("stand", "lamp", :overlaps)]
+}
+
+test "the second of two members is refused for what's in its way" (seed: Int) {
+  // The bed can only stand under the window, and then the door swings where one stand has to.
+  bedroom = Room {
+    ..room,
+    doors: [Door { wall: :north, offset: 0, width: 3 }],
+    windows: [Window { wall: :north, offset: 3, width: 4 }],
+  }
+
+  bed = Object { ..block("bed", 4, 2, [needs("stand", :beside, 2)]), spot: :under_window }
+  plan = arrange(bedroom, [bed, block("stand", 2, 2)], ["bed"], Options { seed })
+  expect plan.unmet.map(it => (it.misfit, it.refusal)) == [("stand", :blocks_door)]
 }
 
 test "an anchor leaves its favorite position for a required companion" (seed: Int) {

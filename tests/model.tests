@@ -2,7 +2,8 @@
 // of its functions, so that a mistake there isn't repeated here.
 
 import furnish {
-  CatalogError, Companion, Direction, Door, Object, Rect, Room, RoomError, Rule, Side, Spot, Window,
+  CatalogError, Companion, Direction, Door, Edge, Object, Rect, Refusal, Room, RoomError, Rule,
+  Side, Spot, Window,
 }
 
 pub data Item { object: Object, area: Rect, facing: Direction, surface: Size?, rule: Rule }
@@ -120,55 +121,75 @@ fn used_from(items: [Item], item: Item, toward: Direction) -> List<Cell> {
   })
 }
 
-// Names a rule about sharing the room that the items break, if there is one.
-pub fn broken_rule(room: Room, items: [Item]) -> Str? {
+// Whether the edges look out on just the cells from which each of the item's access sides is used.
+pub fn is_access_of(items: [Item], item: Item, edges: [Edge]) -> Bool {
+  needed = item.object.access.map(side => {
+    toward = pointing(item.facing, side)
+    (toward, used_from(items, item, toward))
+  })
+
+  needed == edges.map(edge => (edge.toward, in_front_of(edge)))
+}
+
+fn in_front_of(edge: Edge) -> List<Cell> {
+  List.filled_by(edge.length, i => match edge.toward {
+    :north => Cell { x: edge.start + i, y: edge.line - 1 }
+    :south => Cell { x: edge.start + i, y: edge.line }
+    :west => Cell { x: edge.line - 1, y: edge.start + i }
+    :east => Cell { x: edge.line, y: edge.start + i }
+  })
+}
+
+// The first rule about sharing the room that the items break, in the order of Refusal's cases.
+pub fn broken_rule(room: Room, items: [Item]) -> Refusal? {
+  if not items.all(item => cells(item.area).all(it => is_held(room, items, item.surface, it))) {
+    return :no_space
+  }
+
   for index, item in items {
     for cell in cells(item.area) {
-      is_held = if item.surface is some(below) {
-        has(items[below].area, cell)
-      } else {
-        is_floor(room, cell)
-      }
-
-      if not is_held { return "an object hangs over its surface" }
       if items[..index].any(it => it.surface == item.surface and has(it.area, cell)) {
-        return "two objects overlap"
-      }
-
-      if item.object.is_tall and room.windows.any(it => inside_window(room, it).has(cell)) {
-        return "a window is blocked"
+        return :overlaps
       }
     }
   }
 
   for door in room.doors {
-    if not swept_by(room, door).all(it => is_free(room, items, it)) { return "a door is blocked" }
+    if not swept_by(room, door).all(it => is_free(room, items, it)) { return :blocks_door }
   }
 
-  reached = walk(room, items)
-  for door in room.doors {
-    if not reached.any(it => lines_up(it, door.wall, inside_door(room, door))) {
-      return "a door is cut off"
+  for window in room.windows {
+    for cell in inside_window(room, window) {
+      if items.any(it => it.object.is_tall and has(it.area, cell)) { return :blocks_window }
     }
   }
 
+  // Each row of cells that a person has to get to, with the way that they look when they're there.
+  var goals = room.doors.map(door => (inside_door(room, door), door.wall))
   for item in items {
     for side in item.object.access {
       toward = pointing(item.facing, side)
       row = used_from(items, item, toward)
-      if not reached.any(it => lines_up(it, pointing(toward, :back), row)) {
-        return "an access side is cut off"
-      }
-
       for depth in 0..item.object.clearance {
         if not row.all(it => is_free(room, items, step(it, toward, depth))) {
-          return "clearance is missing"
+          return :lacks_clearance
         }
       }
+
+      goals.push((row, pointing(toward, :back)))
     }
   }
 
+  reached = walk(room, items)
+  for (row, toward) in goals {
+    if not reached.any(it => lines_up(it, toward, row)) { return :cuts_walkway }
+  }
+
   none
+}
+
+fn is_held(room: Room, items: [Item], surface: Size?, cell: Cell) -> Bool {
+  if surface is some(below) { has(items[below].area, cell) } else { is_floor(room, cell) }
 }
 
 fn is_at_wall(room: Room, item: Item, side: Side) -> Bool {
@@ -232,30 +253,15 @@ pub fn follows_rule(room: Room, items: [Item], item: Item) -> Bool {
   }
 }
 
-// Whether there's any way at all to add the wanted objects, with all that they require.
-pub fn can_add(room: Room, catalog: [Object], items: [Item], wanted: [(Text, Rule)]) -> Bool {
-  (name, rule) = wanted.first() else return true
-  object = catalog.first_where(it => it.name == name) else panic("no such object")
+// Every way for the object to stand wholly on its surface as the rule says, whatever's in the way.
+fn stances(room: Room, items: [Item], object: Object, rule: Rule) -> List<Item> {
   surface: Size? = match rule {
     :anchor(_) => none
     :companion(host, wish) => if wish.relation is :on_top { host } else { items[host].surface }
   }
 
-  var rest = copy wanted[1..]
-  for wish in object.companions {
-    if wish.is_required {
-      rest.grow_by(wish.count, (wish.object, :companion(items.size, wish)))
-    }
-  }
-
+  var found = List<Item>()
   for cell in cells(Rect { x: 0, y: 0, width: room.width, depth: room.depth }) {
-    is_held = if surface is some(below) {
-      has(items[below].area, cell)
-    } else {
-      is_free(room, items, cell)
-    }
-
-    if not is_held { continue }
     for facing in Direction.all {
       area = if facing is :north | :south {
         Rect { x: cell.x, y: cell.y, width: object.width, depth: object.depth }
@@ -264,13 +270,60 @@ pub fn can_add(room: Room, catalog: [Object], items: [Item], wanted: [(Text, Rul
       }
 
       item = Item { object, area, facing, surface, rule }
-      if not follows_rule(room, items, item) { continue }
-      more = items + [item]
-      if broken_rule(room, more) is none and can_add(room, catalog, more, rest) { return true }
+      if cells(area).all(it => is_held(room, items, surface, it))
+          and follows_rule(room, items, item) {
+        found.push(item)
+      }
     }
   }
 
-  false
+  found
+}
+
+// A member that's refused, when `placed` others of its group are in place.
+pub data Miss { placed: Int, refusal: Refusal, object: Text }
+
+// What came of trying to add a group.
+pub data Trial { fits: Bool = false, misses: List<Miss> = [] }
+
+// Tries every way to add the wanted objects with all that they require, until enough is known.
+pub fn Trial.add(
+  edit self,
+  room: Room,
+  catalog: [Object],
+  items: [Item],
+  wanted: [(Text, Rule)],
+  is_enough: fn(Trial) -> Bool,
+  placed: Int = 0,
+) {
+  (name, rule) = wanted.first() else {
+    @fits = true
+    return
+  }
+
+  object = catalog.first_where(it => it.name == name) else panic("no such object")
+  var rest = copy wanted[1..]
+  for wish in object.companions {
+    if wish.is_required {
+      rest.grow_by(wish.count, (wish.object, :companion(items.size, wish)))
+    }
+  }
+
+  // There's no space if it has nowhere to stand, but where others of the same wish already do.
+  ways = stances(room, items, object, rule)
+  if ways.all(it => items.has(it)) {
+    @misses.push_unique(Miss { placed, refusal: :no_space, object: name })
+  }
+
+  for item in ways {
+    if is_enough(self) { return }
+    more = items + [item]
+    if broken_rule(room, more) is some(refusal) {
+      @misses.push_unique(Miss { placed, refusal, object: name })
+    } else {
+      @add(room, catalog, more, rest, is_enough, placed + 1)
+    }
+  }
 }
 
 // Whether an opening has floor in front of it, and none behind.

@@ -1,0 +1,102 @@
+// What a plan says about the wishes that it didn't meet, as judged by the model.
+
+import furnish { Options, Refusal, Rule, Unmet }
+import ./draws { Case, random_case }
+import ./model { Miss, Trial }
+
+const endless_effort = 1 << 56
+
+// Tries the wish again, with just the first few of the plan's placements.
+fn retry(case: Case, wish: Unmet, count: Size, is_enough: fn(Trial) -> Bool) -> Trial {
+  var trial = Trial {}
+  trial.add(case.room, case.catalog, case.items()[..count], [(wish.object, wish.rule)], is_enough)
+  trial
+}
+
+fn can_add(case: Case, wish: Unmet) -> Bool {
+  retry(case, wish, case.plan.placements().size, it => it.fits).fits
+}
+
+// Anchors have their turn first, and then each host's optional companions. A required companion
+// has none of its own.
+fn turn(rule: Rule) -> Int? {
+  :companion(host, companion) = rule else return -1
+  if companion.is_required { none } else { host }
+}
+
+// How many placements there may have been during the wish's turn.
+fn moments(case: Case, wish: Unmet) -> List<Int> {
+  own = turn(wish.rule) else panic("a required companion is never reported by itself")
+  turns = case.plan.placements().map(it => turn(it.rule))
+  var counts = List<Int>()
+  for count in own + 1..=turns.size {
+    is_between_groups = count == turns.size or turns[count] is not none
+    if is_between_groups
+        and turns[..count].filter_map(it => it).all(it => it <= own)
+        and turns[count..].filter_map(it => it).all(it => it >= own) {
+      counts.push(count)
+    }
+  }
+
+  counts
+}
+
+fn is_reported(wish: Unmet, miss: Miss?) -> Bool {
+  miss?.object == wish.misfit and miss?.refusal == wish.refusal
+}
+
+fn shows(trial: Trial, wish: Unmet) -> Bool { trial.misses.any(it => is_reported(wish, it)) }
+
+// Whether the object's group has two members that only differ in which is placed first.
+fn has_twins(case: Case, name: Str) -> Bool {
+  object = case.catalog.first_where(it => it.name == name) else panic("unknown")
+  object.companions.any(it => {
+    it.is_required and (it.count > 1 or (it.count == 1 and has_twins(case, it.object)))
+  })
+}
+
+test "a wish that's said not to fit can't be added in any way" (seed: Int) {
+  set_time_limit(120s)
+  case = random_case(seed, 6, each(0, 5, 200))
+  for wish in case.plan.unmet { expect wish.gave_up or not can_add(case, wish) }
+}
+
+test "a search with effort to spare never gives up" (seed: Int) {
+  set_time_limit(120s)
+  case = random_case(seed, 6, endless_effort)
+  for wish in case.plan.unmet { expect not wish.gave_up and not can_add(case, wish) }
+}
+
+test "the default effort is enough for small rooms, which meet every kind of refusal" {
+  unmet = List.filled_by(1_000, seed => random_case(seed, 6, Options {}.effort).plan.unmet).join([])
+  expect not unmet.any(it => it.gave_up)
+  for refusal in Refusal.all {
+    expect unmet.any(it => it.refusal == refusal and it.misfit == it.object)
+    expect unmet.any(it => it.refusal == refusal and it.misfit != it.object)
+  }
+}
+
+test "an unmet wish's misfit really meets its refusal" (seed: Int) {
+  set_time_limit(120s)
+  case = random_case(seed, 6, each(0, 200))
+  for wish in case.plan.unmet {
+    expect moments(case, wish)
+      .any(count => shows(retry(case, wish, count, it => shows(it, wish)), wish))
+  }
+}
+
+// The model tries twins in both orders, and a wish that's partly met was tried as the room filled
+// up, so in those it may come closer than the search had to.
+test "an unmet wish reports the try that came closest" (seed: Int) {
+  set_time_limit(120s)
+  case = random_case(seed, 6, endless_effort)
+  for wish in case.plan.unmet {
+    is_partly_met =
+      wish.rule is :companion(_, _) and case.plan.placements().any(it => it.rule == wish.rule)
+    if is_partly_met or has_twins(case, wish.object) { continue }
+    expect moments(case, wish).any(count => {
+      trial = retry(case, wish, count, it => it.fits)
+      not trial.fits and is_reported(wish, trial.misses.max_by(it => (it.placed, Int(it.refusal))))
+    })
+  }
+}
