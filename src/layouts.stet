@@ -6,7 +6,7 @@ part promises
 import ./catalogs { Companion, Object, Spot }
 import ./geometry { Direction, Distance, Edge, Rect, Side }
 import ./rooms { Door, Room, RoomError }
-import ./walkways { Floor, Walkways, can_reach, reach_with_fewer }
+import ./walkways { Floor, Walkways, can_reach, is_standing_at, reach_with_fewer }
 
 // Why an object is wanted. A companion's case holds its host's position among the placements.
 pub type Rule = anchor(Spot) | companion(Size, Companion)
@@ -89,7 +89,7 @@ internal fn Layout.refusal(self, object: Object, position: Position, rule: Rule)
 internal fn Layout.keep_first(edit self, count: Size) {
   spec before = obstacles_in(@room, @placements)
   @placements.truncate(count)
-  proof reach_with_fewer(floor_of(@room), before, obstacles_in(@room, @placements))
+  proof reach_with_fewer(floor_in(@room), before, obstacles_in(@room, @placements))
 }
 
 fn Layout.placement_of(self, object: Object, position: Position, rule: Rule) -> Placement {
@@ -171,11 +171,7 @@ fn Layout.keeps_walkways(self, new: Placement) -> Bool {
 fn floor_of(room: Room) -> Floor {
   require room.doors.size > 0
   claim never panics
-
-  // The code and its promises both call this, so a slip here would otherwise go unnoticed.
-  claim result.width == room.width and result.depth == room.depth
-  claim result.walking_width == room.walking_width
-    and result.entrance == room.doorway(room.doors[0])
+  claim result == floor_in(room)
 
   Floor {
     width: room.width,

@@ -1,4 +1,5 @@
-// What every layout promises. This is only for proofs, and is never compiled.
+// What every layout promises. This is only for proofs, and is never compiled. It calls none of the
+// package's code, so that a slip there can't change what's promised.
 
 part of layouts
 
@@ -68,12 +69,49 @@ spec fn is_swept(room: Room, door: Door, x: Int, y: Int) -> Bool {
 
 // A person can walk from the entrance to every door and every access side.
 internal spec fn is_all_reachable(room: Room, placements: [Placement]) -> Bool {
+  if room.doors.is_empty() { return false }
+
+  floor = floor_in(room)
   obstacles = obstacles_in(room, placements)
-  room.doors.size > 0
-    and (every door in room.doors { can_reach(floor_of(room), obstacles, room.doorway(door)) })
+  (every door in room.doors { can_reach(floor, obstacles, threshold(room, door)) })
     and every it in placements {
-      every edge in it.access { can_reach(floor_of(room), obstacles, edge) }
+      every edge in it.access { can_reach(floor, obstacles, edge) }
     }
+}
+
+spec fn floor_in(room: Room) -> Floor {
+  require room.doors.size > 0
+
+  Room { width, depth, walking_width, .. } = room
+  Floor { width, depth, walking_width, entrance: threshold(room, room.doors[0]) }
+}
+
+// Where a door is, looking into the room.
+spec fn threshold(room: Room, door: Door) -> Edge {
+  // One who's a cell wide stands at it just when they're in the first row of the door's swing.
+  claim every x: Int {
+    every y: Int {
+      is_standing_at(result, 1, x, y) == is_swept(room, Door { ..door, opens_inward: false }, x, y)
+    }
+  }
+
+  line = match door.wall {
+    :north | :west => door.inset
+    :south => room.depth - door.inset
+    :east => room.width - door.inset
+  }
+
+  Edge { toward: pointing(door.wall, :back), line, start: door.offset, length: door.width }
+}
+
+// The way that a side points, for something that faces the given way.
+spec fn pointing(facing: Direction, side: Side) -> Direction {
+  match (facing, side) {
+    (:north, :front) | (:east, :left) | (:south, :back) | (:west, :right) => :north
+    (:east, :front) | (:south, :left) | (:west, :back) | (:north, :right) => :east
+    (:south, :front) | (:west, :left) | (:north, :back) | (:east, :right) => :south
+    (:west, :front) | (:north, :left) | (:east, :back) | (:south, :right) => :west
+  }
 }
 
 spec fn obstacles_in(room: Room, placements: [Placement]) -> [Rect] {

@@ -12,7 +12,7 @@ spec fn can_stand(floor: Floor, obstacles: [Rect], x: Int, y: Int) -> Bool {
 
 // Whether a person at (x, y) touches the edge from in front, with all of one of their sides or else
 // along all of the edge.
-spec fn is_standing_at(edge: Edge, size: Int, x: Int, y: Int) -> Bool {
+internal spec fn is_standing_at(edge: Edge, size: Int, x: Int, y: Int) -> Bool {
   (near_side, start) = match edge.toward {
     :north => (y + size, x)
     :south => (y, x)
