@@ -47,6 +47,7 @@ pub fn arrange(
   options: Options = Options {},
 ) -> Plan fails RoomError | CatalogError {
   claim if succeeds { result.room() == room }
+  claim if succeeds { layouts.is_all_as_listed(catalog, result.placements()) }
 
   growth.arrange(room, catalog, anchors, options)
 }

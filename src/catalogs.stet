@@ -65,13 +65,28 @@ CatalogError is Shown {
   }
 }
 
+// The object that a name means, in the list that the caller gave.
+internal spec fn named(objects: [Object], name: Str) -> Object? {
+  objects.first_where(it => it.name == name)
+}
+
 // Objects whose companions are all among them.
 internal type Catalog { objects: Map<Text, Object> }
 
+// Whether each name means what it does in the list.
+internal spec fn Catalog.is_from(self, objects: [Object]) -> Bool {
+  every name, object in @objects { object.name == name and named(objects, name) == object }
+}
+
 // Other cycles, such as a chair that invites a chair beside it, end when the surface is full.
 internal fn Catalog.new(objects: [Object]) -> Catalog {
+  claim if succeeds { result.is_from(objects) }
+
   var catalog = Catalog { objects: Map() }
-  for object in objects {
+  for index, object in objects {
+    invariant catalog.is_from(objects)
+    invariant every it in objects[..index] { catalog.objects.has(it.name) }
+
     if catalog.objects.has(object.name) { fail CatalogError.duplicate(object.name) }
     catalog.objects[object.name] = object
   }

@@ -5,13 +5,18 @@
 // needn't be tried again, and the order in which a group's members are added doesn't matter.
 
 import random { Rng }
-import ./catalogs { Catalog, Companion, Object }
-import ./layouts { Layout, Placement, Position, Refusal, Rule }
+import ./catalogs { Catalog, Companion, Object, named }
+import ./layouts { Layout, Placement, Position, Refusal, Rule, has_footprint }
 import ./plans { Unmet }
 import ./relations
 
 // `count` of an object, wanted by a rule, at any of the positions. The best position is first.
 internal data Wish { object: read Object, rule: Rule, count: Size, positions: List<Position> }
+
+// Whether the layout may be asked to place the object at any of the positions.
+internal spec fn Wish.suits(self, objects: [Object]) -> Bool {
+  named(objects, @object.name) == @object and every it in @positions { has_footprint(@object, it) }
+}
 
 internal fn Wish.of_companion(
   layout: Layout,
@@ -21,6 +26,8 @@ internal fn Wish.of_companion(
   edit rng: Rng,
 ) -> Wish {
   from catalog
+  proved require catalog.is_from(layout.objects)
+  claim result.suits(layout.objects)
 
   Wish {
     object: catalog.get(companion.object),
@@ -39,6 +46,9 @@ internal fn grant(
   effort: Size,
   edit rng: Rng,
 ) -> Unmet? {
+  proved require catalog.is_from(layout.objects) and wish.suits(layout.objects)
+  claim layout.room == old layout.room and layout.objects == old layout.objects
+
   var waiting = Deque.of(wish.positions), left = wish.count
   var effort_left: Int = effort, turn = 1, nearest = Miss { object: wish.object.name }
   while left > 0 and effort_left >= 0 and waiting.pop_front() is some(position) {
@@ -125,10 +135,16 @@ fn Search.grow(
   position: Position,
   edit rng: Rng,
 ) -> Outcome {
+  proved require catalog.is_from(layout.objects) and wish.suits(layout.objects)
+  proved require wish.positions.has(position)
+  claim layout.room == old layout.room and layout.objects == old layout.objects
+
   if not @try_member(edit layout, wish, position) { return :impossible }
 
   var choices = List<Choice>()
   while @setbacks <= @allowance {
+    invariant every it in choices { it.wish.suits(layout.objects) }
+
     if choices.last() is not some(last) or last.chosen.size == last.wish.count {
       from = choices.last().map(it => Slot { ..it.slot, entry: it.slot.entry + 1 })
         else Slot { host: @start, entry: 0 }
@@ -156,6 +172,8 @@ fn Search.grow(
 }
 
 fn Search.try_member(edit self, edit layout: Layout, wish: Wish, position: Position) -> Bool {
+  proved require wish.suits(layout.objects) and wish.positions.has(position)
+
   refusal = layout.place(wish.object, position, wish.rule) else return true
   if refusal is :cuts_walkway { @setbacks += 1 }
   @note_miss(layout, wish, refusal)

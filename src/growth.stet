@@ -25,9 +25,9 @@ const roomy_attempts = 8
 
 pub fn arrange(room: Room, objects: [Object], anchors: [Text], options: Options) -> Plan
     fails RoomError | CatalogError {
-  claim if succeeds { result.room() == room }
+  claim if succeeds { result.room() == room and result.objects() == objects }
 
-  empty = Layout(room)
+  empty = Layout(room, objects)
   catalog = Catalog(objects)
   for name in anchors { catalog.expect_name(name) }
 
@@ -61,7 +61,8 @@ data Step { anchor: Text, taste: Taste }
 
 // One attempt. It places the anchors' groups, and then the optional companions' groups.
 fn grow(empty: Layout, catalog: Catalog, steps: [Step], effort: Size, edit rng: Rng) -> Plan {
-  claim result.room() == empty.room
+  proved require catalog.is_from(empty.objects)
+  claim result.room() == empty.room and result.objects() == empty.objects
   claim are_whole(catalog, result.placements())
 
   var layout = empty, unmet = List<Unmet>()

@@ -3,7 +3,7 @@
 
 part promises
 
-import ./catalogs { Companion, Object, Spot }
+import ./catalogs { Companion, Object, Spot, named }
 import ./geometry { Direction, Distance, Edge, Rect, Side }
 import ./rooms { Door, Room, RoomError }
 import ./walkways { Floor, Walkways, can_reach, is_standing_at, reach_with_fewer }
@@ -39,14 +39,20 @@ pub table Refusal | explanation: Str {
   cuts_walkway    | "an access side or a door would be cut off from the entrance"
 }
 
-internal type Layout { pub readonly room: Room, pub readonly placements: List<Placement> }
+internal type Layout {
+  pub readonly room: Room,
+  // The caller's catalog.
+  pub readonly objects: ProofOnly<List<Object>>,
+  pub readonly placements: List<Placement>,
+}
+  claim is_all_as_listed(@objects, @placements)
   claim has_no_overlaps(@placements)
   claim is_all_supported(@room, @placements)
   claim doors_can_open(@room, @placements)
   claim is_all_reachable(@room, @placements)
 
-internal fn Layout.new(room: Room) -> Layout {
-  claim if succeeds { result.room == room }
+internal fn Layout.new(room: Room, objects: [Object]) -> Layout {
+  claim if succeeds { result.room == room and result.objects == objects }
 
   room.validate()
   if room.walking_width > min(room.width, room.depth) { fail RoomError.door_unreachable(0) }
@@ -56,12 +62,13 @@ internal fn Layout.new(room: Room) -> Layout {
     if not walkways.reaches(room.doorway(door)) { fail RoomError.door_unreachable(index) }
   }
 
-  Layout { room, placements: [] }
+  Layout { room, objects: proof_only(objects), placements: [] }
 }
 
 // Adds the object, or else changes nothing and says why.
 internal fn Layout.place(edit self, object: Object, position: Position, rule: Rule) -> Refusal? {
-  claim @room == old @room
+  proved require named(@objects, object.name) == object and has_footprint(object, position)
+  claim @room == old @room and @objects == old @objects
   claim if result is not none { @placements == old @placements }
 
   if @refusal(object, position, rule) is some(refusal) { return refusal }
@@ -123,8 +130,13 @@ fn Layout.is_at_window(self, area: Rect) -> Bool {
 }
 
 fn Layout.access_edges(self, object: Object, position: Position) -> List<Edge> {
+  claim is_access_of(object, position, base_of(@placements, position), result)
+
   var base = position.area, surface = position.surface
   while surface is some(below) {
+    invariant base_of(@placements, Position { ..position, area: base, surface })
+      == base_of(@placements, position)
+
     base = @placements[below].area
     surface = @placements[below].surface
   }

@@ -20,7 +20,7 @@ fn Layout.put(edit self, object: Object, x: Int, y: Int, on: Size? = none) -> Re
 }
 
 test "objects share cells only on different surfaces, and don't hang over" {
-  var layout = Layout(hall)
+  var layout = Layout(hall, [])
   expect layout.put(crate, 9, 2) == :no_space
   expect layout.put(crate, 8, 2) is none
   expect layout.put(vase, 8, 2) == :overlaps
@@ -32,14 +32,14 @@ test "objects share cells only on different surfaces, and don't hang over" {
 }
 
 test "nothing stands in a door's swing, and nothing tall at a window" {
-  var layout = Layout(hall)
+  var layout = Layout(hall, [])
   expect layout.put(vase, 1, 1) == :blocks_door
   expect layout.put(Object { ..crate, is_tall: true }, 5, 0) == :blocks_window
   expect layout.put(crate, 5, 0) is none
 }
 
 test "an object can't narrow the way to another, until that one is withdrawn" {
-  var layout = Layout(hall)
+  var layout = Layout(hall, [])
   expect layout.put(crate, 4, 2) is none
   expect layout.put(chest, 8, 0) is none
   expect layout.put(vase, 4, 0) == :cuts_walkway
@@ -51,17 +51,17 @@ test "an object can't narrow the way to another, until that one is withdrawn" {
 
 test "every door stays reachable" {
   room = Room { ..hall, doors: hall.doors + [Door { wall: :east, offset: 0, width: 2 }] }
-  var layout = Layout(room)
+  var layout = Layout(room, [])
   expect layout.put(crate, 4, 1) == :cuts_walkway
 
   pillar = Rect { x: 4, y: 1, width: 2, depth: 2 }
-  expect Layout(Room { ..room, solids: [pillar] }) fails RoomError.door_unreachable(1)
-  expect Layout(Room { ..hall, walking_width: 5 }) fails RoomError.door_unreachable(0)
+  expect Layout(Room { ..room, solids: [pillar] }, []) fails RoomError.door_unreachable(1)
+  expect Layout(Room { ..hall, walking_width: 5 }, []) fails RoomError.door_unreachable(0)
 }
 
 test "clearance is kept, whichever object comes first" {
   dresser = Object { ..chest, clearance: 3 }
-  var layout = Layout(hall)
+  var layout = Layout(hall, [])
   expect layout.put(dresser, 2, 2) == :lacks_clearance
   expect layout.put(dresser, 8, 2) is none
   expect layout.put(vase, 5, 3) == :lacks_clearance
@@ -73,7 +73,7 @@ test "clearance is kept, whichever object comes first" {
 
 test "an object on top is used from the floor in front of it" {
   radio = Object { ..vase, access: [:front] }
-  var layout = Layout(hall)
+  var layout = Layout(hall, [])
   expect layout.put(crate, 8, 2) is none
   expect layout.put(vase, 7, 3) is none
   expect layout.put(radio, 9, 3, on: 0) == :cuts_walkway

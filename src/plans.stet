@@ -1,5 +1,6 @@
 // A furnished room, and the wishes that couldn't be met.
 
+import ./catalogs { Object }
 import ./layouts { Layout, Placement, Refusal, Rule }
 import ./pictures
 import ./rooms { Room }
@@ -24,6 +25,9 @@ internal fn Plan.new(take layout: Layout, take unmet: List<Unmet>) -> Plan {
 }
 
 pub fn Plan.room(self) -> read Room { @layout.room }
+
+// The catalog that it was furnished from.
+internal spec fn Plan.objects(self) -> [Object] { @layout.objects }
 
 // These are in the order in which they were placed, so a host comes before its companions.
 pub fn Plan.placements(self) -> [Placement] {

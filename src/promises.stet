@@ -7,6 +7,57 @@ spec fn covers(area: Rect, x: Int, y: Int) -> Bool {
   area.x <= x < area.x + area.width and area.y <= y < area.y + area.depth
 }
 
+spec fn position_of(it: Placement) -> Position {
+  Position { area: it.area, facing: it.facing, surface: it.surface }
+}
+
+// Each placement is of an object in the catalog, and has its footprint, clearance and access sides.
+pub spec fn is_all_as_listed(objects: [Object], placements: [Placement]) -> Bool {
+  every i, it in placements { is_as_listed(objects, placements[..i], it) }
+}
+
+spec fn is_as_listed(objects: [Object], earlier: [Placement], it: Placement) -> Bool {
+  position = position_of(it)
+  named(objects, it.object) is some(object)
+    and has_footprint(object, position)
+    and it.clearance == object.clearance
+    and is_access_of(object, position, base_of(earlier, position), it.access)
+}
+
+internal spec fn has_footprint(object: Object, position: Position) -> Bool {
+  area = position.area
+  match position.facing {
+    :north | :south => area.width == object.width and area.depth == object.depth
+    :east | :west => area.depth == object.width and area.width == object.depth
+  }
+}
+
+// The area of the lowest object in a stack.
+spec fn base_of(earlier: [Placement], position: Position) -> Rect {
+  decreases earlier.size
+
+  if position.surface is some(below) and below < earlier.size {
+    base_of(earlier[..below], position_of(earlier[below]))
+  } else {
+    position.area
+  }
+}
+
+// There's an edge for each access side. It spans that side, at the rim of the stack's base.
+spec fn is_access_of(object: Object, position: Position, base: Rect, edges: [Edge]) -> Bool {
+  area = position.area
+  edges.size == object.access.size and every i, edge in edges {
+    edge.toward == pointing(position.facing, object.access[i]) and match edge.toward {
+      :north => edge.line == base.y and edge.start == area.x and edge.length == area.width
+      :south =>
+        edge.line == base.y + base.depth and edge.start == area.x and edge.length == area.width
+      :west => edge.line == base.x and edge.start == area.y and edge.length == area.depth
+      :east =>
+        edge.line == base.x + base.width and edge.start == area.y and edge.length == area.depth
+    }
+  }
+}
+
 // No cell is covered by two objects that stand on the same surface.
 internal spec fn has_no_overlaps(placements: [Placement]) -> Bool {
   every i, a in placements {

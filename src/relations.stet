@@ -3,7 +3,7 @@
 import random { Rng }
 import ./catalogs { Catalog, Companion, Object }
 import ./geometry { Direction, Edge, Rect, Side }
-import ./layouts { Layout, Position }
+import ./layouts { Layout, Position, has_footprint }
 import ./spots
 
 // Every position in the companion's relation to the host, with the neatest first.
@@ -14,6 +14,8 @@ internal fn companion_positions(
   companion: Companion,
   edit rng: Rng,
 ) -> List<Position> {
+  claim every it in result { has_footprint(catalog.get(companion.object), it) }
+
   placement = layout.placements[host_index]
   host = Position { area: placement.area, facing: placement.facing, surface: placement.surface }
   object = catalog.get(companion.object)
@@ -32,7 +34,7 @@ internal fn companion_positions(
   }
 
   if companion.relation is not :on_top and host.surface is none {
-    ranked.retain(((_, position)) => {
+    ranked = ranked.filter(((_, position)) => {
       spots.is_spot(layout.room, position, object.spot)
         and not is_walled_off(layout, host.area, position.area)
     })
@@ -45,6 +47,8 @@ data Gaps { narrowest: Int, widest: Int }
 
 // It's neatest when the two backs are in line.
 fn beside(host: Position, object: Object, gaps: Gaps) -> List<(Int, Position)> {
+  claim every (_, it) in result { has_footprint(object, it) }
+
   var ranked = List<(Int, Position)>()
   for side in [Side.left, :right] {
     for (extra_gap, area) in lined_up(host.edge(side), object.depth, object.width, gaps) {
@@ -65,6 +69,8 @@ fn turned_toward(
   gaps: Gaps,
   count: Size,
 ) -> List<(Int, Position)> {
+  claim every (_, it) in result { has_footprint(object, it) }
+
   edges = sides.map(side => host.edge(side))
   shares = share_out(count, edges)
   var ranked = List<(Int, Position)>()
@@ -81,6 +87,8 @@ fn turned_toward(
 // It's neatest when all that's on top makes an even row down the middle, and faces as the host
 // does.
 fn on_top(host: Position, host_index: Size, object: Object, count: Int) -> List<(Int, Position)> {
+  claim every (_, it) in result { has_footprint(object, it) }
+
   top = host.area
   var ranked = List<(Int, Position)>()
   for facing in Direction.all {
@@ -109,6 +117,11 @@ fn count_on_top(host: Object) -> Int {
 // Every area of the given size that lines up with the edge across one of the gaps. With each is how
 // much wider its gap is than the narrowest.
 fn lined_up(edge: Edge, length: Int, depth: Int, gaps: Gaps) -> List<(Int, Rect)> {
+  claim every (_, area) in result {
+    (area.width, area.depth)
+      == if edge.toward is :north | :south { (length, depth) } else { (depth, length) }
+  }
+
   (first, last) = edge.aligned_starts(length)
   var areas = List<(Int, Rect)>()
   for gap in gaps.narrowest..=gaps.widest {

@@ -3,7 +3,7 @@
 import random { Rng }
 import ./catalogs { Object, Spot }
 import ./geometry { Direction, Edge, Rect, Side }
-import ./layouts { Layout, Position }
+import ./layouts { Layout, Position, has_footprint }
 import ./rooms { Room }
 
 // Whether the position is on the floor, and is that kind of spot.
@@ -49,6 +49,8 @@ internal fn anchor_positions(
   taste: Taste,
   edit rng: Rng,
 ) -> List<Position> {
+  claim every it in result { has_footprint(object, it) }
+
   room = layout.room
   neighbors = layout.placements.filter_map(it => if it.surface is none { it.area } else { none })
     + room.doors.map(door => room.swing(door))
@@ -97,6 +99,10 @@ fn roominess(room: Room, neighbors: [Rect], walls: [Rect], position: Position, s
 
 // Sorts positions by their costs, and leaves ties to chance.
 internal fn best_first(take ranked: List<(Int, Position)>, edit rng: Rng) -> List<Position> {
+  claim every it in result {
+    any (_, position) in old ranked { position == it }
+  }
+
   rng.shuffle(edit ranked)
   ranked.sort_by_int(((rank, _)) => rank)
   ranked.map(((_, position)) => position)

@@ -12,7 +12,12 @@ const ell = Room {
 
 fn positions(room: Room, spot: Spot, seed: Int = 0, taste: Taste = :roomy) -> List<Position> {
   var rng = random.new(seed)
-  anchor_positions(Layout(room), Object { name: "desk", width: 3, depth: 2, spot }, taste, edit rng)
+  anchor_positions(
+    Layout(room, []),
+    Object { name: "desk", width: 3, depth: 2, spot },
+    taste,
+    edit rng,
+  )
 }
 
 fn facing_south(x: Int, y: Int) -> Position {
