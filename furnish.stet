@@ -5,6 +5,7 @@ pub module
 
 import ./src/catalogs
 import ./src/geometry
+import ./src/groups
 import ./src/growth
 import ./src/layouts
 import ./src/plans
@@ -48,6 +49,8 @@ pub fn arrange(
 ) -> Plan fails RoomError | CatalogError {
   claim if succeeds { result.room() == room }
   claim if succeeds { layouts.is_all_as_listed(catalog, result.placements()) }
+  claim if succeeds { layouts.is_all_invited(catalog, result.placements()) }
+  claim if succeeds { groups.are_groups_whole(catalog, result.placements()) }
 
   growth.arrange(room, catalog, anchors, options)
 }

@@ -4,9 +4,13 @@
 // It relies on this: adding an object never makes room for another. So a position that has failed
 // needn't be tried again, and the order in which a group's members are added doesn't matter.
 
+part wholeness
+
 import random { Rng }
 import ./catalogs { Catalog, Companion, Object, named }
-import ./layouts { Layout, Placement, Position, Refusal, Rule, has_footprint }
+import ./layouts {
+  Layout, Placement, Position, Refusal, Rule, has_footprint, is_invited, is_one_more, wishes_of,
+}
 import ./plans { Unmet }
 import ./relations
 
@@ -14,8 +18,10 @@ import ./relations
 internal data Wish { object: read Object, rule: Rule, count: Size, positions: List<Position> }
 
 // Whether the layout may be asked to place the object at any of the positions.
-internal spec fn Wish.suits(self, objects: [Object]) -> Bool {
-  named(objects, @object.name) == @object and every it in @positions { has_footprint(@object, it) }
+internal spec fn Wish.suits(self, objects: [Object], placements: [Placement]) -> Bool {
+  named(objects, @object.name) == @object
+    and is_invited(objects, placements, @object.name, @rule)
+    and every it in @positions { has_footprint(@object, it) }
 }
 
 internal fn Wish.of_companion(
@@ -27,7 +33,9 @@ internal fn Wish.of_companion(
 ) -> Wish {
   from catalog
   proved require catalog.is_from(layout.objects)
-  claim result.suits(layout.objects)
+  proved require wishes_of(layout.objects, layout.placements, host).has(companion)
+  claim result.suits(layout.objects, layout.placements)
+  claim result.rule == :companion(host, companion) and result.count == companion.count
 
   Wish {
     object: catalog.get(companion.object),
@@ -46,12 +54,19 @@ internal fn grant(
   effort: Size,
   edit rng: Rng,
 ) -> Unmet? {
-  proved require catalog.is_from(layout.objects) and wish.suits(layout.objects)
+  proved require catalog.is_from(layout.objects) and wish.suits(layout.objects, layout.placements)
+  proved require are_groups_whole(layout.objects, layout.placements) and not is_required(wish.rule)
   claim layout.room == old layout.room and layout.objects == old layout.objects
+  claim (old layout.placements).is_prefix_of(layout.placements)
+  claim are_groups_whole(layout.objects, layout.placements)
 
   var waiting = Deque.of(wish.positions), left = wish.count
   var effort_left: Int = effort, turn = 1, nearest = Miss { object: wish.object.name }
   while left > 0 and effort_left >= 0 and waiting.pop_front() is some(position) {
+    invariant (old layout.placements).is_prefix_of(layout.placements)
+    invariant are_groups_whole(layout.objects, layout.placements)
+    invariant every it in waiting { wish.positions.has(it) }
+
     var search = Search {
       start: layout.placements.size,
       allowance: min(allowance_for(turn), effort_left),
@@ -84,26 +99,6 @@ internal fn grant(
   }
 }
 
-// Whether every placement has exactly the companions that it requires.
-internal fn are_whole(catalog: Catalog, placements: [Placement]) -> Bool {
-  var owed = Map<Rule, Int>()
-  for host, placement in placements {
-    for companion in catalog.get(placement.object).companions {
-      if companion.is_required {
-        owed.get_or_insert(:companion(host, companion), 0) += companion.count
-      }
-    }
-  }
-
-  for placement in placements {
-    if placement.rule is :companion(_, companion) and companion.is_required {
-      owed.get_or_insert(placement.rule, 0) -= 1
-    }
-  }
-
-  owed.all((_, count) => count == 0)
-}
-
 // How many setbacks a position may have before the next one gets its turn. It runs 16, 32, 16, 64,
 // 16 and so on, so a hopeless position can't use up all the effort, and a hard one still gets
 // enough.
@@ -123,8 +118,9 @@ type Search { start: Size, allowance: Int, setbacks: Int = 0, nearest: Miss }
 data Slot { host: Size, entry: Size }
 
 // The positions that have been chosen for a required companion, and the next to try. They only go
-// up, since trying the same ones in another order would be no use.
-type Choice { slot: Slot, wish: Wish, chosen: List<Size> = [], next: Size = 0 }
+// up, since trying the same ones in another order would be no use. Its members are the placements
+// from `start` on.
+type Choice { slot: Slot, wish: Wish, start: Size, chosen: List<Size> = [], next: Size = 0 }
 
 // Leaves the layout as it was, unless the group is whole.
 fn Search.grow(
@@ -135,23 +131,44 @@ fn Search.grow(
   position: Position,
   edit rng: Rng,
 ) -> Outcome {
-  proved require catalog.is_from(layout.objects) and wish.suits(layout.objects)
-  proved require wish.positions.has(position)
+  proved require catalog.is_from(layout.objects) and wish.suits(layout.objects, layout.placements)
+  proved require wish.positions.has(position) and @start == layout.placements.size
+  proved require are_groups_whole(layout.objects, layout.placements) and not is_required(wish.rule)
   claim layout.room == old layout.room and layout.objects == old layout.objects
+  claim if result is not :whole { layout.placements == old layout.placements }
+  claim (old layout.placements).is_prefix_of(layout.placements)
+  claim are_groups_whole(layout.objects, layout.placements)
 
   if not @try_member(edit layout, wish, position) { return :impossible }
 
+  spec founded = layout.placements
+  proof start_group(layout.objects, old layout.placements, founded[@start])
   var choices = List<Choice>()
   while @setbacks <= @allowance {
-    invariant every it in choices { it.wish.suits(layout.objects) }
+    invariant layout.room == old layout.room
+      and layout.objects == old layout.objects
+      and @start == old @start
+    invariant founded.is_prefix_of(layout.placements)
+    invariant every it in choices {
+      @start < it.start and it.is_sound(layout.objects, layout.placements)
+    }
+
+    invariant every j, later in choices {
+      every i in 0..j { choices[i].start + choices[i].chosen.size <= later.start }
+    }
+
+    invariant layout.placements.size
+      == if choices.last() is some(it) { it.start + it.chosen.size } else { @start + 1 }
 
     if choices.last() is not some(last) or last.chosen.size == last.wish.count {
+      proof if choices.last() is some(full) { fill_slot(layout.objects, layout.placements, full) }
       from = choices.last().map(it => Slot { ..it.slot, entry: it.slot.entry + 1 })
         else Slot { host: @start, entry: 0 }
       (slot, companion) = next_required(layout, catalog, from) else return :whole
       choices.push(Choice {
         slot,
         wish: Wish.of_companion(layout, catalog, slot.host, companion, edit rng),
+        start: layout.placements.size,
       })
     }
 
@@ -162,8 +179,8 @@ fn Search.grow(
     } else {
       @note_dead_end(layout, choice)
       @setbacks += 1
-      layout.keep_first(layout.placements.size - 1)
-      if not undo_last(edit choices) { return :impossible }
+      layout.keep_first(undo_last(edit choices) else @start)
+      if choices.is_empty() { return :impossible }
     }
   }
 
@@ -172,7 +189,15 @@ fn Search.grow(
 }
 
 fn Search.try_member(edit self, edit layout: Layout, wish: Wish, position: Position) -> Bool {
-  proved require wish.suits(layout.objects) and wish.positions.has(position)
+  proved require wish.suits(layout.objects, layout.placements) and wish.positions.has(position)
+  claim layout.room == old layout.room
+    and layout.objects == old layout.objects
+    and @start == old @start
+  claim if result {
+    is_one_more(old layout.placements, layout.placements, wish.object.name, wish.rule)
+  } else {
+    layout.placements == old layout.placements
+  }
 
   refusal = layout.place(wish.object, position, wish.rule) else return true
   if refusal is :cuts_walkway { @setbacks += 1 }
@@ -206,28 +231,72 @@ fn Search.note_dead_end(edit self, layout: Layout, choice: Choice) {
 
 // The first required companion at or after a slot, among those of the objects that are in place.
 fn next_required(layout: Layout, catalog: Catalog, from: Slot) -> (Slot, Companion)? {
+  spec objects = layout.objects
+  spec placements = layout.placements
+  proved require catalog.is_from(objects) and from.host < placements.size
+  proved require is_filled_up_to(objects, placements, from.host, from.entry)
+  claim match result {
+    none => are_groups_whole(objects, placements)
+    some((slot, wish)) => is_filled_up_to(objects, placements, slot.host, slot.entry)
+      and wishes_of(objects, placements, slot.host).get(slot.entry) == wish
+      and wish.is_required
+  }
+
   for host in from.host..layout.placements.size {
+    spec first = if host == from.host { from.entry } else { 0 }
+
+    invariant is_filled_up_to(objects, placements, host, first)
+
     for entry, companion in catalog.get(layout.placements[host].object).companions {
+      invariant is_filled_up_to(objects, placements, host, max(first, entry))
+
       is_done = host == from.host and entry < from.entry
       if companion.is_required and companion.count > 0 and not is_done {
         return (Slot { host, entry }, companion)
       }
+
+      proof if not is_done { pass_entry(objects, placements, host, entry) }
     }
+
+    proof pass_host(
+      objects,
+      placements,
+      host,
+      max(first, wishes_of(objects, placements, host).size),
+    )
   }
 
+  proof end_group(objects, placements)
   none
 }
 
-// Moves on from the position that was chosen last. Returns false if none has been chosen.
-fn undo_last(edit choices: List<Choice>) -> Bool {
+// Moves on from the position that was chosen last. Returns how many placements came before it, or
+// none if none has been chosen.
+fn undo_last(edit choices: List<Choice>) -> Size? {
+  claim choices.size <= old choices.size
+  claim every i, it in choices {
+    was = (old choices)[i]
+    it.slot == was.slot
+      and it.wish == was.wish
+      and it.start == was.start
+      and it.chosen.size <= was.chosen.size
+  }
+
+  claim match choices.last() {
+    none => result is none
+    some(it) => result is some(size) and size == it.start + it.chosen.size
+  }
+
   while edit choices.last() is some(choice) {
+    invariant choices.is_prefix_of(old choices)
+
     if choice.chosen.pop() is some(index) {
       choice.next = index + 1
-      return true
+      return choice.start + choice.chosen.size
     }
 
     _ = choices.pop()
   }
 
-  false
+  none
 }

@@ -2,7 +2,7 @@
 
 import random { Rng }
 import ./catalogs { Catalog, CatalogError, Object }
-import ./groups { Wish, are_whole, grant }
+import ./groups { Wish, are_groups_whole, grant }
 import ./layouts { Layout }
 import ./plans { Plan, Unmet }
 import ./rooms { Room, RoomError }
@@ -26,6 +26,7 @@ const roomy_attempts = 8
 pub fn arrange(room: Room, objects: [Object], anchors: [Text], options: Options) -> Plan
     fails RoomError | CatalogError {
   claim if succeeds { result.room() == room and result.objects() == objects }
+  claim if succeeds { are_groups_whole(objects, result.placements()) }
 
   empty = Layout(room, objects)
   catalog = Catalog(objects)
@@ -61,9 +62,9 @@ data Step { anchor: Text, taste: Taste }
 
 // One attempt. It places the anchors' groups, and then the optional companions' groups.
 fn grow(empty: Layout, catalog: Catalog, steps: [Step], effort: Size, edit rng: Rng) -> Plan {
-  proved require catalog.is_from(empty.objects)
+  proved require catalog.is_from(empty.objects) and empty.placements.is_empty()
   claim result.room() == empty.room and result.objects() == empty.objects
-  claim are_whole(catalog, result.placements())
+  claim are_groups_whole(empty.objects, result.placements())
 
   var layout = empty, unmet = List<Unmet>()
   for step in steps {
@@ -82,7 +83,13 @@ fn grow(empty: Layout, catalog: Catalog, steps: [Step], effort: Size, edit rng: 
   // The placements are their own queue, so near companions come before the companions' own.
   var host = 0
   while host < layout.placements.size {
+    invariant are_groups_whole(layout.objects, layout.placements)
+
+    spec earlier = layout.placements
     for companion in catalog.get(layout.placements[host].object).companions {
+      invariant earlier.is_prefix_of(layout.placements)
+      invariant are_groups_whole(layout.objects, layout.placements)
+
       if companion.is_required { continue }
       wish = Wish.of_companion(layout, catalog, host, companion, edit rng)
       if grant(edit layout, catalog, wish, effort, edit rng) is some(rest) { unmet.push(rest) }
@@ -91,7 +98,6 @@ fn grow(empty: Layout, catalog: Catalog, steps: [Step], effort: Size, edit rng: 
     host += 1
   }
 
-  if not are_whole(catalog, layout.placements) { panic("a group lacks a required member") }
   Plan(layout, unmet)
 }
 

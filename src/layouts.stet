@@ -46,6 +46,7 @@ internal type Layout {
   pub readonly placements: List<Placement>,
 }
   claim is_all_as_listed(@objects, @placements)
+  claim is_all_invited(@objects, @placements)
   claim has_no_overlaps(@placements)
   claim is_all_supported(@room, @placements)
   claim doors_can_open(@room, @placements)
@@ -68,8 +69,10 @@ internal fn Layout.new(room: Room, objects: [Object]) -> Layout {
 // Adds the object, or else changes nothing and says why.
 internal fn Layout.place(edit self, object: Object, position: Position, rule: Rule) -> Refusal? {
   proved require named(@objects, object.name) == object and has_footprint(object, position)
+  proved require is_invited(@objects, @placements, object.name, rule)
   claim @room == old @room and @objects == old @objects
   claim if result is not none { @placements == old @placements }
+  claim if result is none { is_one_more(old @placements, @placements, object.name, rule) }
 
   if @refusal(object, position, rule) is some(refusal) { return refusal }
 
@@ -94,6 +97,9 @@ internal fn Layout.refusal(self, object: Object, position: Position, rule: Rule)
 
 // Withdraws all but the first few placements.
 internal fn Layout.keep_first(edit self, count: Size) {
+  claim @room == old @room and @objects == old @objects
+  claim @placements == (old @placements)[..min(count, old @placements.size)]
+
   spec before = obstacles_in(@room, @placements)
   @placements.truncate(count)
   proof reach_with_fewer(floor_in(@room), before, obstacles_in(@room, @placements))

@@ -58,6 +58,32 @@ spec fn is_access_of(object: Object, position: Position, base: Rect, edges: [Edg
   }
 }
 
+// The companions that the catalog lists for the placement at some position, if there is one.
+internal spec fn wishes_of(objects: [Object], placements: [Placement], host: Int) -> [Companion] {
+  if placements.get(host) is some(it) and named(objects, it.object) is some(object) {
+    object.companions
+  } else {
+    []
+  }
+}
+
+// Each companion is the object that an earlier placement asks for.
+pub spec fn is_all_invited(objects: [Object], placements: [Placement]) -> Bool {
+  every i, it in placements { is_invited(objects, placements[..i], it.object, it.rule) }
+}
+
+internal spec fn is_invited(
+  objects: [Object],
+  earlier: [Placement],
+  name: Str,
+  rule: Rule,
+) -> Bool {
+  match rule {
+    :anchor(_) => true
+    :companion(host, wish) => wish.object == name and wishes_of(objects, earlier, host).has(wish)
+  }
+}
+
 // No cell is covered by two objects that stand on the same surface.
 internal spec fn has_no_overlaps(placements: [Placement]) -> Bool {
   every i, a in placements {
@@ -167,4 +193,14 @@ spec fn pointing(facing: Direction, side: Side) -> Direction {
 
 spec fn obstacles_in(room: Room, placements: [Placement]) -> [Rect] {
   room.solids + placements.filter(it => it.surface is none).map(it => it.area)
+}
+
+// Whether all that has changed is that the object was added, for the rule.
+internal spec fn is_one_more(
+  before: [Placement],
+  after: [Placement],
+  name: Str,
+  rule: Rule,
+) -> Bool {
+  after.last() is some(new) and after == before + [new] and new.object == name and new.rule == rule
 }
