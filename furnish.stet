@@ -50,6 +50,10 @@ pub fn arrange(
   claim if succeeds { result.room() == room }
   claim if succeeds { layouts.is_all_as_listed(catalog, result.placements()) }
   claim if succeeds { layouts.is_all_invited(catalog, result.placements()) }
+  claim if succeeds {
+    layouts.windows_are_clear(room, catalog, result.placements())
+  }
+
   claim if succeeds { groups.are_groups_whole(catalog, result.placements()) }
 
   growth.arrange(room, catalog, anchors, options)

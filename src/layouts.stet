@@ -5,7 +5,7 @@ part promises
 
 import ./catalogs { Companion, Object, Spot, named }
 import ./geometry { Direction, Distance, Edge, Rect, Side }
-import ./rooms { Door, Room, RoomError }
+import ./rooms { Door, Room, RoomError, Window }
 import ./walkways { Floor, Walkways, can_reach, is_standing_at, reach_with_fewer }
 
 // Why an object is wanted. A companion's case holds its host's position among the placements.
@@ -50,6 +50,8 @@ internal type Layout {
   claim has_no_overlaps(@placements)
   claim is_all_supported(@room, @placements)
   claim doors_can_open(@room, @placements)
+  claim windows_are_clear(@room, @objects, @placements)
+  claim has_clearances(@room, @placements)
   claim is_all_reachable(@room, @placements)
 
 internal fn Layout.new(room: Room, objects: [Object]) -> Layout {
@@ -89,6 +91,10 @@ internal fn Layout.refusal(self, object: Object, position: Position, rule: Rule)
   if object.is_tall and @is_at_window(area) { return :blocks_window }
 
   placement = @placement_of(object, position, rule)
+  prove every edge in placement.access {
+    surface is not none or is_out_of_way(area, edge, object.clearance)
+  }
+
   if not @keeps_clearances(placement) { return :lacks_clearance }
   if not @keeps_walkways(placement) { return :cuts_walkway }
 
@@ -155,6 +161,16 @@ fn Layout.access_edges(self, object: Object, position: Position) -> List<Edge> {
 
 // Whether the new object has its own clearance, and leaves the others theirs.
 fn Layout.keeps_clearances(self, new: Placement) -> Bool {
+  claim if result {
+    every edge in new.access { is_empty_floor(@room, @placements, edge, new.clearance) }
+  }
+
+  claim if result {
+    every other in @placements {
+      every edge in other.access { is_out_of_way(new.area, edge, other.clearance) }
+    }
+  }
+
   for edge in new.access {
     strip = edge.strip(new.clearance)
     if not @room.has_floor(strip) or @is_taken(strip, none) { return false }

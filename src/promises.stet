@@ -133,15 +133,74 @@ internal spec fn doors_can_open(room: Room, placements: [Placement]) -> Bool {
 }
 
 spec fn is_swept(room: Room, door: Door, x: Int, y: Int) -> Bool {
-  (along_wall, from_wall) = match door.wall {
+  (along_wall, from_wall) = seen_from(room, door.wall, x, y)
+  0 <= along_wall - door.offset < door.width
+    and 0 <= from_wall - door.inset < if door.opens_inward { door.width } else { 1 }
+}
+
+// How far a cell is along an outer wall, and how far from it.
+spec fn seen_from(room: Room, wall: Direction, x: Int, y: Int) -> (Int, Int) {
+  match wall {
     :north => (x, y)
     :south => (x, room.depth - 1 - y)
     :west => (y, x)
     :east => (y, room.width - 1 - x)
   }
+}
 
-  0 <= along_wall - door.offset < door.width
-    and 0 <= from_wall - door.inset < if door.opens_inward { door.width } else { 1 }
+// No tall object covers a cell that's right in front of a window.
+pub spec fn windows_are_clear(room: Room, objects: [Object], placements: [Placement]) -> Bool {
+  every it in placements {
+    if named(objects, it.object) is some(object) and object.is_tall {
+      every window in room.windows {
+        every x: Int {
+          every y: Int {
+            not (covers(it.area, x, y) and is_at_sill(room, window, x, y))
+          }
+        }
+      }
+    }
+  }
+}
+
+spec fn is_at_sill(room: Room, window: Window, x: Int, y: Int) -> Bool {
+  (along_wall, from_wall) = seen_from(room, window.wall, x, y)
+  0 <= along_wall - window.offset < window.width and from_wall == window.inset
+}
+
+// There's empty floor in front of each access edge, as deep as its object's clearance.
+internal spec fn has_clearances(room: Room, placements: [Placement]) -> Bool {
+  every it in placements {
+    every edge in it.access { is_empty_floor(room, placements, edge, it.clearance) }
+  }
+}
+
+spec fn is_empty_floor(room: Room, placements: [Placement], edge: Edge, depth: Int) -> Bool {
+  (every x: Int {
+    every y: Int {
+      if is_in_front(edge, depth, x, y) { is_floor(room, x, y) }
+    }
+  })
+    and every it in placements {
+      it.surface is not none or is_out_of_way(it.area, edge, depth)
+    }
+}
+
+spec fn is_out_of_way(area: Rect, edge: Edge, depth: Int) -> Bool {
+  every x: Int {
+    every y: Int { not (is_in_front(edge, depth, x, y) and covers(area, x, y)) }
+  }
+}
+
+spec fn is_in_front(edge: Edge, depth: Int, x: Int, y: Int) -> Bool {
+  (along, ahead) = match edge.toward {
+    :north => (x, edge.line - 1 - y)
+    :south => (x, y - edge.line)
+    :west => (y, edge.line - 1 - x)
+    :east => (y, x - edge.line)
+  }
+
+  0 <= along - edge.start < edge.length and 0 <= ahead < depth
 }
 
 // A person can walk from the entrance to every door and every access side.
