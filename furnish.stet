@@ -47,14 +47,16 @@ pub fn arrange(
   anchors: [Text],
   options: Options = Options {},
 ) -> Plan fails RoomError | CatalogError {
-  claim if succeeds { result.room() == room }
-  claim if succeeds { layouts.is_all_as_listed(catalog, result.placements()) }
-  claim if succeeds { layouts.is_all_invited(catalog, result.placements()) }
+  // `Plan.placements` makes the promises that don't depend on the catalog.
   claim if succeeds {
-    layouts.windows_are_clear(room, catalog, result.placements())
+    placements = result.placements()
+    result.room() == room
+      and layouts.is_all_as_listed(catalog, placements)
+      and layouts.is_all_invited(catalog, placements)
+      and layouts.all_follow_rules(room, catalog, placements)
+      and layouts.windows_are_clear(room, catalog, placements)
+      and groups.are_groups_whole(catalog, placements)
   }
-
-  claim if succeeds { groups.are_groups_whole(catalog, result.placements()) }
 
   growth.arrange(room, catalog, anchors, options)
 }

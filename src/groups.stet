@@ -9,7 +9,8 @@ part wholeness
 import random { Rng }
 import ./catalogs { Catalog, Companion, Object, named }
 import ./layouts {
-  Layout, Placement, Position, Refusal, Rule, has_footprint, is_invited, is_one_more, wishes_of,
+  Layout, Placement, Position, Refusal, Rule, follows_rule, has_footprint, is_invited, is_one_more,
+  wishes_of,
 }
 import ./plans { Unmet }
 import ./relations
@@ -18,10 +19,13 @@ import ./relations
 internal data Wish { object: read Object, rule: Rule, count: Size, positions: List<Position> }
 
 // Whether the layout may be asked to place the object at any of the positions.
-internal spec fn Wish.suits(self, objects: [Object], placements: [Placement]) -> Bool {
-  named(objects, @object.name) == @object
-    and is_invited(objects, placements, @object.name, @rule)
-    and every it in @positions { has_footprint(@object, it) }
+internal spec fn Wish.suits(self, layout: Layout) -> Bool {
+  named(layout.objects, @object.name) == @object
+    and is_invited(layout.objects, layout.placements, @object.name, @rule)
+    and every it in @positions {
+      has_footprint(@object, it)
+        and follows_rule(layout.room, layout.placements, @object, it, @rule)
+    }
 }
 
 internal fn Wish.of_companion(
@@ -34,7 +38,7 @@ internal fn Wish.of_companion(
   from catalog
   proved require catalog.is_from(layout.objects)
   proved require wishes_of(layout.objects, layout.placements, host).has(companion)
-  claim result.suits(layout.objects, layout.placements)
+  claim result.suits(layout)
   claim result.rule == :companion(host, companion) and result.count == companion.count
 
   Wish {
@@ -54,7 +58,7 @@ internal fn grant(
   effort: Size,
   edit rng: Rng,
 ) -> Unmet? {
-  proved require catalog.is_from(layout.objects) and wish.suits(layout.objects, layout.placements)
+  proved require catalog.is_from(layout.objects) and wish.suits(layout)
   proved require are_groups_whole(layout.objects, layout.placements) and not is_required(wish.rule)
   claim layout.room == old layout.room and layout.objects == old layout.objects
   claim (old layout.placements).is_prefix_of(layout.placements)
@@ -131,7 +135,7 @@ fn Search.grow(
   position: Position,
   edit rng: Rng,
 ) -> Outcome {
-  proved require catalog.is_from(layout.objects) and wish.suits(layout.objects, layout.placements)
+  proved require catalog.is_from(layout.objects) and wish.suits(layout)
   proved require wish.positions.has(position) and @start == layout.placements.size
   proved require are_groups_whole(layout.objects, layout.placements) and not is_required(wish.rule)
   claim layout.room == old layout.room and layout.objects == old layout.objects
@@ -149,9 +153,7 @@ fn Search.grow(
       and layout.objects == old layout.objects
       and @start == old @start
     invariant founded.is_prefix_of(layout.placements)
-    invariant every it in choices {
-      @start < it.start and it.is_sound(layout.objects, layout.placements)
-    }
+    invariant every it in choices { @start < it.start and it.is_sound(layout) }
 
     invariant every j, later in choices {
       every i in 0..j { choices[i].start + choices[i].chosen.size <= later.start }
@@ -161,7 +163,7 @@ fn Search.grow(
       == if choices.last() is some(it) { it.start + it.chosen.size } else { @start + 1 }
 
     if choices.last() is not some(last) or last.chosen.size == last.wish.count {
-      proof if choices.last() is some(full) { fill_slot(layout.objects, layout.placements, full) }
+      proof if choices.last() is some(full) { fill_slot(layout, full) }
       from = choices.last().map(it => Slot { ..it.slot, entry: it.slot.entry + 1 })
         else Slot { host: @start, entry: 0 }
       (slot, companion) = next_required(layout, catalog, from) else return :whole
@@ -189,7 +191,7 @@ fn Search.grow(
 }
 
 fn Search.try_member(edit self, edit layout: Layout, wish: Wish, position: Position) -> Bool {
-  proved require wish.suits(layout.objects, layout.placements) and wish.positions.has(position)
+  proved require wish.suits(layout) and wish.positions.has(position)
   claim layout.room == old layout.room
     and layout.objects == old layout.objects
     and @start == old @start

@@ -1,7 +1,7 @@
 // A room and what stands in it. `Layout.place` is the only way in, so whatever the search proposes,
 // it can't make objects overlap or block a door or a walkway.
 
-part promises
+part promises, standing
 
 import ./catalogs { Companion, Object, Spot, named }
 import ./geometry { Direction, Distance, Edge, Rect, Side }
@@ -47,6 +47,7 @@ internal type Layout {
 }
   claim is_all_as_listed(@objects, @placements)
   claim is_all_invited(@objects, @placements)
+  claim all_follow_rules(@room, @objects, @placements)
   claim has_no_overlaps(@placements)
   claim is_all_supported(@room, @placements)
   claim doors_can_open(@room, @placements)
@@ -72,6 +73,7 @@ internal fn Layout.new(room: Room, objects: [Object]) -> Layout {
 internal fn Layout.place(edit self, object: Object, position: Position, rule: Rule) -> Refusal? {
   proved require named(@objects, object.name) == object and has_footprint(object, position)
   proved require is_invited(@objects, @placements, object.name, rule)
+  proved require follows_rule(@room, @placements, object, position, rule)
   claim @room == old @room and @objects == old @objects
   claim if result is not none { @placements == old @placements }
   claim if result is none { is_one_more(old @placements, @placements, object.name, rule) }

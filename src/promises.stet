@@ -241,7 +241,7 @@ spec fn threshold(room: Room, door: Door) -> Edge {
 }
 
 // The way that a side points, for something that faces the given way.
-spec fn pointing(facing: Direction, side: Side) -> Direction {
+internal spec fn pointing(facing: Direction, side: Side) -> Direction {
   match (facing, side) {
     (:north, :front) | (:east, :left) | (:south, :back) | (:west, :right) => :north
     (:east, :front) | (:south, :left) | (:west, :back) | (:north, :right) => :east

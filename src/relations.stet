@@ -3,7 +3,10 @@
 import random { Rng }
 import ./catalogs { Catalog, Companion, Object }
 import ./geometry { Direction, Edge, Rect, Side }
-import ./layouts { Layout, Position, has_footprint }
+import ./layouts {
+  Layout, Position, follows_rule, has_clear_view, has_footprint, is_across, is_by_host, lines_up,
+  pointing,
+}
 import ./spots
 
 // Every position in the companion's relation to the host, with the neatest first.
@@ -14,7 +17,11 @@ internal fn companion_positions(
   companion: Companion,
   edit rng: Rng,
 ) -> List<Position> {
-  claim every it in result { has_footprint(catalog.get(companion.object), it) }
+  spec wanted = catalog.get(companion.object)
+  claim every it in result { has_footprint(wanted, it) }
+  claim every it in result {
+    follows_rule(layout.room, layout.placements, wanted, it, :companion(host_index, companion))
+  }
 
   placement = layout.placements[host_index]
   host = Position { area: placement.area, facing: placement.facing, surface: placement.surface }
@@ -33,6 +40,14 @@ internal fn companion_positions(
     :on_top => on_top(host, host_index, object, count_on_top(catalog.get(placement.object)))
   }
 
+  prove every (_, it) in ranked {
+    if companion.relation is :on_top {
+      it.surface == host_index
+    } else {
+      is_by_host(host, it, companion)
+    }
+  }
+
   if companion.relation is not :on_top and host.surface is none {
     ranked = ranked.filter(((_, position)) => {
       spots.is_spot(layout.room, position, object.spot)
@@ -45,9 +60,19 @@ internal fn companion_positions(
 
 data Gaps { narrowest: Int, widest: Int }
 
+spec fn Gaps.leads_to(self, host: Rect, toward: Direction, area: Rect) -> Bool {
+  is_across(host, toward, area, @narrowest, @widest)
+}
+
 // It's neatest when the two backs are in line.
 fn beside(host: Position, object: Object, gaps: Gaps) -> List<(Int, Position)> {
   claim every (_, it) in result { has_footprint(object, it) }
+  claim every (_, it) in result {
+    it.surface == host.surface
+      and it.facing == host.facing
+      and (gaps.leads_to(host.area, pointing(host.facing, :left), it.area)
+        or gaps.leads_to(host.area, pointing(host.facing, :right), it.area))
+  }
 
   var ranked = List<(Int, Position)>()
   for side in [Side.left, :right] {
@@ -70,6 +95,12 @@ fn turned_toward(
   count: Size,
 ) -> List<(Int, Position)> {
   claim every (_, it) in result { has_footprint(object, it) }
+  claim every (_, it) in result {
+    behind = pointing(it.facing, :back)
+    it.surface == host.surface
+      and gaps.leads_to(host.area, behind, it.area)
+      and any side in sides { pointing(host.facing, side) == behind }
+  }
 
   edges = sides.map(side => host.edge(side))
   shares = share_out(count, edges)
@@ -87,7 +118,7 @@ fn turned_toward(
 // It's neatest when all that's on top makes an even row down the middle, and faces as the host
 // does.
 fn on_top(host: Position, host_index: Size, object: Object, count: Int) -> List<(Int, Position)> {
-  claim every (_, it) in result { has_footprint(object, it) }
+  claim every (_, it) in result { has_footprint(object, it) and it.surface == host_index }
 
   top = host.area
   var ranked = List<(Int, Position)>()
@@ -122,6 +153,17 @@ fn lined_up(edge: Edge, length: Int, depth: Int, gaps: Gaps) -> List<(Int, Rect)
       == if edge.toward is :north | :south { (length, depth) } else { (depth, length) }
   }
 
+  claim every (_, area) in result {
+    (gap, start) = match edge.toward {
+      :north => (edge.line - area.y - depth, area.x)
+      :south => (area.y - edge.line, area.x)
+      :west => (edge.line - area.x - depth, area.y)
+      :east => (area.x - edge.line, area.y)
+    }
+
+    gaps.narrowest <= gap <= gaps.widest and lines_up(edge.start, edge.length, start, length)
+  }
+
   (first, last) = edge.aligned_starts(length)
   var areas = List<(Int, Rect)>()
   for gap in gaps.narrowest..=gaps.widest {
@@ -135,6 +177,8 @@ fn lined_up(edge: Edge, length: Int, depth: Int, gaps: Gaps) -> List<(Int, Rect)
 
 // Whether a solid stands between two areas that line up.
 fn is_walled_off(layout: Layout, a: Rect, b: Rect) -> Bool {
+  claim result or has_clear_view(layout.room, a, b)
+
   (x, width) = span_between(max(a.x, b.x), min(a.x + a.width, b.x + b.width))
   (y, depth) = span_between(max(a.y, b.y), min(a.y + a.depth, b.y + b.depth))
   layout.room.solids.any(solid => solid.overlaps(Rect { x, y, width, depth }))

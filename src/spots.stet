@@ -3,11 +3,13 @@
 import random { Rng }
 import ./catalogs { Object, Spot }
 import ./geometry { Direction, Edge, Rect, Side }
-import ./layouts { Layout, Position, has_footprint }
+import ./layouts { Layout, Position, has_footprint, is_at_wall, is_in_spot, is_under }
 import ./rooms { Room }
 
 // Whether the position is on the floor, and is that kind of spot.
 internal fn is_spot(room: Room, position: Position, spot: Spot) -> Bool {
+  claim if result { is_in_spot(room, position, spot) }
+
   if not room.has_floor(position.area) { return false }
 
   match spot {
@@ -21,11 +23,17 @@ internal fn is_spot(room: Room, position: Position, spot: Spot) -> Bool {
 }
 
 fn has_wall(room: Room, position: Position, side: Side) -> Bool {
+  claim if result { is_at_wall(room, position, side) }
+
   room.is_walled(position.edge(side))
 }
 
 // The sill of a window that the back lines up with.
 fn window_behind(room: Room, position: Position) -> Edge? {
+  claim if result is not none {
+    any window in room.windows { is_under(room, position, window) }
+  }
+
   back = position.edge(:back)
   for window in room.windows {
     sill = room.sill(window)
@@ -49,7 +57,7 @@ internal fn anchor_positions(
   taste: Taste,
   edit rng: Rng,
 ) -> List<Position> {
-  claim every it in result { has_footprint(object, it) }
+  claim every it in result { can_anchor(layout.room, object, it) }
 
   room = layout.room
   neighbors = layout.placements.filter_map(it => if it.surface is none { it.area } else { none })
@@ -58,11 +66,17 @@ internal fn anchor_positions(
 
   var ranked = List<(Int, Position)>()
   for facing in Direction.all {
+    invariant every (_, it) in ranked { can_anchor(room, object, it) }
+
     // Chance favors a whole direction, so that plans vary but objects stay centered.
     handicap = rng.below(3 * room.walking_width)
     (width, depth) = object.extent(facing)
     for y in 0..room.depth - depth + 1 {
+      invariant every (_, it) in ranked { can_anchor(room, object, it) }
+
       for x in 0..room.width - width + 1 {
+        invariant every (_, it) in ranked { can_anchor(room, object, it) }
+
         position = Position { area: Rect { x, y, width, depth }, facing }
         if not is_spot(room, position, object.spot) { continue }
         cost = match taste {
@@ -77,6 +91,10 @@ internal fn anchor_positions(
   }
 
   best_first(ranked, edit rng)
+}
+
+spec fn can_anchor(room: Room, object: Object, it: Position) -> Bool {
+  it.surface is none and has_footprint(object, it) and is_in_spot(room, it, object.spot)
 }
 
 // The gap to the nearest thing that the object doesn't belong against. Under a window, it's higher

@@ -78,15 +78,16 @@ proof fn end_group(objects: [Object], placements: [Placement]) {
   claim are_groups_whole(objects, placements)
 }
 
-proof fn fill_slot(objects: [Object], placements: [Placement], choice: Choice) {
-  require choice.is_sound(objects, placements)
-  require choice.chosen.size == choice.wish.count,
-    choice.start + choice.chosen.size == placements.size
-  claim is_filled_up_to(objects, placements, choice.slot.host, choice.slot.entry + 1)
+proof fn fill_slot(layout: Layout, choice: Choice) {
+  require choice.is_sound(layout) and choice.chosen.size == choice.wish.count
+  require choice.start + choice.chosen.size == layout.placements.size
+  claim is_filled_up_to(layout.objects, layout.placements, choice.slot.host, choice.slot.entry + 1)
 }
 
 // The choice is for the first slot that was empty, and the placements after that are its members.
-spec fn Choice.is_sound(self, objects: [Object], placements: [Placement]) -> Bool {
+spec fn Choice.is_sound(self, layout: Layout) -> Bool {
+  objects = layout.objects
+  placements = layout.placements
   Slot { host, entry } = @slot
   end = @start + @chosen.size
   host < @start
@@ -97,7 +98,7 @@ spec fn Choice.is_sound(self, objects: [Object], placements: [Placement]) -> Boo
     and is_for(@wish.rule, host, wish)
     and @wish.object.name == wish.object
     and @wish.count == wish.count
-    and @wish.suits(objects, placements)
+    and @wish.suits(layout)
     and every i in @start..end {
       placements[i].object == wish.object and placements[i].rule == @wish.rule
     }
