@@ -56,6 +56,7 @@ pub fn arrange(
       and layouts.all_follow_rules(room, catalog, placements)
       and layouts.windows_are_clear(room, catalog, placements)
       and groups.are_groups_whole(catalog, placements)
+      and groups.is_all_accounted_for(catalog, anchors, placements, result.unmet)
   }
 
   growth.arrange(room, catalog, anchors, options)

@@ -4,7 +4,7 @@
 // It relies on this: adding an object never makes room for another. So a position that has failed
 // needn't be tried again, and the order in which a group's members are added doesn't matter.
 
-part wholeness
+part accounts, wholeness
 
 import random { Rng }
 import ./catalogs { Catalog, Companion, Object, named }
@@ -63,12 +63,30 @@ internal fn grant(
   claim layout.room == old layout.room and layout.objects == old layout.objects
   claim (old layout.placements).is_prefix_of(layout.placements)
   claim are_groups_whole(layout.objects, layout.placements)
+  claim if result is some(rest) {
+    rest.object == wish.object.name and rest.rule == wish.rule and rest.count > 0
+  }
+
+  claim has_gained(
+    old layout.placements,
+    layout.placements,
+    wish.object.name,
+    wish.rule,
+    wish.count - (result?.count else 0),
+  )
 
   var waiting = Deque.of(wish.positions), left = wish.count
   var effort_left: Int = effort, turn = 1, nearest = Miss { object: wish.object.name }
   while left > 0 and effort_left >= 0 and waiting.pop_front() is some(position) {
     invariant (old layout.placements).is_prefix_of(layout.placements)
     invariant are_groups_whole(layout.objects, layout.placements)
+    invariant has_gained(
+      old layout.placements,
+      layout.placements,
+      wish.object.name,
+      wish.rule,
+      wish.count - left,
+    )
     invariant every it in waiting { wish.positions.has(it) }
 
     var search = Search {
@@ -142,6 +160,9 @@ fn Search.grow(
   claim if result is not :whole { layout.placements == old layout.placements }
   claim (old layout.placements).is_prefix_of(layout.placements)
   claim are_groups_whole(layout.objects, layout.placements)
+  claim if result is :whole {
+    has_gained(old layout.placements, layout.placements, wish.object.name, wish.rule, 1)
+  }
 
   if not @try_member(edit layout, wish, position) { return :impossible }
 
@@ -153,6 +174,10 @@ fn Search.grow(
       and layout.objects == old layout.objects
       and @start == old @start
     invariant founded.is_prefix_of(layout.placements)
+    invariant every i in @start + 1..layout.placements.size {
+      is_required(layout.placements[i].rule)
+    }
+
     invariant every it in choices { @start < it.start and it.is_sound(layout) }
 
     invariant every j, later in choices {
@@ -166,7 +191,11 @@ fn Search.grow(
       proof if choices.last() is some(full) { fill_slot(layout, full) }
       from = choices.last().map(it => Slot { ..it.slot, entry: it.slot.entry + 1 })
         else Slot { host: @start, entry: 0 }
-      (slot, companion) = next_required(layout, catalog, from) else return :whole
+      (slot, companion) = next_required(layout, catalog, from) else {
+        proof gain_group(old layout.placements, layout.placements, wish.object.name, wish.rule)
+        return :whole
+      }
+
       choices.push(Choice {
         slot,
         wish: Wish.of_companion(layout, catalog, slot.host, companion, edit rng),

@@ -2,7 +2,9 @@
 
 import random { Rng }
 import ./catalogs { Catalog, CatalogError, Object }
-import ./groups { Wish, are_groups_whole, grant }
+import ./groups {
+  Wish, are_anchors_tried, ask_next, are_groups_whole, grant, is_all_accounted_for, is_tried_up_to,
+}
 import ./layouts { Layout }
 import ./plans { Plan, Unmet }
 import ./rooms { Room, RoomError }
@@ -27,6 +29,9 @@ pub fn arrange(room: Room, objects: [Object], anchors: [Text], options: Options)
     fails RoomError | CatalogError {
   claim if succeeds { result.room() == room and result.objects() == objects }
   claim if succeeds { are_groups_whole(objects, result.placements()) }
+  claim if succeeds {
+    is_all_accounted_for(objects, anchors, result.placements(), result.unmet)
+  }
 
   empty = Layout(room, objects)
   catalog = Catalog(objects)
@@ -34,8 +39,11 @@ pub fn arrange(room: Room, objects: [Object], anchors: [Text], options: Options)
 
   var rng = random.new(options.seed)
   in_order = anchors.map(name => Step { anchor: name, taste: :roomy })
+  prove names_in(in_order) == anchors
   var best = grow(empty, catalog, in_order, options.effort, edit rng)
   for attempt in 1..options.attempts {
+    invariant is_all_accounted_for(objects, anchors, best.placements(), best.unmet)
+
     if best.unmet.is_empty() { break }
 
     // Every other attempt is for the most wanted anchor that's missing, so later ones stay behind
@@ -47,10 +55,14 @@ pub fn arrange(room: Room, objects: [Object], anchors: [Text], options: Options)
       rng.shuffle(edit steps)
     }
 
+    prove is_permutation(steps, in_order)
+    spec shuffled = names_in(steps)
+    prove every name: Text { shuffled.count_of(name) == anchors.count_of(name) }
     if attempt >= roomy_attempts {
       for edit step in steps { step.taste = Taste.all[rng.below(Taste.all.size)] }
     }
 
+    prove names_in(steps) == shuffled
     plan = grow(empty, catalog, steps, options.effort, edit rng)
     if merit(plan, anchors) > merit(best, anchors) { best = plan }
   }
@@ -60,14 +72,21 @@ pub fn arrange(room: Room, objects: [Object], anchors: [Text], options: Options)
 
 data Step { anchor: Text, taste: Taste }
 
+spec fn names_in(steps: [Step]) -> [Text] { steps.map(it => it.anchor) }
+
 // One attempt. It places the anchors' groups, and then the optional companions' groups.
 fn grow(empty: Layout, catalog: Catalog, steps: [Step], effort: Size, edit rng: Rng) -> Plan {
   proved require catalog.is_from(empty.objects) and empty.placements.is_empty()
   claim result.room() == empty.room and result.objects() == empty.objects
   claim are_groups_whole(empty.objects, result.placements())
+  claim is_all_accounted_for(empty.objects, names_in(steps), result.placements(), result.unmet)
 
   var layout = empty, unmet = List<Unmet>()
-  for step in steps {
+  for done, step in steps {
+    invariant every it in unmet { it.rule is :anchor(_) }
+    invariant is_tried_up_to(layout.objects, layout.placements, unmet, 0, 0)
+    invariant are_anchors_tried(names_in(steps)[..done], layout.placements, unmet)
+
     // The room has only filled up since another of these failed.
     if edit unmet.first_where(it => it.object == step.anchor) is some(earlier) {
       earlier.count += 1
@@ -81,18 +100,28 @@ fn grow(empty: Layout, catalog: Catalog, steps: [Step], effort: Size, edit rng: 
   }
 
   // The placements are their own queue, so near companions come before the companions' own.
+  prove are_anchors_tried(names_in(steps), layout.placements, unmet)
+
   var host = 0
   while host < layout.placements.size {
     invariant are_groups_whole(layout.objects, layout.placements)
+    invariant host <= layout.placements.size
+    invariant is_tried_up_to(layout.objects, layout.placements, unmet, host, 0)
+    invariant are_anchors_tried(names_in(steps), layout.placements, unmet)
 
     spec earlier = layout.placements
-    for companion in catalog.get(layout.placements[host].object).companions {
+    for entry, companion in catalog.get(layout.placements[host].object).companions {
       invariant earlier.is_prefix_of(layout.placements)
       invariant are_groups_whole(layout.objects, layout.placements)
+      invariant is_tried_up_to(layout.objects, layout.placements, unmet, host, entry)
+      invariant are_anchors_tried(names_in(steps), layout.placements, unmet)
 
+      spec before = layout.placements
+      proof ask_next(layout.objects, before, before, host, entry)
       if companion.is_required { continue }
       wish = Wish.of_companion(layout, catalog, host, companion, edit rng)
       if grant(edit layout, catalog, wish, effort, edit rng) is some(rest) { unmet.push(rest) }
+      proof ask_next(layout.objects, before, layout.placements, host, entry)
     }
 
     host += 1

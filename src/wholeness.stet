@@ -41,17 +41,29 @@ spec fn is_filled_up_to(
   every host: Size {
     every wish: Companion {
       if wish.is_required {
-        wishes = wishes_of(objects, placements, host)
         granted(placements, host, wish)
-          == if host < last_host {
-            asked(wishes, wish)
-          } else if host == last_host {
-            asked(wishes[..max(0, min(entry, wishes.size))], wish)
-          } else {
-            0
-          }
+          == asked_before(objects, placements, last_host, entry, host, wish)
       }
     }
+  }
+}
+
+// How many a host asks for, in the slots that come before one of `last_host`'s.
+spec fn asked_before(
+  objects: [Object],
+  placements: [Placement],
+  last_host: Int,
+  entry: Int,
+  host: Int,
+  wish: Companion,
+) -> Int {
+  wishes = wishes_of(objects, placements, host)
+  if host < last_host {
+    asked(wishes, wish)
+  } else if host == last_host {
+    asked(wishes[..max(0, min(entry, wishes.size))], wish)
+  } else {
+    0
   }
 }
 

@@ -1,0 +1,123 @@
+// What it means for every wish to be met or reported. This is only for proofs, and is never
+// compiled.
+
+part of groups
+
+// Each anchor is placed or reported as often as it was named. So is each companion of an object
+// that's there, as often as that object asks for it.
+pub spec fn is_all_accounted_for(
+  objects: [Object],
+  anchors: [Text],
+  placements: [Placement],
+  unmet: [Unmet],
+) -> Bool {
+  are_anchors_tried(anchors, placements, unmet) and every host: Size {
+    every wish: Companion {
+      granted(placements, host, wish) + missing(unmet, host, wish)
+        == asked(wishes_of(objects, placements, host), wish)
+    }
+  }
+}
+
+internal spec fn are_anchors_tried(
+  anchors: [Text],
+  placements: [Placement],
+  unmet: [Unmet],
+) -> Bool {
+  every name: Text {
+    anchors_placed(placements, name) + anchors_missing(unmet, name) == anchors.count_of(name)
+  }
+}
+
+spec fn anchors_placed(placements: [Placement], name: Str) -> Int {
+  placements.count(it => it.object == name and it.rule is :anchor(_))
+}
+
+spec fn anchors_missing(unmet: [Unmet], name: Str) -> Int {
+  unmet.sum(it => if it.object == name and it.rule is :anchor(_) { it.count } else { 0 })
+}
+
+spec fn missing(unmet: [Unmet], host: Int, wish: Companion) -> Int {
+  unmet.sum(it => if it.object == wish.object and is_for(it.rule, host, wish) {
+    it.count
+  } else {
+    0
+  })
+}
+
+// The optional companions before a slot are all placed or reported, and none from it on.
+internal spec fn is_tried_up_to(
+  objects: [Object],
+  placements: [Placement],
+  unmet: [Unmet],
+  last_host: Int,
+  entry: Int,
+) -> Bool {
+  every host: Size {
+    every wish: Companion {
+      if wish.is_required {
+        missing(unmet, host, wish) == 0
+      } else {
+        granted(placements, host, wish) + missing(unmet, host, wish)
+          == asked_before(objects, placements, last_host, entry, host, wish)
+      }
+    }
+  }
+}
+
+// Besides required companions, all that has been added is `count` of the object, for the rule.
+internal spec fn has_gained(
+  before: [Placement],
+  after: [Placement],
+  name: Str,
+  rule: Rule,
+  count: Int,
+) -> Bool {
+  opaque
+  (every other: Text {
+    anchors_placed(after, other)
+      == anchors_placed(before, other)
+        + if other == name and rule is :anchor(_) { count } else { 0 }
+  })
+    and every host: Size {
+      every wish: Companion {
+        if not wish.is_required {
+          granted(after, host, wish)
+            == granted(before, host, wish)
+              + if wish.object == name and is_for(rule, host, wish) { count } else { 0 }
+        }
+      }
+    }
+}
+
+proof fn gain_group(before: [Placement], after: [Placement], name: Str, rule: Rule) {
+  require before.is_prefix_of(after),
+    after.get(before.size) is some(first) and first.object == name and first.rule == rule
+  require every it in after[before.size + 1..] { is_required(it.rule) }
+  claim has_gained(before, after, name, rule, 1)
+
+  first = after[before.size]
+  members = after[before.size + 1..]
+  prove after == before + [first] + members
+}
+
+// Coming to the next of a host's companions adds its count to what has been asked for.
+internal proof fn ask_next(
+  objects: [Object],
+  before: [Placement],
+  after: [Placement],
+  last_host: Int,
+  entry: Int,
+) {
+  spec wishes = wishes_of(objects, before, last_host)
+
+  require before.is_prefix_of(after), 0 <= entry < wishes.size
+
+  claim every host: Size {
+    every wish: Companion {
+      asked_before(objects, after, last_host, entry + 1, host, wish)
+        == asked_before(objects, before, last_host, entry, host, wish)
+          + if host == last_host and wish == wishes[entry] { wish.count } else { 0 }
+    }
+  }
+}
