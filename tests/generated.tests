@@ -1,7 +1,7 @@
 // Random rooms and catalogs, whose plans are judged by the model.
 
-import furnish { Rule }
-import ./draws { names, random_case }
+import furnish { Options, Plan, Rule, arrange }
+import ./draws { Case, names, random_case }
 import ./model { broken_rule, follows_rule, invites_itself, is_access_of }
 
 test "a plan keeps every rule, and accounts for every wish" (seed: Int) {
@@ -40,6 +40,35 @@ test "a placement gives its object's clearance, and where each access side is us
     expect placement.clearance == items[index].object.clearance
     expect is_access_of(items, items[index], placement.access)
   }
+}
+
+test "no optional companion is placed before an anchor" (seed: Int) {
+  rules = random_case(seed, 12, 200).plan.placements().map(it => it.rule)
+  last_anchor = rules.find_last_where(it => it is :anchor(_)) else 0
+  expect not rules[..last_anchor].any(it => it is :companion(_, wish) and not wish.is_required)
+}
+
+// Which of the anchors a plan has, and then how many objects.
+fn merit(plan: Plan, anchors: [Text]) -> (List<Bool>, Int) {
+  has_anchor = List.filled_by(anchors.size, index => {
+    name = anchors[index]
+    placed = plan.placements().count(it => it.object == name and it.rule is :anchor(_))
+    placed > anchors[..index].count(it => it == name)
+  })
+
+  (has_anchor, plan.placements().size)
+}
+
+test "another attempt never makes the plan worse" (seed: Int) {
+  Case { room, catalog, anchors, .. } = random_case(seed, 6, 0)
+  merits = List.filled_by(10, earlier => {
+    merit(
+      arrange(room, catalog, anchors, Options { seed, attempts: earlier + 1, effort: 200 }),
+      anchors,
+    )
+  })
+
+  expect merits.is_sorted()
 }
 
 test "the random cases include the rarer kinds of room and catalog" {
