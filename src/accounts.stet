@@ -95,10 +95,6 @@ proof fn gain_group(before: [Placement], after: [Placement], name: Str, rule: Ru
     after.get(before.size) is some(first) and first.object == name and first.rule == rule
   require every it in after[before.size + 1..] { is_required(it.rule) }
   claim has_gained(before, after, name, rule, 1)
-
-  first = after[before.size]
-  members = after[before.size + 1..]
-  prove after == before + [first] + members
 }
 
 // Coming to the next of a host's companions adds its count to what has been asked for.

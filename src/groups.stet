@@ -78,8 +78,6 @@ internal fn grant(
   var waiting = Deque.of(wish.positions), left = wish.count
   var effort_left: Int = effort, turn = 1, nearest = Miss { object: wish.object.name }
   while left > 0 and effort_left >= 0 and waiting.pop_front() is some(position) {
-    invariant (old layout.placements).is_prefix_of(layout.placements)
-    invariant are_groups_whole(layout.objects, layout.placements)
     invariant has_gained(
       old layout.placements,
       layout.placements,
@@ -178,6 +176,8 @@ fn Search.grow(
       is_required(layout.placements[i].rule)
     }
 
+    // Each choice remembers a state in which the group was whole up to its slot. Stepping back only
+    // withdraws what was placed after that.
     invariant every it in choices { @start < it.start and it.is_sound(layout) }
 
     invariant every j, later in choices {
@@ -319,8 +319,6 @@ fn undo_last(edit choices: List<Choice>) -> Size? {
   }
 
   while edit choices.last() is some(choice) {
-    invariant choices.is_prefix_of(old choices)
-
     if choice.chosen.pop() is some(index) {
       choice.next = index + 1
       return choice.start + choice.chosen.size

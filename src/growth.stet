@@ -42,8 +42,6 @@ pub fn arrange(room: Room, objects: [Object], anchors: [Text], options: Options)
   prove names_in(in_order) == anchors
   var best = grow(empty, catalog, in_order, options.effort, edit rng)
   for attempt in 1..options.attempts {
-    invariant is_all_accounted_for(objects, anchors, best.placements(), best.unmet)
-
     if best.unmet.is_empty() { break }
 
     // Every other attempt is for the most wanted anchor that's missing, so later ones stay behind
@@ -62,7 +60,6 @@ pub fn arrange(room: Room, objects: [Object], anchors: [Text], options: Options)
       for edit step in steps { step.taste = Taste.all[rng.below(Taste.all.size)] }
     }
 
-    prove names_in(steps) == shuffled
     plan = grow(empty, catalog, steps, options.effort, edit rng)
     if merit(plan, anchors) > merit(best, anchors) { best = plan }
   }
@@ -99,9 +96,9 @@ fn grow(empty: Layout, catalog: Catalog, steps: [Step], effort: Size, edit rng: 
     if grant(edit layout, catalog, wish, effort, edit rng) is some(rest) { unmet.push(rest) }
   }
 
-  // The placements are their own queue, so near companions come before the companions' own.
   prove are_anchors_tried(names_in(steps), layout.placements, unmet)
 
+  // The placements are their own queue, so near companions come before the companions' own.
   var host = 0
   while host < layout.placements.size {
     invariant are_groups_whole(layout.objects, layout.placements)

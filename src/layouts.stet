@@ -57,6 +57,7 @@ internal type Layout {
 
 internal fn Layout.new(room: Room, objects: [Object]) -> Layout {
   claim if succeeds { result.room == room and result.objects == objects }
+  claim if succeeds { result.placements.is_empty() }
 
   room.validate()
   if room.walking_width > min(room.width, room.depth) { fail RoomError.door_unreachable(0) }

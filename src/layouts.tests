@@ -13,7 +13,8 @@ const crate = Object { name: "crate", width: 2, depth: 2 }
 const vase = Object { name: "vase", width: 1, depth: 1 }
 const chest = Object { ..crate, name: "chest", access: [:front] }
 
-// Places a square object, facing west.
+// Places a square object, facing west. Only proofs read a layout's catalog, so these tests give
+// none.
 fn Layout.put(edit self, object: Object, x: Int, y: Int, on: Size? = none) -> Refusal? {
   area = Rect { x, y, width: object.width, depth: object.depth }
   @place(object, Position { area, facing: :west, surface: on }, :anchor(:anywhere))

@@ -72,11 +72,7 @@ internal fn anchor_positions(
     handicap = rng.below(3 * room.walking_width)
     (width, depth) = object.extent(facing)
     for y in 0..room.depth - depth + 1 {
-      invariant every (_, it) in ranked { can_anchor(room, object, it) }
-
       for x in 0..room.width - width + 1 {
-        invariant every (_, it) in ranked { can_anchor(room, object, it) }
-
         position = Position { area: Rect { x, y, width, depth }, facing }
         if not is_spot(room, position, object.spot) { continue }
         cost = match taste {

@@ -24,7 +24,7 @@ internal fn Walkways.new(floor: Floor, take obstacles: List<Rect>) -> Walkways {
 
   var rows = open_positions(floor, obstacles), pending = List<(Int, Int)>()
   for (x, y) in positions_at(floor.entrance, floor.walking_width) {
-    proof enter(floor, obstacles, x, y)
+    proof enter(floor, obstacles, x, y)  // A walk can start here.
     visit(edit rows, edit pending, x, y)
   }
 
@@ -70,7 +70,6 @@ fn open_positions(floor: Floor, obstacles: [Rect]) -> List<List<Mark>> {
   row_count = max(floor.depth - overhang, 0)
   var rows = List.filled(row_count, List.filled(column_count, Mark.open))
   for index, obstacle in obstacles {
-    invariant rows.size == row_count and every row in rows { row.size == column_count }
     invariant every y, row in rows {
       every x, mark in row {
         mark is :blocked or (mark is :open and can_stand(floor, obstacles[..index], x, y))

@@ -94,6 +94,19 @@ proof fn fill_slot(layout: Layout, choice: Choice) {
   require choice.is_sound(layout) and choice.chosen.size == choice.wish.count
   require choice.start + choice.chosen.size == layout.placements.size
   claim is_filled_up_to(layout.objects, layout.placements, choice.slot.host, choice.slot.entry + 1)
+
+  // The members add to their own wish's count, and to no other.
+  Slot { host, entry } = choice.slot
+  before = layout.placements[..choice.start]
+  members = layout.placements[choice.start..]
+  ask_next(layout.objects, before, layout.placements, host, entry)
+  prove layout.placements == before + members
+  prove every other: Size {
+    every wish: Companion {
+      granted(members, other, wish)
+        == if is_for(choice.wish.rule, other, wish) { wish.count } else { 0 }
+    }
+  }
 }
 
 // The choice is for the first slot that was empty, and the placements after that are its members.
