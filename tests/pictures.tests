@@ -1,4 +1,5 @@
-import furnish { Companion, Door, Object, Rect, Room, Window, arrange }
+import furnish { Companion, Door, Object, Options, Rect, Room, Window, arrange }
+import ./draws { random_case }
 
 const room = Room {
   width: 7,
@@ -48,4 +49,39 @@ test "a plan is drawn and explained" {
     Unmet: 1 × stool facing desk A: its required lamp doesn't fit, as it would overlap another object
 
     """
+}
+
+test "a search that gave up is explained as one, and not as something that doesn't fit" {
+  cups = Companion { object: "cup", relation: :on_top, count: 10, is_required: true }
+  tray = Object { name: "tray", width: 3, depth: 3, spot: :in_corner, companions: [cups] }
+  cup = Object { name: "cup", width: 1, depth: 1 }
+  expect arrange(room, [tray, cup], ["tray"], Options { effort: 0 }).explain()
+    == "Unmet: 1 × tray in a corner: the search gave up; at best, its required cup doesn't fit, as it would overlap another object\n"
+}
+
+test "a drawing shows what's on top at each cell, and which way the last object faces" (seed: Int) {
+  plan = random_case(seed, 6, 200).plan
+  placements = plan.placements()
+  rows = plan.draw().lines().map(line => line.char_list())
+  for y in 0..plan.room().depth {
+    for x in 0..plan.room().width {
+      shown = rows[y + 1][2 * x + 2]
+      top = placements.find_last_where(it => {
+        it.area.x <= x < it.area.x + it.area.width and it.area.y <= y < it.area.y + it.area.depth
+      })
+
+      if top is some(index) {
+        expect shown == Char("ABCDEFGHIJKLMNOPQRSTUVWXYZabcdefghijklmnopqrstuvwxyz"[index % 52])
+      } else {
+        expect shown is ' ' | '#' | '='
+      }
+    }
+  }
+
+  last = placements.last() else return
+  area = last.area
+  marks = rows[area.y + 1..area.y + area.depth + 1].flat_map(
+    row => copy row[2 * area.x + 2..2 * (area.x + area.width) + 2]
+  )
+  expect marks.has(['↑', '→', '↓', '←'][Int(last.facing)])
 }
