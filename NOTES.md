@@ -34,6 +34,8 @@
   wishes of an object that's absent aren't reported.
 - A catalog is rejected if an object requires itself or is stacked on itself, even through others.
   Any other cycle grows until there's no space.
+- An unmet wish's `misfit` and `refusal` come from the try that had placed most of its group, as the
+  room was at that time. It's only put down to a lack of space if the misfit had nowhere to stand.
 - The best plan has the earliest anchors, and then the most objects. It needn't have placed its
   anchors in the order given.
 - Sizes and gaps go up to 1,000,000,000 cells, so that their products fit in an Int.

@@ -92,15 +92,30 @@ take about 10 seconds, and an overfull hall can take longer, so lower `attempts`
 about 500 bytes a cell, so make a cell 5 to 25 cm, and not a millimeter.
 
 ## What's proved, and what isn't
-Proved, for every plan that's returned (src/promises.stet and src/walking.stet have the wording):
-- Objects on the same surface never overlap, and each rests wholly on the floor or on another object.
-- Nothing stands in a door's swing.
-- A person of the walking width can walk from the entrance to every doorway, and to every edge in a
-  placement's `access`. Working out those edges from the doors and the access sides is only tested.
+Proved, for every plan that's returned, against the room, catalog and anchors that you gave:
 
-Checked on every call: each object has all of its required companions.
+| What's proved | Its wording |
+|-|-|
+| Objects on the same surface never overlap, and each rests wholly on the floor or on another object. | src/promises.stet |
+| Nothing stands in a door's swing, and nothing tall is right in front of a window. | src/promises.stet |
+| Each placement is of an object in the catalog. It has that object's footprint and clearance, and an `access` edge for each of its access sides, with that much empty floor in front. | src/promises.stet |
+| A person of the walking width can walk from the entrance to every door and every access side. | src/promises.stet, src/walking.stet |
+| Each object has exactly the companions that it requires. Each companion is the object that its host asks for, and its host is there. | src/wholeness.stet, src/promises.stet |
+| An object on the floor is in its kind of spot, and a companion is beside, facing, around or on top of its host, as its rule says. | src/standing.stet |
+| Each anchor, and each companion of an object that's there, is either placed or counted in `unmet`. | src/accounts.stet |
 
-Only tested, on random rooms against a cell-by-cell model: footprints, spots, relations, clearances
-and windows; that every wish is met or reported; and that a wish that's said not to fit can't be
-added. Neatness, and the choice among attempts, are tested by examples. That the search ends, and
-doesn't panic, is only tested.
+That wording calls none of the package's code, and none of these is checked at run time.
+
+The proofs say that a plan is never wrong, and not that it's any good. They'd still hold if every
+input were rejected, or every wish reported as unmet. So these are only tested, on random rooms of
+up to 12 by 12 cells, against the cell-by-cell model in tests/model.tests:
+- A room or a catalog is rejected just when something's wrong with it, and the error is true.
+- A wish that's said not to fit can't be added, and a search with effort to spare never gives up.
+  This and the next are tried in rooms of up to 6 by 6.
+- A `misfit` really met its `refusal`, though maybe before later objects were placed. That it's the
+  try that came closest is tested only for a wish that's wholly unmet, and whose group has no
+  required `count` above 1.
+
+Also only tested, on random rooms: anchors come before optional companions, another attempt never
+makes the plan worse, and `draw` shows each object on its cells. Neatness and `explain` are tested by
+examples. That the search ends, and doesn't panic, is only tested.
