@@ -117,5 +117,5 @@ up to 12 by 12 cells, against the cell-by-cell model in tests/model.tests:
   required `count` above 1.
 
 Also only tested, on random rooms: anchors come before optional companions, another attempt never
-makes the plan worse, and `draw` shows each object on its cells. Neatness and `explain` are tested by
-examples. That the search ends, and doesn't panic, is only tested.
+makes the plan worse, and `draw` shows each object on its cells. Neatness and `explain` are tested
+by examples. That the search ends, and doesn't panic, is only tested.
