@@ -57,6 +57,23 @@ test "the second of two members is refused for what's in its way" (seed: Int) {
   expect plan.unmet.map(it => (it.misfit, it.refusal)) == [("stand", :blocks_door)]
 }
 
+// A sofa as wide as the window has only one spot under it.
+const gallery = Room { ..room, windows: [Window { wall: :north, offset: 0, width: 9 }] }
+
+test "a second shelf that has no space isn't blamed on what fitted on the first" {
+  shelves = Companion { object: "shelf", relation: :facing, count: 2 }
+  catalog = [
+    Object { ..block("sofa", 9, 2, [shelves]), spot: :under_window },
+    block("shelf", 9, 1, [needs("box", :on_top, 3), needs("radio", :on_top)]),
+    block("box", 1, 1),
+    block("radio", 6, 1),
+  ]
+
+  plan = arrange(gallery, catalog, ["sofa"])
+  expect names(plan) == ["sofa", "shelf", "box", "box", "box", "radio"]
+  expect plan.unmet.map(it => (it.object, it.misfit, it.refusal)) == [("shelf", "shelf", :no_space)]
+}
+
 test "an anchor leaves its favorite position for a required companion" (seed: Int) {
   sofa = Object { ..block("sofa", 4, 2, [needs("organ", :beside)]), spot: :against_wall }
   plan = arrange(room, [sofa, block("organ", 6, 2)], ["sofa"], Options { seed })
