@@ -1,7 +1,8 @@
 // What a plan says about the wishes that it didn't meet, as judged by the model.
 
-import furnish { Options, Refusal, Rule, Unmet }
-import ./draws { Case, random_case }
+import furnish { Companion, Object, Options, Refusal, Relation, Rule, Unmet, arrange }
+import random
+import ./draws { Case, pick, random_case, valid_room }
 import ./model { Miss, Trial }
 
 const endless_effort = 1 << 56
@@ -98,5 +99,51 @@ test "an unmet wish reports the try that came closest" (seed: Int) {
       trial = retry(case, wish, count, it => it.fits)
       not trial.fits and is_reported(wish, trial.misses.max_by(it => (it.placed, Int(it.refusal))))
     })
+  }
+}
+
+// A tray and the things that it requires on top, which just fill it. So the search has to step back
+// a lot, but they fit wherever the tray does.
+fn full_tray(edit rng: random.Rng) -> List<Object> {
+  var tray = Object { name: "tray", width: 1, depth: 1 }, things = List<Object>()
+  var filled = 0
+  for index in 0..rng.between(2, 3) {
+    thing = Object { name: "thing {index}", width: rng.between(1, index + 1), depth: 1 }
+    count = rng.between(1, 2)
+    tray.companions.push(Companion {
+      object: thing.name,
+      relation: :on_top,
+      count,
+      is_required: true,
+    })
+
+    filled += count * thing.width
+    things.push(thing)
+  }
+
+  [Object { ..tray, width: filled }] + things
+}
+
+test "only what really doesn't fit is blamed, however hard it was to fit the rest" (seed: Int) {
+  set_time_limit(120s)
+  var rng = random.new(seed)
+  for _ in 0..10 {
+    trays = Companion {
+      object: "tray",
+      relation: pick(edit rng, Relation.all),
+      count: rng.between(1, 6),
+      slack: rng.below(2),
+    }
+
+    host = Object {
+      name: "host",
+      width: rng.between(1, 6),
+      depth: rng.between(1, 3),
+      companions: [trays],
+    }
+
+    options = Options { seed, attempts: 1, effort: pick(edit rng, [50, 2_000]) }
+    plan = arrange(valid_room(edit rng, 12), [host] + full_tray(edit rng), ["host"], options)
+    for wish in plan.unmet { expect wish.gave_up or wish.misfit == wish.object }
   }
 }
