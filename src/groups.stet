@@ -76,7 +76,12 @@ internal fn grant(
   )
 
   var waiting = Deque.of(wish.positions), left = wish.count
-  var effort_left: Int = effort, turn = 1, nearest = Miss { object: wish.object.name }
+  var effort_left: Int = effort, turn = 1
+
+  // An undecided try may be of a group that fits, so its miss is forgotten once a group is placed.
+  // `nearest_certain` leaves those tries out.
+  no_miss = Miss { object: wish.object.name }
+  var nearest = no_miss, nearest_certain = no_miss
   while left > 0 and effort_left >= 0 and waiting.pop_front() is some(position) {
     invariant has_gained(
       old layout.placements,
@@ -90,21 +95,24 @@ internal fn grant(
     var search = Search {
       start: layout.placements.size,
       allowance: min(allowance_for(turn), effort_left),
-      nearest,
+      nearest: no_miss,
     }
 
     outcome = search.grow(edit layout, catalog, wish, position, edit rng)
     if outcome is :whole {
       left -= 1
       effort_left = effort
+      nearest = nearest_certain
       continue
     }
 
     effort_left -= search.setbacks
-    nearest = search.nearest
+    nearest = nearer(nearest, search.nearest)
     if outcome is :undecided {
       waiting.push_back(position)
       turn += 1
+    } else {
+      nearest_certain = nearer(nearest_certain, search.nearest)
     }
   }
 
@@ -126,6 +134,14 @@ fn allowance_for(turn: Int) -> Int { 16 * (turn & -turn) }
 
 // A member that was refused, when `placed` others of its group were in place.
 data Miss { object: Text, placed: Int = 0, refusal: Refusal = :no_space }
+
+fn nearer(take first: Miss, take second: Miss) -> Miss {
+  if (second.placed, Int(second.refusal)) > (first.placed, Int(first.refusal)) {
+    second
+  } else {
+    first
+  }
+}
 
 type Outcome = whole | impossible | undecided
 
@@ -238,9 +254,7 @@ fn Search.try_member(edit self, edit layout: Layout, wish: Wish, position: Posit
 
 fn Search.note_miss(edit self, layout: Layout, wish: Wish, refusal: Refusal) {
   placed = layout.placements.size - @start
-  if (placed, Int(refusal)) > (@nearest.placed, Int(@nearest.refusal)) {
-    @nearest = Miss { object: wish.object.name, placed, refusal }
-  }
+  @nearest = nearer(@nearest, Miss { object: wish.object.name, placed, refusal })
 }
 
 // Notes that a member has no position left to try. Before that's put down to a lack of space, it
