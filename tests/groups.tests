@@ -57,6 +57,23 @@ test "the second of two members is refused for what's in its way" (seed: Int) {
   expect plan.unmet.map(it => (it.misfit, it.refusal)) == [("stand", :blocks_door)]
 }
 
+test "members that a door crowds together are refused for the door, whatever the seed" {
+  // Two chairs only fit at the table's two ends, and the door swings over the western one.
+  kitchen = Room {
+    ..room,
+    doors: [Door { wall: :west, offset: 2, width: 4 }],
+    windows: [Window { wall: :north, offset: 3, width: 4 }],
+  }
+
+  catalog = [
+    Object { ..block("table", 4, 2, [needs("chair", :facing, 2)]), spot: :under_window },
+    block("chair", 2, 2),
+  ]
+
+  plan = arrange(kitchen, catalog, ["table"], Options { seed: each(0..8) })
+  expect plan.unmet.map(it => (it.misfit, it.refusal)) == [("chair", :blocks_door)]
+}
+
 // A sofa as wide as the window has only one spot under it.
 const gallery = Room { ..room, windows: [Window { wall: :north, offset: 0, width: 9 }] }
 
