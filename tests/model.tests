@@ -283,6 +283,10 @@ fn stances(room: Room, items: [Item], object: Object, rule: Rule) -> List<Item> 
 // A member that's refused, when `placed` others of its group are in place.
 pub data Miss { placed: Int, refusal: Refusal, object: Text }
 
+// An object that's still to be added. Its twins are those that the same entry in a host's list asks
+// for, and `earlier_twins` of them come right before it.
+pub data Wanted { name: Text, rule: Rule, earlier_twins: Int = 0 }
+
 // What came of trying to add a group.
 pub data Trial { fits: Bool = false, misses: List<Miss> = [] }
 
@@ -292,11 +296,11 @@ pub fn Trial.add(
   room: Room,
   catalog: [Object],
   items: [Item],
-  wanted: [(Text, Rule)],
+  wanted: [Wanted],
   is_enough: fn(Trial) -> Bool,
   placed: Int = 0,
 ) {
-  (name, rule) = wanted.first() else {
+  Wanted { name, rule, earlier_twins } = wanted.first() else {
     @fits = true
     return
   }
@@ -304,8 +308,13 @@ pub fn Trial.add(
   object = catalog.first_where(it => it.name == name) else panic("no such object")
   var rest = copy wanted[1..]
   for wish in object.companions {
-    if wish.is_required {
-      rest.grow_by(wish.count, (wish.object, :companion(items.size, wish)))
+    if not wish.is_required { continue }
+    for index in 0..wish.count {
+      rest.push(Wanted {
+        name: wish.object,
+        rule: :companion(items.size, wish),
+        earlier_twins: index,
+      })
     }
   }
 
@@ -317,6 +326,7 @@ pub fn Trial.add(
 
   for item in ways {
     if is_enough(self) { return }
+    if items.last_items(earlier_twins).has(item) { continue }
     more = items + [item]
     if broken_rule(room, more) is some(refusal) {
       @misses.push_unique(Miss { placed, refusal, object: name })

@@ -1,16 +1,17 @@
 // What a plan says about the wishes that it didn't meet, as judged by the model.
 
-import furnish { Companion, Object, Options, Refusal, Relation, Rule, Unmet, arrange }
+import furnish { Companion, Object, Options, Refusal, Relation, Rule, Spot, Unmet, arrange }
 import random
 import ./draws { Case, pick, random_case, valid_room }
-import ./model { Miss, Trial }
+import ./model { Miss, Trial, Wanted }
 
 const endless_effort = 1 << 56
 
 // Tries the wish again, with just the first few of the plan's placements.
 fn retry(case: Case, wish: Unmet, count: Size, is_enough: fn(Trial) -> Bool) -> Trial {
   var trial = Trial {}
-  trial.add(case.room, case.catalog, case.items()[..count], [(wish.object, wish.rule)], is_enough)
+  wanted = Wanted { name: wish.object, rule: wish.rule }
+  trial.add(case.room, case.catalog, case.items()[..count], [wanted], is_enough)
   trial
 }
 
@@ -48,11 +49,19 @@ fn is_reported(wish: Unmet, miss: Miss?) -> Bool {
 
 fn shows(trial: Trial, wish: Unmet) -> Bool { trial.misses.any(it => is_reported(wish, it)) }
 
-// Whether the object's group has two members that only differ in which is placed first.
-fn has_twins(case: Case, name: Str) -> Bool {
+fn required_by(case: Case, name: Str) -> List<Companion> {
   object = case.catalog.first_where(it => it.name == name) else panic("unknown")
-  object.companions.any(it => {
-    it.is_required and (it.count > 1 or (it.count == 1 and has_twins(case, it.object)))
+  object.companions.filter(it => it.is_required and it.count > 0)
+}
+
+// Whether the object's group has twins that each require more, so that it matters which is first.
+fn has_twin_hosts(case: Case, name: Str) -> Bool {
+  required_by(case, name).any(it => {
+    if it.count > 1 {
+      not required_by(case, it.object).is_empty()
+    } else {
+      has_twin_hosts(case, it.object)
+    }
   })
 }
 
@@ -86,19 +95,52 @@ test "an unmet wish's misfit really meets its refusal" (seed: Int) {
   }
 }
 
-// The model tries twins in both orders, and a wish that's partly met was tried as the room filled
-// up, so in those it may come closer than the search had to.
-test "an unmet wish reports the try that came closest" (seed: Int) {
-  set_time_limit(120s)
-  case = random_case(seed, 6, endless_effort)
+// The model tries twin hosts in both orders, and a wish that's partly met was tried as the room
+// filled up, so in those it may come closer than the search had to.
+fn expect_closest_tries(case: Case) {
   for wish in case.plan.unmet {
     is_partly_met =
       wish.rule is :companion(_, _) and case.plan.placements().any(it => it.rule == wish.rule)
-    if is_partly_met or has_twins(case, wish.object) { continue }
+    if is_partly_met or has_twin_hosts(case, wish.object) { continue }
     expect moments(case, wish).any(count => {
       trial = retry(case, wish, count, it => it.fits)
       not trial.fits and is_reported(wish, trial.misses.max_by(it => (it.placed, Int(it.refusal))))
     })
+  }
+}
+
+test "an unmet wish reports the try that came closest" (seed: Int) {
+  set_time_limit(120s)
+  expect_closest_tries(random_case(seed, 6, endless_effort))
+}
+
+// The host has few positions, so one that the search overlooks isn't made up for at another.
+test "twins that compete for space report the try that came closest" (seed: Int) {
+  set_time_limit(120s)
+  var rng = random.new(seed)
+  for _ in 0..20 {
+    room = valid_room(edit rng, 6)
+    twins = Companion {
+      object: "twin",
+      relation: pick(edit rng, [Relation.beside, :facing]),
+      count: 2,
+      is_required: true,
+    }
+
+    catalog = [
+      Object {
+        name: "host",
+        width: rng.between(2, 4),
+        depth: rng.between(1, 3),
+        spot: pick(edit rng, [Spot.in_corner, :under_window]),
+        companions: [twins],
+      },
+      Object { name: "twin", width: 2, depth: rng.between(1, 2), is_tall: rng.chance(0.5) },
+    ]
+
+    anchors: List<Text> = ["host"]
+    plan = arrange(room, catalog, anchors, Options { seed, attempts: 1, effort: endless_effort })
+    expect_closest_tries(Case { room, catalog, anchors, plan })
   }
 }
 
