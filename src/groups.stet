@@ -257,16 +257,15 @@ fn Search.note_miss(edit self, layout: Layout, wish: Wish, refusal: Refusal) {
   @nearest = nearer(@nearest, Miss { object: wish.object.name, placed, refusal })
 }
 
-// Notes that a member has no position left to try. Before that's put down to a lack of space, it
-// looks at the positions that earlier members of the same wish passed over.
+// Notes that a member has no position left to try. It also looks at the positions that earlier
+// members of the same wish passed over, as long as one of those could be a nearer miss.
 fn Search.note_dead_end(edit self, layout: Layout, choice: Choice) {
   wish = choice.wish
   @note_miss(layout, wish, :no_space)
-  if @nearest.refusal is not :no_space or @nearest.placed > layout.placements.size - @start {
-    return
-  }
+  if @nearest.placed > layout.placements.size - @start { return }
 
   for index, position in wish.positions[..choice.chosen.last() else 0] {
+    if @nearest.refusal == layouts.last_refusal(wish.object, position) { return }
     if choice.chosen.has(index) { continue }
     if layout.refusal(wish.object, position, wish.rule) is some(refusal) {
       @note_miss(layout, wish, refusal)

@@ -104,6 +104,13 @@ internal fn Layout.refusal(self, object: Object, position: Position, rule: Rule)
   none
 }
 
+// The nearest miss that the object could have on the position's surface. What carries it is already
+// out of everything's way, so on top it can only do harm by its height or its access sides.
+internal fn last_refusal(object: Object, position: Position) -> Refusal {
+  is_sheltered = position.surface is not none and not object.is_tall and object.access.is_empty()
+  if is_sheltered { :overlaps } else { :cuts_walkway }
+}
+
 // Withdraws all but the first few placements.
 internal fn Layout.keep_first(edit self, count: Size) {
   claim @room == old @room and @objects == old @objects

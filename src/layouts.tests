@@ -81,3 +81,15 @@ test "an object on top is used from the floor in front of it" {
   expect layout.put(radio, 9, 2, on: 0) is none
   expect layout.placements[2].access == [Edge { toward: :west, line: 8, start: 2, length: 1 }]
 }
+
+test "no refusal is a nearer miss than the last that an object could have" {
+  var layout = Layout(hall, [])
+  expect layout.put(crate, 4, 0) is none and layout.put(vase, 5, 1, on: 0) is none
+  expect layout.put(Object { ..chest, clearance: 2 }, 8, 2) is none
+
+  object = each(vase, Object { ..vase, is_tall: true }, Object { ..vase, access: [:right] })
+  area = Rect { x: each(0..10), y: each(0..4), width: 1, depth: 1 }
+  position = Position { area, facing: :west, surface: each(none, some(0), some(2)) }
+  refusal = layout.refusal(object, position, :anchor(:anywhere)) else return
+  expect Int(refusal) <= Int(last_refusal(object, position))
+}

@@ -122,7 +122,7 @@ test "twins that compete for space report the try that came closest" (seed: Int)
     room = valid_room(edit rng, 6)
     twins = Companion {
       object: "twin",
-      relation: pick(edit rng, [Relation.beside, :facing]),
+      relation: pick(edit rng, [Relation.beside, :facing, :on_top]),
       count: 2,
       is_required: true,
     }
@@ -135,7 +135,13 @@ test "twins that compete for space report the try that came closest" (seed: Int)
         spot: pick(edit rng, [Spot.in_corner, :under_window]),
         companions: [twins],
       },
-      Object { name: "twin", width: 2, depth: rng.between(1, 2), is_tall: rng.chance(0.5) },
+      Object {
+        name: "twin",
+        width: 2,
+        depth: rng.between(1, 2),
+        is_tall: rng.chance(0.5),
+        access: if rng.chance(0.3) { [:front] } else { [] },
+      },
     ]
 
     anchors: List<Text> = ["host"]
