@@ -85,3 +85,14 @@ test "a drawing shows what's on top at each cell, and which way the last object 
   )
   expect marks.has(['↑', '→', '↓', '←'][Int(last.facing)])
 }
+
+test "the 53rd object isn't explained under the first one's name" {
+  lamps = Companion { object: "lamp", relation: :on_top, is_required: true }
+  stool = Object { name: "stool", width: 1, depth: 1, companions: [lamps] }
+  hall = Room { ..room, width: 12, depth: 9 }
+  text = arrange(hall, [stool, catalog[2]], List.filled(27, Text("stool"))).explain()
+  lines = text.lines()
+  expect lines[1].starts_with("B  lamp on top of stool A,")
+  expect lines[52].starts_with("A2  stool anywhere,")
+  expect lines[53].starts_with("B2  lamp on top of stool A2,")
+}
