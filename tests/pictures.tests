@@ -1,4 +1,4 @@
-import furnish { Companion, Door, Object, Options, Rect, Room, Window, arrange }
+import furnish { Companion, Door, Object, Options, Plan, Rect, Room, Window, arrange }
 import ./draws { random_case }
 
 const room = Room {
@@ -95,4 +95,30 @@ test "the 53rd object isn't explained under the first one's name" {
   expect lines[1].starts_with("B  lamp on top of stool A,")
   expect lines[52].starts_with("A2  stool anywhere,")
   expect lines[53].starts_with("B2  lamp on top of stool A2,")
+}
+
+// Reads the explanation as a person would: a name means the first line that begins with it.
+fn expect_hosts_are_named(plan: Plan) {
+  text = plan.explain()
+  lines = text.lines()
+  labels = lines[..plan.placements().size].map(line => line.cut(' ').0)
+  rules = plan.placements().map(it => it.rule) + plan.unmet.map(it => it.rule)
+  expect lines.size == rules.size
+  for index, rule in rules {
+    :companion(host, _) = rule else continue
+    (wish, _) = lines[index].trim_prefix("Unmet:").replace(":", ",").cut(',')
+    expect labels.find(wish.cut_last(' ').1 else "") == host
+  }
+}
+
+test "an explanation leads from each companion to its own host" (seed: Int) {
+  expect_hosts_are_named(random_case(seed, 12, 0).plan)
+}
+
+test "an explanation does so however many objects there are" (count: u8) {
+  lamps = Companion { object: "lamp", relation: :on_top, count: 2 }
+  stool = Object { name: "stool", width: 1, depth: 1, companions: [lamps] }
+  hall = Room { ..room, width: 20, depth: 16 }
+  stools = List.filled(count, Text("stool"))
+  expect_hosts_are_named(arrange(hall, [stool, catalog[2]], stools, Options { attempts: 1 }))
 }
