@@ -41,7 +41,7 @@ internal fn explain(plan: Plan) -> Text {
   var text = ""
   for index, placement in plan.placements() {
     place = "at ({placement.area.x}, {placement.area.y}), facing {placement.facing.name}"
-    text.add("{letter(index)}  {placement.object} {rule_text(plan, placement.rule)}, {place}\n")
+    text.add("{label(index)}  {placement.object} {rule_text(plan, placement.rule)}, {place}\n")
   }
 
   for wish in plan.unmet {
@@ -63,6 +63,12 @@ fn Canvas.paint(edit self, area: Rect, first: Char, second: Char) {
 // The letters start again after 52 placements.
 fn letter(index: Size) -> Char { Char(letters[index % letters.size]) }
 
+// A name that no other placement has: A to z, then A2 to z2, and so on.
+fn label(index: Size) -> Text {
+  round = index / letters.size + 1
+  if round == 1 { "{letter(index)}" } else { "{letter(index)}{round}" }
+}
+
 table arrow(facing: Direction) -> Char {
   :north => '↑'
   :east  => '→'
@@ -74,7 +80,7 @@ fn rule_text(plan: Plan, rule: Rule) -> Text {
   match rule {
     :anchor(spot) => spot_text(spot)
     :companion(host, companion) =>
-      "{relation_text(companion.relation)} {plan.placements()[host].object} {letter(host)}"
+      "{relation_text(companion.relation)} {plan.placements()[host].object} {label(host)}"
   }
 }
 

@@ -44,4 +44,5 @@ pub fn Plan.placements(self) -> [Placement] {
 pub fn Plan.draw(self) -> Text { pictures.draw(self) }
 
 // Has a line for each placement, with the rule behind it, and then one for each unmet wish.
+// Placements are named A to z, then A2 to z2, and so on.
 pub fn Plan.explain(self) -> Text { pictures.explain(self) }
