@@ -51,3 +51,7 @@ test "the smallest room is all doorway" {
   plan = arrange(Room { ..room, width: 1, depth: 1 }, [box], ["box"])
   expect plan.unmet.map(it => it.refusal) == [:blocks_door]
 }
+
+test "a room that's measured in millimeters is a failure" {
+  expect arrange(Room { ..room, width: 5_000, depth: 4_000 }, [], []) fails RoomError(_)
+}
