@@ -18,6 +18,9 @@ pub data Options {
   // How many setbacks the search for one group may have before it gives up. A setback is a position
   // that would cut a walkway, or a member that's taken away to try it elsewhere.
   effort: Size = 2_000,
+  // A room with more cells is refused, since each takes about 500 bytes. The default allows 100 by
+  // 100 meters at 5 cm a cell.
+  max_cells: Size = 4_000_000,
 }
 
 pub type Attempts = Int where it >= 1
@@ -32,6 +35,9 @@ pub fn arrange(room: Room, objects: [Object], anchors: [Text], options: Options)
   claim if succeeds {
     is_all_accounted_for(objects, anchors, result.placements(), result.unmet)
   }
+
+  // Whatever takes memory for each cell works from a layout.
+  claim before Layout.new(laid_out, _) { laid_out.width * laid_out.depth <= options.max_cells }
 
   empty = Layout(room, objects)
   catalog = Catalog(objects)
