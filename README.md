@@ -74,11 +74,12 @@ Sizes are in cells. (0, 0) is the north-west corner, x grows eastward and y sout
 | `Room` | Its size, `doors` (the first is the entrance), `windows` and `walking_width`. `solids` cut out pillars, or the corner of an L. |
 | `Object` | Its footprint, the `access` sides that a person must reach, the `clearance` kept empty along them, whether it `is_tall` and so can't block a window, and its `companions`. Its `spot` is `anywhere`, `against_wall`, `in_corner`, `under_window` or `in_the_open`. |
 | `Companion` | Which object, how many, and whether they're required. The `relation` is `beside`, `facing`, `around` or `on_top`, at a distance of `gap` to `gap + slack`. |
-| `Options` | An optional last argument: the `seed`, the number of `attempts` at the whole room, and the `effort` for each group. |
+| `Options` | An optional last argument: the `seed`, the number of `attempts` at the whole room, the `effort` for each group, and the `max_cells` that a room may have. |
 
 Anchors are placed first, each with its required companions, and then optional companions grow
 outward. If a wish is unmet, it tries the room again, and returns the best plan. `arrange` fails,
-with a `RoomError` or a `CatalogError`, only if the input makes no sense.
+with a `RoomError` or a `CatalogError`, only if the input makes no sense or the room has too many
+cells.
 
 ## What you get back
 - `plan.placements()` has each object's `area`, `facing`, `surface` (none for the floor) and `rule`.
@@ -89,7 +90,8 @@ with a `RoomError` or a `CatalogError`, only if the input makes no sense.
 
 A room of 30 by 20 cells takes a few milliseconds. 100 tables with 600 chairs on 200 by 200 cells
 take about 10 seconds, and an overfull hall can take longer, so lower `attempts` there. Memory is
-about 500 bytes a cell, so make a cell 5 to 25 cm, and not a millimeter.
+about 500 bytes a cell, so make a cell 5 to 25 cm, and not a millimeter. By default, `max_cells`
+refuses a room of over 4,000,000 cells, which would take over 2 GB.
 
 ## What's proved, and what isn't
 Proved, for every plan that's returned, against the room, catalog and anchors that you gave:

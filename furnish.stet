@@ -39,8 +39,9 @@ pub type Plan = plans.Plan
 pub type Unmet = plans.Unmet
 
 // Furnishes the room. `anchors` names the objects to start from, with the most wanted first, and
-// may name one several times. It fails if the room or the catalog makes no sense, and never because
-// something doesn't fit: that's reported in the plan's `unmet`.
+// may name one several times. It fails if the room or the catalog makes no sense, or if the room
+// has more than `max_cells` cells. What doesn't fit is no failure, and is reported in the plan's
+// `unmet`.
 pub fn arrange(
   room: Room,
   catalog: [Object],

@@ -39,6 +39,10 @@ pub fn arrange(room: Room, objects: [Object], anchors: [Text], options: Options)
   // Whatever takes memory for each cell works from a layout.
   claim before Layout.new(laid_out, _) { laid_out.width * laid_out.depth <= options.max_cells }
 
+  if room.width * room.depth > options.max_cells {
+    fail RoomError.too_many_cells(options.max_cells)
+  }
+
   empty = Layout(room, objects)
   catalog = Catalog(objects)
   for name in anchors { catalog.expect_name(name) }

@@ -27,8 +27,9 @@ pub data Door {
 // A window's position is given as a door's is.
 pub data Window { wall: Direction, offset: Distance, width: Length, inset: Distance = 0 }
 
-// Each number is a position in one of the room's lists.
+// `too_many_cells` holds the limit. Each other number is a position in one of the room's lists.
 pub type RoomError =
+  | too_many_cells(Size)
   | no_entrance
   | solid_outside_room(Int)
   | door_off_wall(Int)
@@ -39,6 +40,8 @@ pub type RoomError =
 RoomError is Shown {
   fn text(self) -> Text {
     match self {
+      :too_many_cells(limit) =>
+        "the room has over {limit} cells, so use larger cells or raise `max_cells` in Options"
       :no_entrance => "the room has no door"
       :solid_outside_room(index) => "solid {index} is empty or isn't inside the room"
       :door_off_wall(index) => "door {index} isn't in a wall that has floor in front of it"

@@ -1,4 +1,4 @@
-import furnish { Companion, Door, Object, Relation, Room, RoomError, Spot, arrange }
+import furnish { Companion, Door, Object, Options, Relation, Room, RoomError, Spot, arrange }
 
 const huge = 1_000_000_000
 
@@ -53,5 +53,11 @@ test "the smallest room is all doorway" {
 }
 
 test "a room that's measured in millimeters is a failure" {
-  expect arrange(Room { ..room, width: 5_000, depth: 4_000 }, [], []) fails RoomError(_)
+  vast = Room { ..room, width: each(5_000, huge), depth: each(4_000, huge) }
+  expect arrange(vast, [], []) fails RoomError.too_many_cells(4_000_000)
+}
+
+test "a room may have as many cells as the caller allows, and no more" {
+  expect arrange(room, [box], ["box"], Options { max_cells: 30 }).unmet.is_empty()
+  expect arrange(room, [box], ["box"], Options { max_cells: 29 }) fails RoomError.too_many_cells(29)
 }
