@@ -1,7 +1,9 @@
 // Memory grows with a room's cells, whatever its shape, and whatever the catalog's sizes and gaps.
 
-import furnish { Companion, Door, Object, Options, Room, arrange }
+import furnish { Companion, Door, Object, Options, Relation, Room, Spot, arrange }
+import random { Rng }
 import tasks
+import ./draws { pick }
 
 const huge = 1_000_000_000
 
@@ -25,4 +27,37 @@ test "a companion at any distance from a long counter takes little memory" {
   ]
 
   expect count_placed(empty_room(2_000, 4), catalog) == 2
+}
+
+// A length that's tiny, near one of the room's, or huge.
+fn any_length(edit rng: Rng, room: Room) -> Int {
+  side = pick(edit rng, [room.width, room.depth])
+  pick(edit rng, [1, 1, 2, side.ceil_div(2), side, huge])
+}
+
+fn any_object(edit rng: Rng, room: Room, name: Str) -> Object {
+  Object { name, width: any_length(edit rng, room), depth: any_length(edit rng, room) }
+}
+
+test "no shape of room, and no size or gap, takes more memory for each cell" (seed: Int) {
+  set_time_limit(120s)
+  var rng = random.new(seed)
+  for _ in 0..20 {
+    width = pick(edit rng, [2, 4, 40, 400, 800])
+    room = empty_room(width, 1_600 / width)
+    wish = Companion {
+      object: "guest",
+      relation: pick(edit rng, Relation.all),
+      gap: pick(edit rng, [0, any_length(edit rng, room) - 1]),
+      slack: pick(edit rng, [huge, any_length(edit rng, room)]),
+    }
+
+    host = Object {
+      ..any_object(edit rng, room, "host"),
+      spot: pick(edit rng, Spot.all),
+      companions: [wish],
+    }
+
+    expect count_placed(room, [host, any_object(edit rng, room, "guest")]) <= 2
+  }
 }
