@@ -27,16 +27,12 @@ internal fn companion_positions(
   host = Position { area: placement.area, facing: placement.facing, surface: placement.surface }
   object = catalog.get(companion.object)
 
-  // Nothing longer than the room can be in it, and listing its positions could take forever.
-  longest = max(layout.room.width, layout.room.depth)
-  if max(object.width, object.depth) > longest { return [] }
-
-  widest = min(companion.gap + companion.slack, longest)
-  gaps = Gaps { narrowest: companion.gap, widest }
+  gaps = Gaps { narrowest: companion.gap, widest: companion.gap + companion.slack }
+  bounds = layout.room.bounds()
   var ranked = match companion.relation {
-    :beside => beside(host, object, gaps)
-    :facing => turned_toward(host, [:front], object, gaps, companion.count)
-    :around => turned_toward(host, Side.all, object, gaps, companion.count)
+    :beside => beside(host, object, gaps, bounds)
+    :facing => turned_toward(host, [:front], object, gaps, bounds, companion.count)
+    :around => turned_toward(host, Side.all, object, gaps, bounds, companion.count)
     :on_top => on_top(host, host_index, object, count_on_top(catalog.get(placement.object)))
   }
 
@@ -65,7 +61,7 @@ spec fn Gaps.leads_to(self, host: Rect, toward: Direction, area: Rect) -> Bool {
 }
 
 // It's neatest when the two backs are in line.
-fn beside(host: Position, object: Object, gaps: Gaps) -> List<(Int, Position)> {
+fn beside(host: Position, object: Object, gaps: Gaps, bounds: Rect) -> List<(Int, Position)> {
   claim every (_, it) in result { has_footprint(object, it) }
   claim every (_, it) in result {
     it.surface == host.surface
@@ -76,7 +72,7 @@ fn beside(host: Position, object: Object, gaps: Gaps) -> List<(Int, Position)> {
 
   var ranked = List<(Int, Position)>()
   for side in [Side.left, :right] {
-    for (extra_gap, area) in lined_up(host.edge(side), object.depth, object.width, gaps) {
+    for (extra_gap, area) in lined_up(host.edge(side), object.depth, object.width, gaps, bounds) {
       position = Position { ..host, area }
       stagger = (position.edge(:back).line - host.edge(:back).line).abs()
       ranked.push((stagger + extra_gap, position))
@@ -92,6 +88,7 @@ fn turned_toward(
   sides: [Side],
   object: Object,
   gaps: Gaps,
+  bounds: Rect,
   count: Size,
 ) -> List<(Int, Position)> {
   claim every (_, it) in result { has_footprint(object, it) }
@@ -106,7 +103,7 @@ fn turned_toward(
   shares = share_out(count, edges)
   var ranked = List<(Int, Position)>()
   for index, edge in edges {
-    for (extra_gap, area) in lined_up(edge, object.width, object.depth, gaps) {
+    for (extra_gap, area) in lined_up(edge, object.width, object.depth, gaps, bounds) {
       position = Position { ..host, area, facing: edge.toward.opposite() }
       ranked.push((off_slot(edge, shares[index], position.edge(:front)) + extra_gap, position))
     }
@@ -146,8 +143,9 @@ fn count_on_top(host: Object) -> Int {
 }
 
 // Every area of the given size that lines up with the edge across one of the gaps. With each is how
-// much wider its gap is than the narrowest.
-fn lined_up(edge: Edge, length: Int, depth: Int, gaps: Gaps) -> List<(Int, Rect)> {
+// much wider its gap is than the narrowest. The edge is within the bounds, and so are the areas, so
+// there are no more of them than the bounds have cells.
+fn lined_up(edge: Edge, length: Int, depth: Int, gaps: Gaps, bounds: Rect) -> List<(Int, Rect)> {
   claim every (_, area) in result {
     (area.width, area.depth)
       == if edge.toward is :north | :south { (length, depth) } else { (depth, length) }
@@ -164,10 +162,12 @@ fn lined_up(edge: Edge, length: Int, depth: Int, gaps: Gaps) -> List<(Int, Rect)
     gaps.narrowest <= gap <= gaps.widest and lines_up(edge.start, edge.length, start, length)
   }
 
+  wall = bounds.edge(edge.toward)
+  widest = min(gaps.widest, (wall.line - edge.line).abs() - depth)
   (first, last) = edge.aligned_starts(length)
   var areas = List<(Int, Rect)>()
-  for gap in gaps.narrowest..=gaps.widest {
-    for start in first..=last {
+  for gap in gaps.narrowest..=widest {
+    for start in max(first, wall.start)..=min(last, wall.start + wall.length - length) {
       areas.push((gap - gaps.narrowest, Edge { ..edge.advanced(gap), start, length }.strip(depth)))
     }
   }
