@@ -6,6 +6,18 @@
   Otherwise a later anchor could take the space of an earlier one's required companion.
 - **How much of an access side has to be reachable?** Here it's one stretch as long as the walking
   width, or the whole side if that's shorter. Otherwise a nightstand could never stand beside a bed.
+- **Does a door have to be as wide as the walking width?** Here it doesn't, so a room for a
+  wheelchair is accepted with an entrance that's too narrow for one. Otherwise that room would be
+  rejected.
+- **Does an access side have to be clear on a table too?** Here only the floor counts, so a vase may
+  stand right in front of a microwave on a counter, even within its clearance. Otherwise the top
+  would have to be empty from the access side to its edge.
+- **Should a catalog be rejected for a stack that can't be built?** A tray that invites a smaller
+  book on top, which invites the tray, is rejected here as a stack that "would never end". Otherwise
+  the tray on the book would just be an unmet wish.
+- **Should the default `effort` grow as cells get smaller?** Here it's fixed, so on a fine grid the
+  search gives up on tight groups that it finds on a coarse one. Otherwise an overfull room would
+  take longer.
 
 ## Rules that must always hold
 1. Two objects on the same surface never overlap, and none hangs over its surface's edge.
@@ -17,12 +29,12 @@
 
 ## Other rules that a user would notice
 - A person is a square as wide as the walking width, and never moves diagonally. They may cross a
-  door's swing, and pass through a door that's narrower than they are.
+  door's swing.
 - A door that opens inward keeps a square clear, as deep as the door is wide. Any other door keeps
   one row of cells clear.
 - A room is rejected if one of its doors can't open or be reached even when it's empty.
 - An object on top of another is used from the floor, at the edge of the lowest object and in line
-  with it. Other things on that top don't get in its way.
+  with it.
 - Any object can carry others, on its whole footprint. Heights aren't modeled: a tall object only
   stays out of the row of cells in front of a window.
 - Clearances may overlap each other, and a door's swing.
@@ -35,7 +47,8 @@
 - A catalog is rejected if an object requires itself or is stacked on itself, even through others.
   Any other cycle grows until there's no space.
 - An unmet wish's `misfit` and `refusal` come from the try that had placed most of its group, as the
-  room was at that time. It's only put down to a lack of space if the misfit had nowhere to stand.
+  room was at that time. Unless the search gave up, that try was at a position where the group
+  really didn't fit. It's only put down to a lack of space if the misfit had nowhere to stand.
 - The best plan has the earliest anchors, and then the most objects. It needn't have placed its
   anchors in the order given.
 - Sizes and gaps go up to 1,000,000,000 cells, so that their products fit in an Int.

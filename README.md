@@ -93,6 +93,10 @@ take about 10 seconds, and an overfull hall can take longer, so lower `attempts`
 about 500 bytes a cell, so make a cell 5 to 25 cm, and not a millimeter. By default, `max_cells`
 refuses a room of over 4,000,000 cells, which would take over 2 GB.
 
+Smaller cells give the search more positions to try, so a tight group needs more `effort`. A table
+with six chairs just fits in 3 by 3 meters. That's found at once with cells of 25 cm, but with cells
+of 5 cm the default effort gives up, and 20,000 finds it in about 2 seconds.
+
 ## What's proved, and what isn't
 Proved, for every plan that's returned, against the room, catalog and anchors that you gave:
 
@@ -108,16 +112,24 @@ Proved, for every plan that's returned, against the room, catalog and anchors th
 
 That wording calls none of the package's code, and none of these is checked at run time.
 
+To reach a side or a door is to stand at one stretch of it that's as long as the walking width, or
+at all of it if it's shorter. So a door may be narrower than the person, and the rest of a side may
+be blocked, unless it has a `clearance`. Only the floor is kept clear: on a table, one object may
+stand right in front of another's access side.
+
 The proofs say that a plan is never wrong, and not that it's any good. They'd still hold if every
 input were rejected, or every wish reported as unmet. So these are only tested, on random rooms of
 up to 12 by 12 cells, against the cell-by-cell model in tests/model.tests:
-- A room or a catalog is rejected just when something's wrong with it, and the error is true.
+- A room or a catalog is rejected just when it breaks one of the rules, and the error names one that
+  it breaks.
 - A wish that's said not to fit can't be added, and a search with effort to spare never gives up.
   This and the next are tried in rooms of up to 6 by 6.
 - A `misfit` really met its `refusal`, though maybe before later objects were placed. That it's the
-  try that came closest is tested only for a wish that's wholly unmet, and whose group has no
-  required `count` above 1.
+  try that came closest is tested only for a wish that's wholly unmet, and not for a group such as
+  two required nightstands that each require a lamp.
 
 Also only tested, on random rooms: anchors come before optional companions, another attempt never
-makes the plan worse, and `draw` shows each object on its cells. Neatness and `explain` are tested
-by examples. That the search ends, and doesn't panic, is only tested.
+makes the plan worse, what fits on a tray isn't blamed for a missing tray, memory stays in
+proportion to the cells, `draw` shows each object on its cells, and `explain` names each companion's
+own host. Neatness and the rest of `explain` are tested by examples. That the search ends, and
+doesn't panic, is only tested.
