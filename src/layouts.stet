@@ -53,6 +53,7 @@ internal type Layout {
   claim doors_can_open(@room, @placements)
   claim windows_are_clear(@room, @objects, @placements)
   claim has_clearances(@room, @placements)
+  claim are_approaches_clear(@placements)
   claim is_all_reachable(@room, @placements)
 
 internal fn Layout.new(room: Room, objects: [Object]) -> Layout {

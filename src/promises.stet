@@ -203,6 +203,45 @@ spec fn is_in_front(edge: Edge, depth: Int, x: Int, y: Int) -> Bool {
   0 <= along - edge.start < edge.length and 0 <= ahead < depth
 }
 
+// Nothing stands between an access side and the place on the floor from which it's used, except
+// what carries that object.
+internal spec fn are_approaches_clear(placements: [Placement]) -> Bool {
+  every i, it in placements {
+    every edge in it.access {
+      every j, other in placements {
+        carries(placements[..i], j, it.surface) or is_out_of_approach(other.area, it.area, edge)
+      }
+    }
+  }
+}
+
+// Whether the placement at `index` is the surface, or is under it in its stack.
+spec fn carries(earlier: [Placement], index: Int, surface: Size?) -> Bool {
+  decreases earlier.size
+
+  surface is some(below)
+    and below < earlier.size
+    and (below == index or carries(earlier[..below], index, earlier[below].surface))
+}
+
+spec fn is_out_of_approach(other: Rect, area: Rect, edge: Edge) -> Bool {
+  every x: Int {
+    every y: Int {
+      not (is_in_approach(area, edge, x, y) and covers(other, x, y))
+    }
+  }
+}
+
+// Whether a cell is between an object and one of its access edges.
+spec fn is_in_approach(area: Rect, edge: Edge, x: Int, y: Int) -> Bool {
+  match edge.toward {
+    :north => 0 <= x - edge.start < edge.length and edge.line <= y < area.y
+    :south => 0 <= x - edge.start < edge.length and area.y + area.depth <= y < edge.line
+    :west => 0 <= y - edge.start < edge.length and edge.line <= x < area.x
+    :east => 0 <= y - edge.start < edge.length and area.x + area.width <= x < edge.line
+  }
+}
+
 // A person can walk from the entrance to every door and every access side.
 internal spec fn is_all_reachable(room: Room, placements: [Placement]) -> Bool {
   if room.doors.is_empty() { return false }

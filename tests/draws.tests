@@ -130,6 +130,40 @@ pub fn random_case(seed: Int, largest: Int, effort: Size) -> Case {
   Case { room, catalog, anchors, plan: arrange(room, catalog, anchors, options) }
 }
 
+// A counter with things on it, on each other and beside each other, most of which have access
+// sides.
+pub fn crowded_counter(seed: Int, effort: Size) -> Case {
+  var rng = random.new(seed), catalog = List<Object>()
+  room = valid_room(edit rng, 6)
+  for index, name in names[..4] {
+    (least, most) = [(2, 3), (1, 2), (1, 2), (1, 1)][index]
+    var object = Object { name, width: rng.between(least, most), depth: rng.between(least, most) }
+    for _ in 0..if index == 0 { 0 } else { rng.below(3) } {
+      object.access.push(pick(edit rng, Side.all))
+    }
+
+    for later in names[index + 1..4] {
+      if index > 0 and rng.chance(0.6) { continue }
+      object.companions.push(Companion {
+        object: later,
+        relation: if index == 0 or rng.chance(0.7) {
+          :on_top
+        } else {
+          pick(edit rng, Relation.all)
+        },
+        is_required: rng.chance(0.3),
+      })
+    }
+
+    rng.shuffle(edit object.companions)
+    catalog.push(object)
+  }
+
+  anchors = [names[0]]
+  plan = arrange(room, catalog, anchors, Options { seed, effort, attempts: 1 })
+  Case { room, catalog, anchors, plan }
+}
+
 pub fn Case.items(self) -> List<Item> {
   @plan.placements().map(it => {
     object =

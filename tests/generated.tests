@@ -1,7 +1,7 @@
 // Random rooms and catalogs, whose plans are judged by the model.
 
 import furnish { Options, Plan, Rule, arrange }
-import ./draws { Case, names, random_case }
+import ./draws { Case, crowded_counter, names, random_case }
 import ./model { broken_rule, follows_rule, invites_itself, is_access_of }
 
 test "a plan keeps every rule, and accounts for every wish" (seed: Int) {
@@ -31,6 +31,11 @@ test "a plan keeps every rule, and accounts for every wish" (seed: Int) {
       expect missing == 0 or not wish.is_required
     }
   }
+}
+
+test "whatever stands on a crowded counter can be used from the floor" (seed: Int) {
+  case = crowded_counter(seed, 200)
+  expect broken_rule(case.room, case.items()) is none
 }
 
 test "a placement gives its object's clearance, and where each access side is used" (seed: Int) {

@@ -121,6 +121,28 @@ fn used_from(items: [Item], item: Item, toward: Direction) -> List<Cell> {
   })
 }
 
+// The positions of the items that carry this one, from the floor up.
+fn carriers(items: [Item], item: Item) -> List<Size> {
+  below = item.surface else return []
+  carriers(items, items[below]) + [below]
+}
+
+// Whether a person who reaches from the floor to a side meets anything but what carries the item.
+fn is_obstructed(items: [Item], item: Item, toward: Direction) -> Bool {
+  for start in used_from(items, item, toward) {
+    var cell = step(start, toward, -1)
+    while not has(item.area, cell) {
+      for index, other in items {
+        if has(other.area, cell) and not carriers(items, item).has(index) { return true }
+      }
+
+      cell = step(cell, toward, -1)
+    }
+  }
+
+  false
+}
+
 // Whether the edges look out on just the cells from which each of the item's access sides is used.
 pub fn is_access_of(items: [Item], item: Item, edges: [Edge]) -> Bool {
   needed = item.object.access.map(side => {
@@ -169,6 +191,7 @@ pub fn broken_rule(room: Room, items: [Item]) -> Refusal? {
   for item in items {
     for side in item.object.access {
       toward = pointing(item.facing, side)
+      if is_obstructed(items, item, toward) { return :lacks_clearance }
       row = used_from(items, item, toward)
       for depth in 0..item.object.clearance {
         if not row.all(it => is_free(room, items, step(it, toward, depth))) {

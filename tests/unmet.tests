@@ -2,7 +2,7 @@
 
 import furnish { Companion, Object, Options, Refusal, Relation, Rule, Spot, Unmet, arrange }
 import random
-import ./draws { Case, pick, random_case, valid_room }
+import ./draws { Case, crowded_counter, pick, random_case, valid_room }
 import ./model { Miss, Trial, Wanted }
 
 const endless_effort = 1 << 56
@@ -112,6 +112,11 @@ fn expect_closest_tries(case: Case) {
 test "an unmet wish reports the try that came closest" (seed: Int) {
   set_time_limit(120s)
   expect_closest_tries(random_case(seed, 6, endless_effort))
+}
+
+test "what has no place on a crowded counter reports the try that came closest" (seed: Int) {
+  set_time_limit(120s)
+  expect_closest_tries(crowded_counter(seed, endless_effort))
 }
 
 // The host has few positions, so one that the search overlooks isn't made up for at another.
