@@ -9,9 +9,6 @@
 - **Does a door have to be as wide as the walking width?** Here it doesn't, so a room for a
   wheelchair is accepted with an entrance that's too narrow for one. Otherwise that room would be
   rejected.
-- **Does an access side have to be clear on a table too?** Here only the floor counts, so a vase may
-  stand right in front of a microwave on a counter, even within its clearance. Otherwise the top
-  would have to be empty from the access side to its edge.
 - **Should a catalog be rejected for a stack that can't be built?** A tray that invites a smaller
   book on top, which invites the tray, is rejected here as a stack that "would never end". Otherwise
   the tray on the book would just be an unmet wish.
@@ -26,6 +23,8 @@
 4. An object is never there without all of its required companions.
 5. Each object really stands as the rule that's given for it says.
 6. Every wish is either met or reported, and is only said not to fit if it doesn't.
+7. Nothing stands between an access side of an object on top and the place on the floor from which I
+   use it, except what carries that object.
 
 ## Other rules that a user would notice
 - A person is a square as wide as the walking width, and never moves diagonally. They may cross a
@@ -34,7 +33,8 @@
   one row of cells clear.
 - A room is rejected if one of its doors can't open or be reached even when it's empty.
 - An object on top of another is used from the floor, at the edge of the lowest object and in line
-  with it.
+  with it. The strip from the whole side to that edge stays clear, whatever the `clearance` and at
+  any level of a stack. What would break that is refused as `lacks_clearance`.
 - Any object can carry others, on its whole footprint. Heights aren't modeled: a tall object only
   stays out of the row of cells in front of a window.
 - Clearances may overlap each other, and a door's swing.

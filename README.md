@@ -105,6 +105,7 @@ Proved, for every plan that's returned, against the room, catalog and anchors th
 | Objects on the same surface never overlap, and each rests wholly on the floor or on another object. | src/promises.stet |
 | Nothing stands in a door's swing, and nothing tall is right in front of a window. | src/promises.stet |
 | Each placement is of an object in the catalog. It has that object's footprint and clearance, and an `access` edge for each of its access sides, with that much empty floor in front. | src/promises.stet |
+| Nothing stands between an access side of an object on top and the edge of the lowest object in its stack, except what carries it. | src/promises.stet |
 | A person of the walking width can walk from the entrance to every door and every access side. | src/promises.stet, src/walking.stet |
 | Each object has exactly the companions that it requires. Each companion is the object that its host asks for, and its host is there. | src/wholeness.stet, src/promises.stet |
 | An object on the floor is in its kind of spot, and a companion is beside, facing, around or on top of its host, as its rule says. | src/standing.stet |
@@ -114,8 +115,8 @@ That wording calls none of the package's code, and none of these is checked at r
 
 To reach a side or a door is to stand at one stretch of it that's as long as the walking width, or
 at all of it if it's shorter. So a door may be narrower than the person, and the rest of a side may
-be blocked, unless it has a `clearance`. Only the floor is kept clear: on a table, one object may
-stand right in front of another's access side.
+be blocked on the floor, unless it has a `clearance`. On top of another object, all of the side is
+kept clear.
 
 The proofs say that a plan is never wrong, and not that it's any good. They'd still hold if every
 input were rejected, or every wish reported as unmet. So these are only tested, on random rooms of

@@ -8,7 +8,8 @@ pub data Object {
   // The footprint: `width` is along the front, and `depth` is from front to back.
   width: Length,
   depth: Length,
-  // A person has to be able to walk up to each of these sides.
+  // A person has to be able to walk up to each of these sides. On top of another object, they reach
+  // it from the floor, and nothing may stand in between.
   access: List<Side> = [],
   // How deep a strip of floor stays empty along the whole of each access side, as for drawers.
   clearance: Distance = 0,

@@ -265,7 +265,7 @@ fn Search.note_dead_end(edit self, layout: Layout, choice: Choice) {
   if @nearest.placed > layout.placements.size - @start { return }
 
   for index, position in wish.positions[..choice.chosen.last() else 0] {
-    if @nearest.refusal == layouts.last_refusal(wish.object, position) { return }
+    if @nearest.refusal == layout.last_refusal(wish.object, position) { return }
     if choice.chosen.has(index) { continue }
     if layout.refusal(wish.object, position, wish.rule) is some(refusal) {
       @note_miss(layout, wish, refusal)

@@ -99,17 +99,22 @@ internal fn Layout.refusal(self, object: Object, position: Position, rule: Rule)
     surface is not none or is_out_of_way(area, edge, object.clearance)
   }
 
-  if not @keeps_clearances(placement) { return :lacks_clearance }
+  if not @keeps_clearances(placement) or not @keeps_approaches(placement) {
+    return :lacks_clearance
+  }
+
   if not @keeps_walkways(placement) { return :cuts_walkway }
 
   none
 }
 
 // The nearest miss that the object could have on the position's surface. What carries it is already
-// out of everything's way, so on top it can only do harm by its height or its access sides.
-internal fn last_refusal(object: Object, position: Position) -> Refusal {
-  is_sheltered = position.surface is not none and not object.is_tall and object.access.is_empty()
-  if is_sheltered { :overlaps } else { :cuts_walkway }
+// out of the way on the floor, so on top it can only do harm by its height or its access sides, or
+// where a person reaches across that surface.
+internal fn Layout.last_refusal(self, object: Object, position: Position) -> Refusal {
+  below = position.surface else return :cuts_walkway
+  if object.is_tall or not object.access.is_empty() { return :cuts_walkway }
+  if @is_reached_across(@placements[below].area) { :lacks_clearance } else { :overlaps }
 }
 
 // Withdraws all but the first few placements.
@@ -190,6 +195,67 @@ fn Layout.keeps_clearances(self, new: Placement) -> Bool {
   @placements.all(
     other => other.access.all(edge => not edge.strip(other.clearance).overlaps(new.area))
   )
+}
+
+// What a person reaches across to use an access side, from its edge on the floor. It has no cells
+// for an object that's on the floor itself.
+fn Placement.approach(self, edge: Edge) -> Rect {
+  claim every x: Int {
+    every y: Int {
+      if is_in_approach(@area, edge, x, y) { covers(result, x, y) }
+    }
+  }
+
+  side = @area.edge(edge.toward)
+  edge.reversed().strip((edge.line - side.line).abs())
+}
+
+// Whether only what carries the new object is in its approaches, and it's in none of the others'.
+fn Layout.keeps_approaches(self, new: Placement) -> Bool {
+  claim if result { are_approaches_clear(@placements + [new]) }
+
+  new.access.all(edge => @is_approach_clear(new, edge)) and not @is_reached_across(new.area)
+}
+
+fn Layout.is_approach_clear(self, new: Placement, edge: Edge) -> Bool {
+  claim if result {
+    every index, other in @placements {
+      carries(@placements, index, new.surface) or is_out_of_approach(other.area, new.area, edge)
+    }
+  }
+
+  approach = new.approach(edge)
+  for index, other in @placements {
+    if approach.overlaps(other.area) and not @carries(index, new.surface) { return false }
+  }
+
+  true
+}
+
+fn Layout.is_reached_across(self, area: Rect) -> Bool {
+  claim result or every it in @placements {
+    every edge in it.access { is_out_of_approach(area, it.area, edge) }
+  }
+
+  @placements.any(other => {
+    other.surface is not none and other.access.any(edge => other.approach(edge).overlaps(area))
+  })
+}
+
+// Whether the placement at `index` is the surface, or is under it in its stack.
+fn Layout.carries(self, index: Size, surface: Size?) -> Bool {
+  require index < @placements.size
+  claim result == carries(@placements, index, surface)
+
+  var next = surface
+  while next is some(below) {
+    invariant carries(@placements, index, next) == carries(@placements, index, surface)
+
+    if below == index { return true }
+    next = @placements[below].surface
+  }
+
+  false
 }
 
 // Whether every door and access side could be reached, if the new object were added.

@@ -86,10 +86,13 @@ test "no refusal is a nearer miss than the last that an object could have" {
   var layout = Layout(hall, [])
   expect layout.put(crate, 4, 0) is none and layout.put(vase, 5, 1, on: 0) is none
   expect layout.put(Object { ..chest, clearance: 2 }, 8, 2) is none
+  if each(false, true) {
+    expect layout.put(Object { ..vase, access: [:front] }, 9, 2, on: 2) is none
+  }
 
   object = each(vase, Object { ..vase, is_tall: true }, Object { ..vase, access: [:right] })
   area = Rect { x: each(0..10), y: each(0..4), width: 1, depth: 1 }
   position = Position { area, facing: :west, surface: each(none, some(0), some(2)) }
   refusal = layout.refusal(object, position, :anchor(:anywhere)) else return
-  expect Int(refusal) <= Int(last_refusal(object, position))
+  expect Int(refusal) <= Int(layout.last_refusal(object, position))
 }
