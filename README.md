@@ -125,9 +125,9 @@ up to 12 by 12 cells, against the cell-by-cell model in tests/model.tests:
   it breaks.
 - A wish that's said not to fit can't be added, and a search with effort to spare never gives up.
   This and the next are tried in rooms of up to 6 by 6.
-- A `misfit` really met its `refusal`, though maybe before later objects were placed. That it's the
-  try that came closest is tested only for a wish that's wholly unmet, and not for a group such as
-  two required nightstands that each require a lamp.
+- A `misfit` really met its `refusal`, though maybe before later objects were placed. It's the try
+  that came closest, or for a wish that's partly met, at least as close as any try in the finished
+  plan. That isn't tested for a group such as two required nightstands that each require a lamp.
 
 Also only tested, on random rooms: anchors come before optional companions, another attempt never
 makes the plan worse, what fits on a tray isn't blamed for a missing tray, memory stays in

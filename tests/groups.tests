@@ -74,6 +74,23 @@ test "members that a door crowds together are refused for the door, whatever the
   expect plan.unmet.map(it => (it.misfit, it.refusal)) == [("chair", :blocks_door)]
 }
 
+test "a third chair is refused for the door, though others were tried after it" (seed: Int) {
+  nook = Room {
+    width: 9,
+    depth: 7,
+    doors: [Door { wall: :west, offset: 2, width: 2 }],
+    windows: [Window { wall: :north, offset: 0, width: 4 }],
+    walking_width: 1,
+  }
+
+  chairs = Companion { object: "chair", relation: :around, count: 3 }
+  catalog = [Object { ..block("table", 4, 2, [chairs]), spot: :under_window }, block("chair", 2, 2)]
+  plan = arrange(nook, catalog, ["table"], Options { seed })
+  expect plan.placements().map(it => (it.object, it.area.x, it.area.y)).sorted()
+    == [("chair", 2, 2), ("chair", 4, 0), ("table", 0, 0)]
+  expect plan.unmet.map(it => (it.object, it.count, it.refusal)) == [("chair", 1, :blocks_door)]
+}
+
 // A sofa as wide as the window has only one spot under it.
 const gallery = Room { ..room, windows: [Window { wall: :north, offset: 0, width: 9 }] }
 

@@ -310,8 +310,8 @@ pub data Miss { placed: Int, refusal: Refusal, object: Text }
 // for, and `earlier_twins` of them come right before it.
 pub data Wanted { name: Text, rule: Rule, earlier_twins: Int = 0 }
 
-// What came of trying to add a group.
-pub data Trial { fits: Bool = false, misses: List<Miss> = [] }
+// What came of trying to add a group. It doesn't try the ways to stand that are `taken`.
+pub data Trial { taken: List<Item> = [], fits: Bool = false, misses: List<Miss> = [] }
 
 // Tries every way to add the wanted objects with all that they require, until enough is known.
 pub fn Trial.add(
@@ -349,7 +349,7 @@ pub fn Trial.add(
 
   for item in ways {
     if is_enough(self) { return }
-    if items.last_items(earlier_twins).has(item) { continue }
+    if @taken.has(item) or items.last_items(earlier_twins).has(item) { continue }
     more = items + [item]
     if broken_rule(room, more) is some(refusal) {
       @misses.push_unique(Miss { placed, refusal, object: name })

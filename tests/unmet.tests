@@ -1,6 +1,6 @@
 // What a plan says about the wishes that it didn't meet, as judged by the model.
 
-import furnish { Companion, Object, Options, Refusal, Relation, Rule, Spot, Unmet, arrange }
+import furnish { Companion, Object, Options, Refusal, Relation, Rule, Side, Spot, Unmet, arrange }
 import random
 import ./draws { Case, crowded_counter, pick, random_case, valid_room }
 import ./model { Miss, Trial, Wanted }
@@ -104,7 +104,7 @@ fn expect_closest_tries(case: Case) {
     if is_partly_met or has_twin_hosts(case, wish.object) { continue }
     expect moments(case, wish).any(count => {
       trial = retry(case, wish, count, it => it.fits)
-      not trial.fits and is_reported(wish, trial.misses.max_by(it => (it.placed, Int(it.refusal))))
+      not trial.fits and is_reported(wish, trial.misses.max_by(closeness))
     })
   }
 }
@@ -152,6 +152,62 @@ test "twins that compete for space report the try that came closest" (seed: Int)
     anchors: List<Text> = ["host"]
     plan = arrange(room, catalog, anchors, Options { seed, attempts: 1, effort: endless_effort })
     expect_closest_tries(Case { room, catalog, anchors, plan })
+  }
+}
+
+fn closeness(miss: Miss) -> (Int, Int) { (miss.placed, Int(miss.refusal)) }
+
+// The room only fills up, so each position came at least as close when it was tried as it would in
+// the finished plan. The positions that the wish has taken are no misses.
+fn expect_no_closer_try_is_left(case: Case, wish: Unmet) {
+  var left = Trial { taken: case.items().filter(it => it.rule == wish.rule) }
+  wanted = Wanted { name: wish.object, rule: wish.rule }
+  left.add(case.room, case.catalog, case.items(), [wanted], it => it.fits)
+  expect not left.fits
+  expect moments(case, wish).any(count => {
+    retry(case, wish, count, _ => false).misses.any(miss => {
+      is_reported(wish, miss) and left.misses.all(it => closeness(it) <= closeness(miss))
+    })
+  })
+}
+
+test "a wish that's partly met reports a try that came as close as any that's left" (seed: Int) {
+  set_time_limit(120s)
+  var rng = random.new(seed)
+  for _ in 0..5 {
+    seats = Companion {
+      object: "seat",
+      relation: pick(edit rng, Relation.all),
+      count: rng.between(2, 6),
+      slack: rng.below(2),
+    }
+
+    stools = Companion {
+      object: "stool",
+      relation: pick(edit rng, Relation.all),
+      count: pick(edit rng, [0, 0, 1]),
+      is_required: true,
+    }
+
+    catalog = [
+      Object { name: "host", width: rng.between(2, 4), depth: 2, companions: [seats] },
+      Object {
+        name: "seat",
+        width: rng.between(1, 2),
+        depth: rng.between(1, 2),
+        access: if rng.chance(0.5) { [pick(edit rng, Side.all)] } else { [] },
+        is_tall: rng.chance(0.5),
+        companions: [stools],
+      },
+      Object { name: "stool", width: 1, depth: 1 },
+    ]
+
+    room = valid_room(edit rng, 6)
+    anchors: List<Text> = ["host"]
+    plan = arrange(room, catalog, anchors, Options { seed, attempts: 1, effort: endless_effort })
+    for wish in plan.unmet {
+      expect_no_closer_try_is_left(Case { room, catalog, anchors, plan }, wish)
+    }
   }
 }
 
