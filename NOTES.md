@@ -1,17 +1,6 @@
 # Notes
 
 ## Open questions
-- **Does "places anchors first" put every anchor before any companion?** Here each anchor is placed
-  together with its required companions, and only the optional ones wait for all the anchors.
-  Otherwise a later anchor could take the space of an earlier one's required companion.
-- **How much of an access side has to be reachable?** Here it's one stretch as long as the walking
-  width, or the whole side if that's shorter. Otherwise a nightstand could never stand beside a bed.
-- **Does a door have to be as wide as the walking width?** Here it doesn't, so a room for a
-  wheelchair is accepted with an entrance that's too narrow for one. Otherwise that room would be
-  rejected.
-- **Should a catalog be rejected for a stack that can't be built?** A tray that invites a smaller
-  book on top, which invites the tray, is rejected here as a stack that "would never end". Otherwise
-  the tray on the book would just be an unmet wish.
 - **Should the default `effort` grow as cells get smaller?** Here it's fixed, so on a fine grid the
   search gives up on tight groups that it finds on a coarse one. Otherwise an overfull room would
   take longer.
@@ -27,6 +16,11 @@
    use it, except what carries that object.
 
 ## Other rules that a user would notice
+- Each anchor is placed together with its required companions, and optional ones wait for all the
+  anchors.
+- On the floor, an access side is reachable if one stretch of it as long as the walking width is, or
+  all of it if it's shorter. So a nightstand can stand beside a bed.
+- A door may be narrower than the walking width, since real doors often are narrower than the aisles.
 - A person is a square as wide as the walking width, and never moves diagonally. They may cross a
   door's swing.
 - A door that opens inward keeps a square clear, as deep as the door is wide. Any other door keeps
@@ -44,8 +38,8 @@
 - An object's spot binds it whenever it's on the floor, even as a companion.
 - An optional companion is withdrawn with its own required companions, and its host stays. The
   wishes of an object that's absent aren't reported.
-- A catalog is rejected if an object requires itself or is stacked on itself, even through others.
-  Any other cycle grows until there's no space.
+- A catalog is rejected if an object requires itself or is stacked on itself, even through others,
+  and even if the sizes would end the stack. Any other cycle grows until there's no space.
 - An unmet wish's `misfit` and `refusal` come from the try that had placed most of its group, as the
   room was at that time. Unless the search gave up, that try was at a position where the group
   really didn't fit. It's only put down to a lack of space if the misfit had nowhere to stand.

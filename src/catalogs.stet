@@ -61,7 +61,7 @@ CatalogError is Shown {
       :duplicate(name) => "the catalog has two objects named {name}"
       :unknown(name) => "the catalog has no object named {name}"
       :requires_itself(name) => "each {name} requires another, so its group would never be whole"
-      :stacks_forever(name) => "each {name} invites another above it, so the stack would never end"
+      :stacks_forever(name) => "{name} is stacked on itself, directly or through other objects"
     }
   }
 }

@@ -64,6 +64,26 @@ test "a catalog is rejected exactly when something's wrong with it" (seed: Int) 
   }
 }
 
+test "a tray and a smaller book that invite each other are said to be stacked on themselves" {
+  catalog = [
+    Object {
+      name: "tray",
+      width: 2,
+      depth: 2,
+      companions: [Companion { object: "book", relation: :on_top }],
+    },
+    Object {
+      name: "book",
+      width: 1,
+      depth: 1,
+      companions: [Companion { object: "tray", relation: :on_top }],
+    },
+  ]
+
+  error = judge_catalog(catalog, ["tray"]) else panic("the catalog was accepted")
+  expect "{error}" == "tray is stacked on itself, directly or through other objects"
+}
+
 fn link(to: Str) -> List<Companion> {
   each(
     List<Companion>(),
