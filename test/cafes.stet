@@ -1,0 +1,41 @@
+// Furnishes two cafes that are measured in cells of 5 cm. The second's sizes have no common factor.
+
+import furnish { Companion, Door, Object, Options, Room }
+
+const chairs = Companion { object: "chair", relation: :around, count: 6, is_required: true }
+
+// The room is larger by `spare` cells, and the door and the furniture are smaller by as many.
+fn is_furnished(spare: Int, seed: Int) -> Bool {
+  cafe = Room {
+    width: 220 + spare,
+    depth: 160 + spare,
+    doors: [Door { wall: :south, offset: 100, width: 20 - spare }],
+    walking_width: 15,
+  }
+
+  catalog = [
+    Object {
+      name: "table",
+      width: 30 - spare,
+      depth: 20 - spare,
+      spot: :in_the_open,
+      companions: [chairs],
+    },
+    Object { name: "chair", width: 10 - spare, depth: 10 - spare, access: [:back] },
+  ]
+
+  plan = furnish.arrange(cafe, catalog, List.filled(8, Text("table")), Options { seed })
+  tables = plan.placements().count(it => it.object == "table")
+  Console.print("{cafe.width} by {cafe.depth}, seed {seed}: {tables} tables")
+  tables == 8 and plan.placements().size == 8 * 7
+}
+
+fn main() -> u8 {
+  for spare in [0, 1] {
+    for seed in 0..5 {
+      if not is_furnished(spare, seed) { return 1 }
+    }
+  }
+
+  0
+}
