@@ -93,6 +93,30 @@ proof fn step(floor: Floor, obstacles: [Rect], x: Int, y: Int, next_x: Int, next
   }
 }
 
+// From anywhere in a free stretch of a row, a person can get to all of it, and step off it.
+proof fn walk_along(floor: Floor, obstacles: [Rect], x: Int, y: Int, left: Int, right: Int) {
+  require is_reachable(floor, obstacles, x, y), left <= x < right
+  require every it in left..right { can_stand(floor, obstacles, it, y) }
+  claim every it in left..right {
+    is_reachable(floor, obstacles, it, y)
+      and (if can_stand(floor, obstacles, it, y - 1) { is_reachable(floor, obstacles, it, y - 1) })
+      and (if can_stand(floor, obstacles, it, y + 1) { is_reachable(floor, obstacles, it, y + 1) })
+  }
+
+  decreases right - left
+
+  if left < x {
+    walk_along(floor, obstacles, x, y, left + 1, right)
+    step(floor, obstacles, left + 1, y, left, y)
+  } else if x + 1 < right {
+    step(floor, obstacles, x, y, x + 1, y)
+    walk_along(floor, obstacles, x + 1, y, left + 1, right)
+  }
+
+  step(floor, obstacles, left, y, left, y - 1)
+  step(floor, obstacles, left, y, left, y + 1)
+}
+
 proof fn walk_with_fewer(floor: Floor, more: [Rect], fewer: [Rect], x: Int, y: Int, steps: Int) {
   require every it in fewer { more.has(it) }
   claim if can_walk(floor, more, x, y, steps) { can_walk(floor, fewer, x, y, steps) }

@@ -25,16 +25,19 @@ internal fn Walkways.new(floor: Floor, take obstacles: List<Rect>) -> Walkways {
   var rows = open_positions(floor, obstacles), pending = List<(Int, Int)>()
   for (x, y) in positions_at(floor.entrance, floor.walking_width) {
     proof enter(floor, obstacles, x, y)  // A walk can start here.
-    visit(edit rows, edit pending, x, y)
+    if has_mark(rows, x, y, :open) { pending.push((x, y)) }
   }
 
+  // Each pass marks a whole stretch of a row, which is much faster than a position at a time.
   while pending.pop() is some((x, y)) {
     invariant marks_are_true(floor, obstacles, rows)
     invariant every (px, py) in pending { is_reachable(floor, obstacles, px, py) }
 
-    for (next_x, next_y) in [(x - 1, y), (x + 1, y), (x, y - 1), (x, y + 1)] {
-      proof step(floor, obstacles, x, y, next_x, next_y)
-      visit(edit rows, edit pending, next_x, next_y)
+    if not has_mark(rows, x, y, :open) { continue }
+    (left, right) = reach_stretch(edit rows[y], x)
+    proof walk_along(floor, obstacles, x, y, left, right)
+    for next_y in [y - 1, y + 1] {
+      if rows.get(next_y) is some(row) { add_stretches(edit pending, row, next_y, left, right) }
     }
   }
 
@@ -102,10 +105,32 @@ fn block(edit rows: List<List<Mark>>, left: Int, right: Int, top: Int, bottom: I
   }
 }
 
-fn visit(edit rows: List<List<Mark>>, edit pending: List<(Int, Int)>, x: Int, y: Int) {
-  if has_mark(rows, x, y, :open) {
-    rows[y][x] = :reached
-    pending.push((x, y))
+// Marks the stretch of open positions that x is in, and returns where it begins and ends.
+fn reach_stretch(edit row: List<Mark>, x: Size) -> (Size, Size) {
+  require row.get(x) == Mark.open
+  claim result.0 <= x < result.1 <= row.size and row.size == (old row).size
+  claim every i, was in old row {
+    if result.0 <= i < result.1 { was is :open and row[i] is :reached } else { row[i] == was }
+  }
+
+  var left = x, right = x + 1
+  while left > 0 and row[left - 1] is :open { left -= 1 }
+  while right < row.size and row[right] is :open { right += 1 }
+  for i in left..right { row[i] = :reached }
+  (left, right)
+}
+
+// Adds a position from each open stretch of row y, from `left` up to `right`.
+fn add_stretches(edit pending: List<(Int, Int)>, row: [Mark], y: Int, left: Size, right: Size) {
+  claim every it in pending {
+    (old pending).has(it) or (it.1 == y and left <= it.0 < right and row.get(it.0) == Mark.open)
+  }
+
+  var was_open = false
+  for x in left..right {
+    is_open = row[x] is :open
+    if is_open and not was_open { pending.push((x, y)) }
+    was_open = is_open
   }
 }
 
