@@ -1,17 +1,13 @@
 # Notes
 
-## Open questions
-- **Should the default `effort` grow as cells get smaller?** Here it's fixed, so on a fine grid the
-  search gives up on tight groups that it finds on a coarse one. Otherwise an overfull room would
-  take longer.
-
 ## Rules that must always hold
 1. Two objects on the same surface never overlap, and none hangs over its surface's edge.
 2. Nothing stands where a door swings.
 3. From the entrance, I can walk to every door and every access side, at the walking width.
 4. An object is never there without all of its required companions.
 5. Each object really stands as the rule that's given for it says.
-6. Every wish is either met or reported, and is only said not to fit if it doesn't.
+6. Every wish is either met or reported, and is only said not to fit if it doesn't, however fine the
+   grid.
 7. Nothing stands between an access side of an object on top and the place on the floor from which I
    use it, except what carries that object.
 
@@ -20,7 +16,7 @@
   anchors.
 - On the floor, an access side is reachable if one stretch of it as long as the walking width is, or
   all of it if it's shorter. So a nightstand can stand beside a bed.
-- A door may be narrower than the walking width, since real doors often are narrower than the aisles.
+- A door may be narrower than the walking width, since real doors often are narrower than aisles.
 - A person is a square as wide as the walking width, and never moves diagonally. They may cross a
   door's swing.
 - A door that opens inward keeps a square clear, as deep as the door is wide. Any other door keeps
@@ -43,6 +39,9 @@
 - An unmet wish's `misfit` and `refusal` come from the try that had placed most of its group, as the
   room was at that time. Unless the search gave up, that try was at a position where the group
   really didn't fit. It's only put down to a lack of space if the misfit had nowhere to stand.
+- The default `effort` serves fine grids too, whether or not the sizes have a common factor. Every
+  cell is a possible position. A tight group's members may be pushed together, and not spread
+  evenly.
 - The best plan has the earliest anchors, and then the most objects. It needn't have placed its
   anchors in the order given.
 - Sizes and gaps go up to 1,000,000,000 cells, so that their products fit in an Int.

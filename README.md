@@ -93,9 +93,20 @@ take about 10 seconds, and an overfull hall can take longer, so lower `attempts`
 about 500 bytes a cell, so make a cell 5 to 25 cm, and not a millimeter. By default, `max_cells`
 refuses a room of over 4,000,000 cells, which would take over 2 GB.
 
-Smaller cells give the search more positions to try, so a tight group needs more `effort`. A table
-with six chairs just fits in 3 by 3 meters. That's found at once with cells of 25 cm, but with cells
-of 5 cm the default effort gives up, and 20,000 finds it in about 2 seconds.
+The default options serve fine grids too. When stepping back a cell at a time gets nowhere, the
+search makes quick tries all over the room, with a group's members at their neatest and then pushed
+together. With cells of 5 cm, a table with six chairs that just fits in 3 by 3 meters takes a few
+milliseconds. Eight of them in 11 by 8 meters take about a second, and asking for too many about 8.
+
+The search can still give up on what fits, and does so more often on a fine grid:
+- Quick tries take a group's members in the catalog's order, so they can miss a top that's full in
+  both directions. List its largest things first.
+- Anchors that only fit together with no cell to spare are found by luck. Of 156 random rooms that
+  were furnished in full at 25 cm, 10 lacked an anchor at 5 cm, and 2 did with a cell to spare. More
+  `attempts` or another `seed` may find it.
+
+Showing that a group doesn't fit also takes more `effort` on a fine grid, so expect `gave_up` there
+for many that don't.
 
 ## What's proved, and what isn't
 Proved, for every plan that's returned, against the room, catalog and anchors that you gave:
@@ -128,6 +139,9 @@ up to 12 by 12 cells, against the cell-by-cell model in tests/model.tests:
 - A `misfit` really met its `refusal`, though maybe before later objects were placed. It's the try
   that came closest, or for a wish that's partly met, at least as close as any try in the finished
   plan. That isn't tested for a group such as two required nightstands that each require a lamp.
+
+On fine grids, it's only tested that a group which fits is found, and is never said not to fit.
+Those tests draw one tight table, bar or shelf in an empty room.
 
 Also only tested, on random rooms: anchors come before optional companions, another attempt never
 makes the plan worse, what fits on a tray isn't blamed for a missing tray, memory stays in

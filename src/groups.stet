@@ -3,6 +3,7 @@
 // The search backtracks, so a member that doesn't fit makes those before it try other positions.
 // It relies on this: adding an object never makes room for another. So a position that has failed
 // needn't be tried again, and the order in which a group's members are added doesn't matter.
+// Only that search says that a group doesn't fit. Skimming is a shortcut to one that does.
 
 part accounts, wholeness
 
@@ -14,6 +15,7 @@ import ./layouts {
 }
 import ./plans { Unmet }
 import ./relations
+import ./skimming { QuickTry }
 
 // `count` of an object, wanted by a rule, at any of the positions. The best position is first.
 internal data Wish { object: read Object, rule: Rule, count: Size, positions: List<Position> }
@@ -50,7 +52,7 @@ internal fn Wish.of_companion(
 }
 
 // Places as many of the wish's groups as fit, and returns what's left over. Each group may have
-// `effort` setbacks.
+// `effort` setbacks, besides those of skimming.
 internal fn grant(
   edit layout: Layout,
   catalog: Catalog,
@@ -76,7 +78,8 @@ internal fn grant(
   )
 
   var waiting = Deque.of(wish.positions), left = wish.count
-  var effort_left: Int = effort, turn = 1
+  var effort_left: Int = effort, turn = 1, has_skimmed = false
+  (head_start, skim_effort) = skimming.schedule(layout.room, wish.object, effort)
 
   // An undecided try may be of a group that fits, so its miss is forgotten once a group is placed.
   // `nearest_certain` leaves those tries out.
@@ -99,21 +102,27 @@ internal fn grant(
     }
 
     outcome = search.grow(edit layout, catalog, wish, position, edit rng)
-    if outcome is :whole {
-      left -= 1
-      effort_left = effort
-      nearest = nearest_certain
-      continue
+    if outcome is not :whole {
+      effort_left -= search.setbacks
+      nearest = nearer(nearest, search.nearest)
+      if outcome is :undecided {
+        waiting.push_back(position)
+        turn += 1
+      } else {
+        nearest_certain = nearer(nearest_certain, search.nearest)
+      }
+
+      // Skimming leaves every position waiting, except one where it places a group.
+      if has_skimmed or effort - effort_left <= head_start or waiting.is_empty() { continue }
+      has_skimmed = true
+      taken = skim(edit layout, catalog, wish, skim_effort, edit rng) else continue
+      waiting.retain(it => it != taken)
     }
 
-    effort_left -= search.setbacks
-    nearest = nearer(nearest, search.nearest)
-    if outcome is :undecided {
-      waiting.push_back(position)
-      turn += 1
-    } else {
-      nearest_certain = nearer(nearest_certain, search.nearest)
-    }
+    left -= 1
+    effort_left = effort
+    has_skimmed = false
+    nearest = nearest_certain
   }
 
   if left == 0 { return none }
@@ -131,6 +140,48 @@ internal fn grant(
 // 16 and so on, so a hopeless position can't use up all the effort, and a hard one still gets
 // enough.
 fn allowance_for(turn: Int) -> Int { 16 * (turn & -turn) }
+
+// Makes quick tries all over the room until one places a group, and returns its position. The neat
+// tries come first, and the packed ones have more of the effort.
+fn skim(
+  edit layout: Layout,
+  catalog: Catalog,
+  wish: Wish,
+  effort: Size,
+  edit rng: Rng,
+) -> Position? {
+  proved require catalog.is_from(layout.objects) and wish.suits(layout)
+  proved require are_groups_whole(layout.objects, layout.placements) and not is_required(wish.rule)
+  claim layout.room == old layout.room and layout.objects == old layout.objects
+  claim if result is none { layout.placements == old layout.placements }
+  claim (old layout.placements).is_prefix_of(layout.placements)
+  claim are_groups_whole(layout.objects, layout.placements)
+  claim if result is not none {
+    has_gained(old layout.placements, layout.placements, wish.object.name, wish.rule, 1)
+  }
+
+  walkways = layout.walkways()
+  positions =
+    skimming.spread_out(layout, walkways, wish.object, wish.rule, wish.positions, effort / 2)
+  for is_neat in [true, false] {
+    var effort_left: Int = if is_neat { effort / 8 } else { effort / 2 }
+    for position in positions {
+      if effort_left <= 0 { break }
+      var search = Search {
+        start: layout.placements.size,
+        allowance: effort_left,
+        nearest: Miss { object: wish.object.name },
+      }
+
+      quick = QuickTry { walkways, is_neat }
+      outcome = search.grow(edit layout, catalog, wish, position, edit rng, quick)
+      if outcome is :whole { return position }
+      effort_left -= search.setbacks
+    }
+  }
+
+  none
+}
 
 // A member that was refused, when `placed` others of its group were in place.
 data Miss { object: Text, placed: Int = 0, refusal: Refusal = :no_space }
@@ -158,7 +209,7 @@ data Slot { host: Size, entry: Size }
 // from `start` on.
 type Choice { slot: Slot, wish: Wish, start: Size, chosen: List<Size> = [], next: Size = 0 }
 
-// Leaves the layout as it was, unless the group is whole.
+// Leaves the layout as it was, unless the group is whole. A quick try ends at its first dead end.
 fn Search.grow(
   edit self,
   edit layout: Layout,
@@ -166,6 +217,7 @@ fn Search.grow(
   wish: Wish,
   position: Position,
   edit rng: Rng,
+  quick: QuickTry? = none,
 ) -> Outcome {
   proved require catalog.is_from(layout.objects) and wish.suits(layout)
   proved require wish.positions.has(position) and @start == layout.placements.size
@@ -212,17 +264,29 @@ fn Search.grow(
         return :whole
       }
 
-      choices.push(Choice {
-        slot,
-        wish: Wish.of_companion(layout, catalog, slot.host, companion, edit rng),
-        start: layout.placements.size,
-      })
+      var members = Wish.of_companion(layout, catalog, slot.host, companion, edit rng)
+      if quick is some(it) {
+        @setbacks += skimming.cost_of_shortlist(layout.room, members.positions.size)
+        members.positions = it.shortlist(
+          layout,
+          members.object,
+          members.rule,
+          members.positions,
+          members.count,
+          edit rng,
+        )
+      }
+
+      choices.push(Choice { slot, wish: members, start: layout.placements.size })
     }
 
     edit choice = choices[choices.size - 1]
     if choice.wish.positions.get(choice.next) is some(next) {
       if @try_member(edit layout, choice.wish, next) { choice.chosen.push(choice.next) }
       choice.next += 1
+    } else if quick is not none {
+      @setbacks += layout.placements.size - @start
+      break
     } else {
       @note_dead_end(layout, choice)
       @setbacks += 1

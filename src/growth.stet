@@ -16,7 +16,8 @@ pub data Options {
   // How many times the room may be furnished from scratch, while some wish is still unmet.
   attempts: Attempts = 24,
   // How many setbacks the search for one group may have before it gives up. A setback is a position
-  // that would cut a walkway, or a member that's taken away to try it elsewhere.
+  // that would cut a walkway, or a member that's taken away to try it elsewhere. Quick tries all
+  // over the room may have up to about five eighths as many besides.
   effort: Size = 2_000,
   // A room with more cells is refused, since each takes about 500 bytes. The default allows 100 by
   // 100 meters at 5 cm a cell.

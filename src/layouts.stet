@@ -88,6 +88,29 @@ internal fn Layout.place(edit self, object: Object, position: Position, rule: Ru
 
 // Why the object can't be added, if it can't.
 internal fn Layout.refusal(self, object: Object, position: Position, rule: Rule) -> Refusal? {
+  if @nearby_refusal(object, position, rule) is some(refusal) { return refusal }
+  if not @keeps_walkways(@placement_of(object, position, rule)) { return :cuts_walkway }
+
+  none
+}
+
+// A quick guess that saves finding the walkways again: nothing is in the object's way, and its
+// access sides could be reached when the layout had those walkways.
+internal fn Layout.might_take(
+  self,
+  object: Object,
+  position: Position,
+  rule: Rule,
+  earlier: Walkways,
+) -> Bool {
+  @nearby_refusal(object, position, rule) is none
+    and @access_edges(object, position).all(edge => earlier.reaches(edge))
+}
+
+internal fn Layout.walkways(self) -> Walkways { Walkways(floor_of(@room), @obstacles()) }
+
+// The refusal, unless it's the one that's costly to find, `cuts_walkway`.
+fn Layout.nearby_refusal(self, object: Object, position: Position, rule: Rule) -> Refusal? {
   Position { area, surface, .. } = position
   if not @is_on_surface(area, surface) { return :no_space }
   if @is_taken(area, surface) { return :overlaps }
@@ -102,8 +125,6 @@ internal fn Layout.refusal(self, object: Object, position: Position, rule: Rule)
   if not @keeps_clearances(placement) or not @keeps_approaches(placement) {
     return :lacks_clearance
   }
-
-  if not @keeps_walkways(placement) { return :cuts_walkway }
 
   none
 }
@@ -264,6 +285,18 @@ fn Layout.keeps_walkways(self, new: Placement) -> Bool {
 
   if new.surface is not none and new.access.is_empty() { return true }
 
+  var obstacles = @obstacles()
+  if new.surface is none { obstacles.push(new.area) }
+  prove obstacles == obstacles_in(@room, @placements + [new])
+  walkways = Walkways(floor_of(@room), obstacles)
+  new.access.all(edge => walkways.reaches(edge))
+    and @room.doors.all(door => walkways.reaches(@room.doorway(door)))
+    and @placements.all(other => other.access.all(edge => walkways.reaches(edge)))
+}
+
+fn Layout.obstacles(self) -> List<Rect> {
+  claim result == obstacles_in(@room, @placements)
+
   var obstacles = @room.solids
   for index, other in @placements {
     invariant obstacles == obstacles_in(@room, @placements[..index])
@@ -271,12 +304,7 @@ fn Layout.keeps_walkways(self, new: Placement) -> Bool {
     if other.surface is none { obstacles.push(other.area) }
   }
 
-  if new.surface is none { obstacles.push(new.area) }
-  prove obstacles == obstacles_in(@room, @placements + [new])
-  walkways = Walkways(floor_of(@room), obstacles)
-  new.access.all(edge => walkways.reaches(edge))
-    and @room.doors.all(door => walkways.reaches(@room.doorway(door)))
-    and @placements.all(other => other.access.all(edge => walkways.reaches(edge)))
+  obstacles
 }
 
 fn floor_of(room: Room) -> Floor {

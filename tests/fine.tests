@@ -115,6 +115,36 @@ test "a table of any size is found in a room without a cell to spare" (seed: Int
   expect Scene { room, catalog: dining_set(width, depth, chair, 6) }.is_furnished(Options { seed })
 }
 
+test "a group that's found by a quick try leaves its position, so the next has no space" {
+  shelves = Companion { object: "shelf", relation: :facing, count: 2 }
+  row = [needs("box", :on_top, 3), needs("radio", :on_top, 1)]
+  catalog = [
+    Object { name: "sofa", width: 45, depth: 10, spot: :in_corner, companions: [shelves] },
+    Object { name: "shelf", width: 45, depth: 5, companions: row },
+    Object { name: "box", width: 5, depth: 5 },
+    Object { name: "radio", width: 30, depth: 5 },
+  ]
+
+  plan = arrange(empty_room(45, 40, 10, 10), catalog, ["sofa"], Options { attempts: 1 })
+  expect plan.placements().size == 6
+  expect plan.unmet.map(it => (it.misfit, it.refusal, it.gave_up)) == [("shelf", :no_space, false)]
+}
+
+test "a group that quick tries don't find is still searched for to the end" {
+  shelf = Object {
+    name: "shelf",
+    width: 14,
+    depth: 1,
+    spot: :in_corner,
+    companions: [needs("box", :on_top, 5)],
+  }
+
+  catalog = [shelf, Object { name: "box", width: 3, depth: 1 }]
+  plan =
+    arrange(empty_room(16, 12, 4, 4), catalog, ["shelf"], Options { attempts: 1, effort: 1 << 56 })
+  expect plan.unmet.map(it => (it.misfit, it.refusal, it.gave_up)) == [("box", :overlaps, false)]
+}
+
 test "things of any size are found that just fill a shelf" (seed: Int) {
   set_time_limit(120s)
   var rng = random.new(seed), things = List<Object>(), row = List<Companion>(), width = 0

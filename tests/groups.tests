@@ -121,6 +121,13 @@ test "members make way for each other, even if only one packing works" (seed: In
   expect names(plan) == ["shelf", "box", "box", "radio"]
 }
 
+test "a row is packed when stepping back has run out of effort" (seed: Int) {
+  shelf = block("shelf", 10, 1, [needs("box", :on_top, 5), needs("radio", :on_top)])
+  catalog = [shelf, block("box", 1, 1), block("radio", 5, 1)]
+  plan = arrange(room, catalog, ["shelf"], Options { seed, attempts: 1 })
+  expect plan.unmet.is_empty()
+}
+
 test "an optional companion doesn't take a later anchor's space" {
   clutter = Companion { object: "box", relation: :around, count: 99, slack: 9 }
   catalog = [
