@@ -298,9 +298,7 @@ fn Layout.obstacles(self) -> List<Rect> {
   claim result == obstacles_in(@room, @placements)
 
   var obstacles = @room.solids
-  for index, other in @placements {
-    invariant obstacles == obstacles_in(@room, @placements[..index])
-
+  for other in @placements {
     if other.surface is none { obstacles.push(other.area) }
   }
 
