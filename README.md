@@ -127,7 +127,7 @@ That wording calls none of the package's code, and none of these is checked at r
 To reach a side or a door is to stand at one stretch of it that's as long as the walking width, or
 at all of it if it's shorter. So a door may be narrower than the person, and the rest of a side may
 be blocked on the floor, unless it has a `clearance`. On top of another object, all of the side is
-kept clear.
+kept clear as far as the edge of the stack.
 
 The proofs say that a plan is never wrong, and not that it's any good. They'd still hold if every
 input were rejected, or every wish reported as unmet. So these are only tested, on random rooms of
@@ -140,8 +140,8 @@ up to 12 by 12 cells, against the cell-by-cell model in tests/model.tests:
   that came closest, or for a wish that's partly met, at least as close as any try in the finished
   plan. That isn't tested for a group such as two required nightstands that each require a lamp.
 
-On fine grids, it's only tested that a group which fits is found, and is never said not to fit.
-Those tests draw one tight table, bar or shelf in an empty room.
+That a fine grid still finds a group which fits, and never says that it doesn't fit, is only tested
+too. Those tests draw one tight table, bar or shelf in an empty room.
 
 Also only tested, on random rooms: anchors come before optional companions, another attempt never
 makes the plan worse, what fits on a tray isn't blamed for a missing tray, memory stays in
