@@ -5,15 +5,28 @@
 2. Nothing stands where a door swings.
 3. From the entrance, I can walk to every door and every access side, at the walking width.
 4. An object is never there without all of its required companions.
-5. Each object really stands as the rule that's given for it says.
+5. Each object really stands as the rule that's given for it says. A kept one is never credited with
+   a spot.
 6. Every wish is either met or reported, and is only said not to fit if it doesn't, however fine the
    grid.
 7. Nothing stands between an access side of an object on top and the place on the floor from which I
    use it, except what carries that object.
+8. In every plan, each kept object is exactly where I put it, facing as I said. The rules above hold
+   for kept and new objects alike.
+9. The required companions of kept objects are only said not to fit if there's no way to place them
+   all together.
+10. With the same room and catalog, a list that keeps part of a plan is never rejected as making no
+    sense, and one that keeps all of it is always accepted.
 
 ## Other rules that a user would notice
-- Each anchor is placed together with its required companions, and optional ones wait for all the
-  anchors.
+- Kept objects come first, and then all of their required companions. Each anchor is placed together
+  with its required companions, and optional ones wait for all the anchors.
+- A kept object is checked in this order: its name, its host, the wish, how many the host already
+  has, how it stands, and then the refusals. So one that isn't wholly on top of its host doesn't
+  stand as wished, and one that's properly beside its host but off their surface lacks space.
+- If a host lists the same wish several times, kept objects count toward the sum.
+- When a required companion can't be placed, the error names the nearest kept object above it. If
+  several compete for the space, it's any one of them.
 - On the floor, an access side is reachable if one stretch of it as long as the walking width is, or
   all of it if it's shorter. So a nightstand can stand beside a bed.
 - A door may be narrower than the walking width, since real doors often are narrower than aisles.
@@ -31,7 +44,7 @@
 - A companion that's beside, facing or around its host is on the host's surface, and the shorter of
   their two sides doesn't stick out past the longer. Furniture may stand in the gap, but a solid
   may not.
-- An object's spot binds it whenever it's on the floor, even as a companion.
+- An object's spot binds it whenever it's on the floor, even as a companion, unless it's kept.
 - An optional companion is withdrawn with its own required companions, and its host stays. The
   wishes of an object that's absent aren't reported.
 - A catalog is rejected if an object requires itself or is stacked on itself, even through others,
