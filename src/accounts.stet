@@ -65,6 +65,25 @@ internal spec fn is_tried_up_to(
   }
 }
 
+// How many a host asks for, in the slots that come before one of `last_host`'s.
+spec fn asked_before(
+  objects: [Object],
+  placements: [Placement],
+  last_host: Int,
+  entry: Int,
+  host: Int,
+  wish: Companion,
+) -> Int {
+  wishes = wishes_of(objects, placements, host)
+  if host < last_host {
+    asked(wishes, wish)
+  } else if host == last_host {
+    asked(wishes[..max(0, min(entry, wishes.size))], wish)
+  } else {
+    0
+  }
+}
+
 // Besides required companions, all that has been added is `count` of the object, for the rule.
 internal spec fn has_gained(
   before: [Placement],

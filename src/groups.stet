@@ -35,18 +35,19 @@ internal fn Wish.of_companion(
   catalog: Catalog,
   host: Size,
   companion: Companion,
+  count: Size,
   edit rng: Rng,
 ) -> Wish {
   from catalog
   proved require catalog.is_from(layout.objects)
   proved require wishes_of(layout.objects, layout.placements, host).has(companion)
   claim result.suits(layout)
-  claim result.rule == :companion(host, companion) and result.count == companion.count
+  claim result.rule == :companion(host, companion) and result.count == count
 
   Wish {
     object: catalog.get(companion.object),
     rule: :companion(host, companion),
-    count: companion.count,
+    count,
     positions: relations.companion_positions(layout, catalog, host, companion, edit rng),
   }
 }
@@ -196,20 +197,29 @@ fn nearer(take first: Miss, take second: Miss) -> Miss {
 
 type Outcome = whole | impossible | undecided
 
-// The search for one group, with its first member at one position. The group is the placements from
-// `start` on. A setback is costly work that came to nothing: a position that would have cut a
-// walkway, or a step back.
-type Search { start: Size, allowance: Int, setbacks: Int = 0, nearest: Miss }
+// The search for a group, whose members are the placements from `start` on. It finds the required
+// companions of the earlier placements in `hosts`, and then those of its members. A setback is
+// costly work that came to nothing: a position that would have cut a walkway, or a step back.
+type Search {
+  hosts: List<Size> = [],
+  start: Size,
+  allowance: Int,
+  setbacks: Int = 0,
+  nearest: Miss,
+}
 
-// One of a host's companions, by the host's position among the placements and its own in the list.
-data Slot { host: Size, entry: Size }
+// Whose companions a search finds in some turn.
+fn host_at(hosts: [Size], start: Size, turn: Size) -> Size {
+  if turn < hosts.size { hosts[turn] } else { start + (turn - hosts.size) }
+}
 
 // The positions that have been chosen for a required companion, and the next to try. They only go
 // up, since trying the same ones in another order would be no use. Its members are the placements
 // from `start` on.
-type Choice { slot: Slot, wish: Wish, start: Size, chosen: List<Size> = [], next: Size = 0 }
+type Choice { turn: Size, wish: Wish, start: Size, chosen: List<Size> = [], next: Size = 0 }
 
-// Leaves the layout as it was, unless the group is whole. A quick try ends at its first dead end.
+// Tries a group with its first member at one position. Leaves the layout as it was, unless the
+// group is whole.
 fn Search.grow(
   edit self,
   edit layout: Layout,
@@ -232,39 +242,61 @@ fn Search.grow(
 
   if not @try_member(edit layout, wish, position) { return :impossible }
 
-  spec founded = layout.placements
-  proof start_group(layout.objects, old layout.placements, founded[@start])
+  outcome = @complete(edit layout, catalog, edit rng, quick)
+  proof if outcome is :whole {
+    gain_group(old layout.placements, layout.placements, wish.object.name, wish.rule)
+  }
+
+  outcome
+}
+
+// Adds every required companion that the hosts and the members lack, or else withdraws all the
+// members. A quick try ends at its first dead end.
+fn Search.complete(
+  edit self,
+  edit layout: Layout,
+  catalog: Catalog,
+  edit rng: Rng,
+  quick: QuickTry? = none,
+) -> Outcome {
+  spec founded = old layout.placements
+  proved require catalog.is_from(layout.objects) and @start <= layout.placements.size
+  proved require has_no_surplus(layout.objects, layout.placements)
+  claim layout.room == old layout.room and layout.objects == old layout.objects
+  claim if result is not :whole { layout.placements == founded[..old @start] }
+  claim if result is :whole {
+    has_only_gained_required(founded, layout.placements)
+      and has_no_surplus(layout.objects, layout.placements)
+      and every host in old @start..layout.placements.size {
+        is_supplied(layout.objects, layout.placements, host)
+      }
+  }
+
   var choices = List<Choice>()
   while @setbacks <= @allowance {
-    invariant layout.room == old layout.room
-      and layout.objects == old layout.objects
-      and @start == old @start
-    invariant founded.is_prefix_of(layout.placements)
-    invariant every i in @start + 1..layout.placements.size {
-      is_required(layout.placements[i].rule)
-    }
+    invariant layout.room == old layout.room and layout.objects == old layout.objects
+    invariant @start == old @start and @hosts == old @hosts
+    invariant has_only_gained_required(founded, layout.placements)
+    invariant has_no_surplus(layout.objects, layout.placements)
 
-    // Each choice remembers a state in which the group was whole up to its slot. Stepping back only
+    // Each choice remembers a state in which the turns before its own were done. Stepping back only
     // withdraws what was placed after that.
-    invariant every it in choices { @start < it.start and it.is_sound(layout) }
+    invariant every it in choices {
+      founded.size <= it.start and it.is_sound(layout, @hosts, @start)
+    }
 
     invariant every j, later in choices {
       every i in 0..j { choices[i].start + choices[i].chosen.size <= later.start }
     }
 
     invariant layout.placements.size
-      == if choices.last() is some(it) { it.start + it.chosen.size } else { @start + 1 }
+      == if choices.last() is some(it) { it.start + it.chosen.size } else { founded.size }
 
     if choices.last() is not some(last) or last.chosen.size == last.wish.count {
-      proof if choices.last() is some(full) { fill_slot(layout, full) }
-      from = choices.last().map(it => Slot { ..it.slot, entry: it.slot.entry + 1 })
-        else Slot { host: @start, entry: 0 }
-      (slot, companion) = next_required(layout, catalog, from) else {
-        proof gain_group(old layout.placements, layout.placements, wish.object.name, wish.rule)
-        return :whole
-      }
-
-      var members = Wish.of_companion(layout, catalog, slot.host, companion, edit rng)
+      from = choices.last()?.turn else 0
+      Need { turn, host, companion, count } =
+        next_need(layout, catalog, @hosts, @start, from) else return :whole
+      var members = Wish.of_companion(layout, catalog, host, companion, count, edit rng)
       if quick is some(it) {
         @setbacks += skimming.cost_of_shortlist(layout.room, members.positions.size)
         members.positions = it.shortlist(
@@ -277,7 +309,7 @@ fn Search.grow(
         )
       }
 
-      choices.push(Choice { slot, wish: members, start: layout.placements.size })
+      choices.push(Choice { turn, wish: members, start: layout.placements.size })
     }
 
     edit choice = choices[choices.size - 1]
@@ -304,6 +336,7 @@ fn Search.try_member(edit self, edit layout: Layout, wish: Wish, position: Posit
   claim layout.room == old layout.room
     and layout.objects == old layout.objects
     and @start == old @start
+    and @hosts == old @hosts
   claim if result {
     is_one_more(old layout.placements, layout.placements, wish.object.name, wish.rule)
   } else {
@@ -337,45 +370,66 @@ fn Search.note_dead_end(edit self, layout: Layout, choice: Choice) {
   }
 }
 
-// The first required companion at or after a slot, among those of the objects that are in place.
-fn next_required(layout: Layout, catalog: Catalog, from: Slot) -> (Slot, Companion)? {
+// A host lacks `count` of a required companion.
+data Need { turn: Size, host: Size, companion: Companion, count: Size }
+
+// The first required companion that's lacking, in the turn `from` or a later one.
+fn next_need(layout: Layout, catalog: Catalog, hosts: [Size], start: Size, from: Size) -> Need? {
   spec objects = layout.objects
   spec placements = layout.placements
-  proved require catalog.is_from(objects) and from.host < placements.size
-  proved require is_filled_up_to(objects, placements, from.host, from.entry)
+  proved require catalog.is_from(objects) and start <= placements.size
+  proved require is_supplied_up_to(objects, placements, hosts, start, from)
   claim match result {
-    none => are_groups_whole(objects, placements)
-    some((slot, wish)) => is_filled_up_to(objects, placements, slot.host, slot.entry)
-      and wishes_of(objects, placements, slot.host).get(slot.entry) == wish
-      and wish.is_required
+    none => every host in start..placements.size { is_supplied(objects, placements, host) }
+    some(it) => is_supplied_up_to(objects, placements, hosts, start, it.turn)
+      and wishes_of(objects, placements, it.host).has(it.companion)
+      and it.companion.is_required
+      and granted(placements, it.host, it.companion) + it.count
+        <= asked(wishes_of(objects, placements, it.host), it.companion)
   }
 
-  for host in from.host..layout.placements.size {
-    spec first = if host == from.host { from.entry } else { 0 }
+  for turn in from..hosts.size + (layout.placements.size - start) {
+    invariant is_supplied_up_to(objects, placements, hosts, start, turn)
 
-    invariant is_filled_up_to(objects, placements, host, first)
-
-    for entry, companion in catalog.get(layout.placements[host].object).companions {
-      invariant is_filled_up_to(objects, placements, host, max(first, entry))
-
-      is_done = host == from.host and entry < from.entry
-      if companion.is_required and companion.count > 0 and not is_done {
-        return (Slot { host, entry }, companion)
+    host = host_at(hosts, start, turn)
+    wishes = catalog.get(layout.placements[host].object).companions
+    for entry, companion in wishes {
+      invariant every wish: Companion {
+        if wish.is_required {
+          granted(placements, host, wish) >= asked(wishes[..entry], wish)
+        }
       }
 
-      proof if not is_done { pass_entry(objects, placements, host, entry) }
+      if not companion.is_required { continue }
+      count = lacking(layout.placements, host, wishes, entry)
+      if count > 0 { return Need { turn, host, companion, count } }
     }
-
-    proof pass_host(
-      objects,
-      placements,
-      host,
-      max(first, wishes_of(objects, placements, host).size),
-    )
   }
 
-  proof end_group(objects, placements)
   none
+}
+
+// How many the placements lack of one entry in a host's wishes. If it lists the same wish several
+// times, those that are there count toward the earlier entries first.
+internal fn lacking(placements: [Placement], host: Size, wishes: [Companion], entry: Size) -> Size {
+  require entry < wishes.size
+  spec present = granted(placements, host, wishes[entry])
+  claim result
+    == max(present, asked(wishes[..entry + 1], wishes[entry]))
+      - max(present, asked(wishes[..entry], wishes[entry]))
+
+  wish = wishes[entry]
+  var spare = placements.count(it => {
+    it.rule is :companion(own_host, own_wish) and own_host == host and own_wish == wish
+  })
+
+  for index, earlier in wishes[..entry] {
+    invariant spare == max(0, present - asked(wishes[..index], wish))
+
+    if earlier == wish { spare = max(0, spare - wish.count) }
+  }
+
+  max(0, wish.count - spare)
 }
 
 // Moves on from the position that was chosen last. Returns how many placements came before it, or
@@ -384,7 +438,7 @@ fn undo_last(edit choices: List<Choice>) -> Size? {
   claim choices.size <= old choices.size
   claim every i, it in choices {
     was = (old choices)[i]
-    it.slot == was.slot
+    it.turn == was.turn
       and it.wish == was.wish
       and it.start == was.start
       and it.chosen.size <= was.chosen.size

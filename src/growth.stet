@@ -127,7 +127,7 @@ fn grow(empty: Layout, catalog: Catalog, steps: [Step], effort: Size, edit rng: 
       spec before = layout.placements
       proof ask_next(layout.objects, before, before, host, entry)
       if companion.is_required { continue }
-      wish = Wish.of_companion(layout, catalog, host, companion, edit rng)
+      wish = Wish.of_companion(layout, catalog, host, companion, companion.count, edit rng)
       if grant(edit layout, catalog, wish, effort, edit rng) is some(rest) { unmet.push(rest) }
       proof ask_next(layout.objects, before, layout.placements, host, entry)
     }

@@ -30,101 +30,55 @@ spec fn asked(wishes: [Companion], wish: Companion) -> Int {
 
 spec fn is_required(rule: Rule) -> Bool { rule is :companion(_, wish) and wish.is_required }
 
-// The required companions before a slot are all there, and none from it on.
-spec fn is_filled_up_to(
-  objects: [Object],
-  placements: [Placement],
-  last_host: Int,
-  entry: Int,
-) -> Bool {
-  opaque
+// No object has more of a required companion than it asks for.
+spec fn has_no_surplus(objects: [Object], placements: [Placement]) -> Bool {
   every host: Size {
     every wish: Companion {
       if wish.is_required {
-        granted(placements, host, wish)
-          == asked_before(objects, placements, last_host, entry, host, wish)
+        granted(placements, host, wish) <= asked(wishes_of(objects, placements, host), wish)
       }
     }
   }
 }
 
-// How many a host asks for, in the slots that come before one of `last_host`'s.
-spec fn asked_before(
+// The host lacks no required companion.
+spec fn is_supplied(objects: [Object], placements: [Placement], host: Int) -> Bool {
+  every wish: Companion {
+    if wish.is_required {
+      granted(placements, host, wish) >= asked(wishes_of(objects, placements, host), wish)
+    }
+  }
+}
+
+// The members of a group whose turns come before some turn lack no required companion.
+spec fn is_supplied_up_to(
   objects: [Object],
   placements: [Placement],
-  last_host: Int,
-  entry: Int,
-  host: Int,
-  wish: Companion,
-) -> Int {
-  wishes = wishes_of(objects, placements, host)
-  if host < last_host {
-    asked(wishes, wish)
-  } else if host == last_host {
-    asked(wishes[..max(0, min(entry, wishes.size))], wish)
-  } else {
-    0
-  }
+  hosts: [Size],
+  start: Int,
+  turn: Int,
+) -> Bool {
+  start + turn - hosts.size <= placements.size
+    and every host in start..start + turn - hosts.size { is_supplied(objects, placements, host) }
 }
 
-proof fn start_group(objects: [Object], before: [Placement], first: Placement) {
-  require are_groups_whole(objects, before), not is_required(first.rule)
-  claim is_filled_up_to(objects, before + [first], before.size, 0)
+// All that has changed is that required companions were added.
+spec fn has_only_gained_required(before: [Placement], after: [Placement]) -> Bool {
+  before.is_prefix_of(after) and every i in before.size..after.size { is_required(after[i].rule) }
 }
 
-proof fn pass_entry(objects: [Object], placements: [Placement], host: Int, entry: Int) {
-  require is_filled_up_to(objects, placements, host, entry)
-  require wishes_of(objects, placements, host).get(entry) is some(wish)
-    and (not wish.is_required or wish.count == 0)
-  claim is_filled_up_to(objects, placements, host, entry + 1)
-}
-
-proof fn pass_host(objects: [Object], placements: [Placement], host: Int, entry: Int) {
-  require is_filled_up_to(objects, placements, host, entry)
-  require entry >= wishes_of(objects, placements, host).size
-  claim is_filled_up_to(objects, placements, host + 1, 0)
-}
-
-proof fn end_group(objects: [Object], placements: [Placement]) {
-  require is_filled_up_to(objects, placements, placements.size, 0)
-  claim are_groups_whole(objects, placements)
-}
-
-proof fn fill_slot(layout: Layout, choice: Choice) {
-  require choice.is_sound(layout) and choice.chosen.size == choice.wish.count
-  require choice.start + choice.chosen.size == layout.placements.size
-  claim is_filled_up_to(layout.objects, layout.placements, choice.slot.host, choice.slot.entry + 1)
-
-  // The members add to their own wish's count, and to no other.
-  Slot { host, entry } = choice.slot
-  before = layout.placements[..choice.start]
-  members = layout.placements[choice.start..]
-  ask_next(layout.objects, before, layout.placements, host, entry)
-  prove layout.placements == before + members
-  prove every other: Size {
-    every wish: Companion {
-      granted(members, other, wish)
-        == if is_for(choice.wish.rule, other, wish) { wish.count } else { 0 }
-    }
-  }
-}
-
-// The choice is for the first slot that was empty, and the placements after that are its members.
-spec fn Choice.is_sound(self, layout: Layout) -> Bool {
+// The choice is for what a host lacked, and the placements after that are its members.
+spec fn Choice.is_sound(self, layout: Layout, hosts: [Size], group_start: Size) -> Bool {
   objects = layout.objects
   placements = layout.placements
-  Slot { host, entry } = @slot
   end = @start + @chosen.size
-  host < @start
-    and end <= placements.size
-    and is_filled_up_to(objects, placements[..@start], host, entry)
-    and wishes_of(objects, placements, host).get(entry) is some(wish)
+  end <= placements.size
+    and @chosen.size <= @wish.count
+    and is_supplied_up_to(objects, placements[..@start], hosts, group_start, @turn)
+    and @wish.rule is :companion(host, wish)
+    and host < @start
     and wish.is_required
-    and is_for(@wish.rule, host, wish)
-    and @wish.object.name == wish.object
-    and @wish.count == wish.count
+    and granted(placements[..@start], host, wish) + @wish.count
+      <= asked(wishes_of(objects, placements, host), wish)
     and @wish.suits(layout)
-    and every i in @start..end {
-      placements[i].object == wish.object and placements[i].rule == @wish.rule
-    }
 }
