@@ -7,6 +7,7 @@ import ./src/catalogs
 import ./src/geometry
 import ./src/groups
 import ./src/growth
+import ./src/keeping
 import ./src/layouts
 import ./src/plans
 import ./src/rooms
@@ -29,6 +30,11 @@ pub type Companion = catalogs.Companion
 pub type Relation = catalogs.Relation
 pub type CatalogError = catalogs.CatalogError
 
+pub type Kept = keeping.Kept
+pub type KeptError = keeping.KeptError
+pub type KeptReason = keeping.KeptReason
+pub type CompanionError = groups.CompanionError
+
 pub type Placement = layouts.Placement
 pub type Rule = layouts.Rule
 pub type Refusal = layouts.Refusal
@@ -39,15 +45,19 @@ pub type Plan = plans.Plan
 pub type Unmet = plans.Unmet
 
 // Furnishes the room. `anchors` names the objects to start from, with the most wanted first, and
-// may name one several times. It fails if the room or the catalog makes no sense, or if the room
-// has more than `max_cells` cells. What doesn't fit is no failure, and is reported in the plan's
-// `unmet`.
+// may name one several times. They come in addition to the `kept` objects, which are the plan's
+// first placements.
+//
+// It fails if the room, the catalog or the kept list makes no sense, if the room has more than
+// `max_cells` cells, or if the kept objects' required companions can't all be placed. Anything else
+// that doesn't fit is no failure, and is reported in the plan's `unmet`.
 pub fn arrange(
   room: Room,
   catalog: [Object],
   anchors: [Text],
   options: Options = Options {},
-) -> Plan fails RoomError | CatalogError {
+  kept: [Kept] = [],
+) -> Plan fails RoomError | CatalogError | KeptError | CompanionError {
   // `Plan.placements` makes the promises that don't depend on the catalog.
   claim if succeeds {
     placements = result.placements()
@@ -60,5 +70,5 @@ pub fn arrange(
       and groups.is_all_accounted_for(catalog, anchors, placements, result.unmet)
   }
 
-  growth.arrange(room, catalog, anchors, options)
+  growth.arrange(room, catalog, anchors, options, kept)
 }

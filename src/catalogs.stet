@@ -13,7 +13,7 @@ pub data Object {
   access: List<Side> = [],
   // How deep a strip of floor stays empty along the whole of each access side, as for drawers.
   clearance: Distance = 0,
-  // Where it may stand when it's on the floor, whether as an anchor or as a companion.
+  // Where it may stand when it's on the floor, as an anchor or as a companion, unless it's kept.
   spot: Spot = :anywhere,
   // A tall object is never put right in front of a window.
   is_tall: Bool = false,
@@ -106,6 +106,8 @@ internal fn Catalog.new(objects: [Object]) -> Catalog {
 
   catalog
 }
+
+internal fn Catalog.has(self, name: Str) -> Bool { @objects.has(name) }
 
 internal fn Catalog.expect_name(self, name: Str) {
   if not @objects.has(name) { fail CatalogError.unknown(name) }

@@ -5,7 +5,7 @@
 // needn't be tried again, and the order in which a group's members are added doesn't matter.
 // Only that search says that a group doesn't fit. Skimming is a shortcut to one that does.
 
-part accounts, wholeness
+part accounts, supplying, wholeness
 
 import random { Rng }
 import ./catalogs { Catalog, Companion, Object, named }
@@ -26,7 +26,7 @@ internal spec fn Wish.suits(self, layout: Layout) -> Bool {
     and is_invited(layout.objects, layout.placements, @object.name, @rule)
     and every it in @positions {
       has_footprint(@object, it)
-        and follows_rule(layout.room, layout.placements, @object, it, @rule)
+        and follows_rule(layout.room, layout.placements, @object, it, @rule, is_kept: false)
     }
 }
 
@@ -184,8 +184,9 @@ fn skim(
   none
 }
 
-// A member that was refused, when `placed` others of its group were in place.
-data Miss { object: Text, placed: Int = 0, refusal: Refusal = :no_space }
+// A member that was refused, when `placed` others of its group were in place. Its `owner` is the
+// placement from before the search that it's wanted for, directly or through other members.
+data Miss { object: Text, placed: Int = 0, refusal: Refusal = :no_space, owner: Size? = none }
 
 fn nearer(take first: Miss, take second: Miss) -> Miss {
   if (second.placed, Int(second.refusal)) > (first.placed, Int(first.refusal)) {
@@ -338,7 +339,13 @@ fn Search.try_member(edit self, edit layout: Layout, wish: Wish, position: Posit
     and @start == old @start
     and @hosts == old @hosts
   claim if result {
-    is_one_more(old layout.placements, layout.placements, wish.object.name, wish.rule)
+    is_one_more(
+      old layout.placements,
+      layout.placements,
+      wish.object.name,
+      wish.rule,
+      is_kept: false,
+    )
   } else {
     layout.placements == old layout.placements
   }
@@ -351,7 +358,18 @@ fn Search.try_member(edit self, edit layout: Layout, wish: Wish, position: Posit
 
 fn Search.note_miss(edit self, layout: Layout, wish: Wish, refusal: Refusal) {
   placed = layout.placements.size - @start
-  @nearest = nearer(@nearest, Miss { object: wish.object.name, placed, refusal })
+  owner = @owner_of(layout, wish.rule)
+  @nearest = nearer(@nearest, Miss { object: wish.object.name, placed, refusal, owner })
+}
+
+fn Search.owner_of(self, layout: Layout, rule: Rule) -> Size? {
+  var next = rule
+  while next is :companion(host, _) {
+    if host < @start { return host }
+    next = layout.placements[host].rule
+  }
+
+  none
 }
 
 // Notes that a member has no position left to try. It also looks at the positions that earlier

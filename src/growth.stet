@@ -3,8 +3,10 @@
 import random { Rng }
 import ./catalogs { Catalog, CatalogError, Object }
 import ./groups {
-  Wish, are_anchors_tried, ask_next, are_groups_whole, grant, is_all_accounted_for, is_tried_up_to,
+  CompanionError, Wish, are_anchors_tried, ask_next, are_groups_whole, grant, is_all_accounted_for,
+  is_tried_up_to,
 }
+import ./keeping { Kept, KeptError }
 import ./layouts { Layout }
 import ./plans { Plan, Unmet }
 import ./rooms { Room, RoomError }
@@ -29,8 +31,13 @@ pub type Attempts = Int where it >= 1
 // Roomy plans look best, so the first attempts try only those.
 const roomy_attempts = 8
 
-pub fn arrange(room: Room, objects: [Object], anchors: [Text], options: Options) -> Plan
-    fails RoomError | CatalogError {
+pub fn arrange(
+  room: Room,
+  objects: [Object],
+  anchors: [Text],
+  options: Options,
+  kept: [Kept],
+) -> Plan fails RoomError | CatalogError | KeptError | CompanionError {
   claim if succeeds { result.room() == room and result.objects() == objects }
   claim if succeeds { are_groups_whole(objects, result.placements()) }
   claim if succeeds {
@@ -48,10 +55,13 @@ pub fn arrange(room: Room, objects: [Object], anchors: [Text], options: Options)
   catalog = Catalog(objects)
   for name in anchors { catalog.expect_name(name) }
 
+  bare = keeping.lay_out(empty, catalog, kept)
+
   var rng = random.new(options.seed)
+  supplied = supply_first(bare, catalog, options, edit rng)
   in_order = anchors.map(name => Step { anchor: name, taste: :roomy })
   prove names_in(in_order) == anchors
-  var best = grow(empty, catalog, in_order, options.effort, edit rng)
+  var best = grow(supplied, catalog, in_order, options.effort, edit rng)
   for attempt in 1..options.attempts {
     if best.unmet.is_empty() { break }
 
@@ -71,11 +81,26 @@ pub fn arrange(room: Room, objects: [Object], anchors: [Text], options: Options)
       for edit step in steps { step.taste = Taste.all[rng.below(Taste.all.size)] }
     }
 
-    plan = grow(empty, catalog, steps, options.effort, edit rng)
+    // The kept objects' companions may have been in the way, so they're placed afresh too.
+    start = groups.supply(bare, catalog, options.effort, edit rng) catch _ { supplied }
+    plan = grow(start, catalog, steps, options.effort, edit rng)
     if merit(plan, anchors) > merit(best, anchors) { best = plan }
   }
 
   best
+}
+
+// Tries to find the kept objects' required companions until it's clear whether they fit, or there
+// are no attempts left.
+fn supply_first(bare: Layout, catalog: Catalog, options: Options, edit rng: Rng) -> Layout {
+  for _ in 1..options.attempts {
+    return groups.supply(bare, catalog, options.effort, edit rng) catch error {
+      if error.gave_up { continue }
+      fail error
+    }
+  }
+
+  groups.supply(bare, catalog, options.effort, edit rng)
 }
 
 data Step { anchor: Text, taste: Taste }
@@ -83,13 +108,14 @@ data Step { anchor: Text, taste: Taste }
 spec fn names_in(steps: [Step]) -> [Text] { steps.map(it => it.anchor) }
 
 // One attempt. It places the anchors' groups, and then the optional companions' groups.
-fn grow(empty: Layout, catalog: Catalog, steps: [Step], effort: Size, edit rng: Rng) -> Plan {
-  proved require catalog.is_from(empty.objects) and empty.placements.is_empty()
-  claim result.room() == empty.room and result.objects() == empty.objects
-  claim are_groups_whole(empty.objects, result.placements())
-  claim is_all_accounted_for(empty.objects, names_in(steps), result.placements(), result.unmet)
+fn grow(start: Layout, catalog: Catalog, steps: [Step], effort: Size, edit rng: Rng) -> Plan {
+  proved require catalog.is_from(start.objects)
+    and are_groups_whole(start.objects, start.placements)
+  claim result.room() == start.room and result.objects() == start.objects
+  claim are_groups_whole(start.objects, result.placements())
+  claim is_all_accounted_for(start.objects, names_in(steps), result.placements(), result.unmet)
 
-  var layout = empty, unmet = List<Unmet>()
+  var layout = start, unmet = List<Unmet>()
   for done, step in steps {
     invariant every it in unmet { it.rule is :anchor(_) }
     invariant is_tried_up_to(layout.objects, layout.placements, unmet, 0, 0)

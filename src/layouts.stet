@@ -9,7 +9,8 @@ import ./rooms { Door, Room, RoomError, Window }
 import ./walkways { Floor, Walkways, can_reach, is_standing_at, reach_with_fewer }
 
 // Why an object is wanted. A companion's case holds its host's position among the placements.
-pub type Rule = anchor(Spot) | companion(Size, Companion)
+// Only a kept object that has no host is `by_itself`.
+pub type Rule = anchor(Spot) | companion(Size, Companion) | by_itself
 
 pub data Placement {
   object: Text,
@@ -22,6 +23,8 @@ pub data Placement {
   access: List<Edge>,
   clearance: Distance,
   rule: Rule,
+  // Whether the caller put it there, in which case its spot doesn't bind it.
+  is_kept: Bool = false,
 }
 
 // Somewhere that an object might stand.
@@ -72,17 +75,27 @@ internal fn Layout.new(room: Room, objects: [Object]) -> Layout {
 }
 
 // Adds the object, or else changes nothing and says why.
-internal fn Layout.place(edit self, object: Object, position: Position, rule: Rule) -> Refusal? {
+internal fn Layout.place(
+  edit self,
+  object: Object,
+  position: Position,
+  rule: Rule,
+  is_kept: Bool = false,
+) -> Refusal? {
   proved require named(@objects, object.name) == object and has_footprint(object, position)
   proved require is_invited(@objects, @placements, object.name, rule)
-  proved require follows_rule(@room, @placements, object, position, rule)
+  proved require follows_rule(@room, @placements, object, position, rule, is_kept)
   claim @room == old @room and @objects == old @objects
   claim if result is not none { @placements == old @placements }
-  claim if result is none { is_one_more(old @placements, @placements, object.name, rule) }
+  claim if result is none {
+    is_one_more(old @placements, @placements, object.name, rule, is_kept)
+  }
+
+  claim if result is none { position_of(@placements[old @placements.size]) == position }
 
   if @refusal(object, position, rule) is some(refusal) { return refusal }
 
-  @placements.push(@placement_of(object, position, rule))
+  @placements.push(Placement { ..@placement_of(object, position, rule), is_kept })
   none
 }
 

@@ -40,7 +40,8 @@ internal fn draw(plan: Plan) -> Text {
 internal fn explain(plan: Plan) -> Text {
   var text = ""
   for index, placement in plan.placements() {
-    place = "at ({placement.area.x}, {placement.area.y}), facing {placement.facing.name}"
+    at = if placement.is_kept { "kept at" } else { "at" }
+    place = "{at} ({placement.area.x}, {placement.area.y}), facing {placement.facing.name}"
     text.add("{label(index)}  {placement.object} {rule_text(plan, placement.rule)}, {place}\n")
   }
 
@@ -79,6 +80,7 @@ table arrow(facing: Direction) -> Char {
 fn rule_text(plan: Plan, rule: Rule) -> Text {
   match rule {
     :anchor(spot) => spot_text(spot)
+    :by_itself => "by itself"
     :companion(host, companion) =>
       "{relation_text(companion.relation)} {plan.placements()[host].object} {label(host)}"
   }

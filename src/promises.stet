@@ -79,7 +79,7 @@ internal spec fn is_invited(
   rule: Rule,
 ) -> Bool {
   match rule {
-    :anchor(_) => true
+    :anchor(_) | :by_itself => true
     :companion(host, wish) => wish.object == name and wishes_of(objects, earlier, host).has(wish)
   }
 }
@@ -299,6 +299,11 @@ internal spec fn is_one_more(
   after: [Placement],
   name: Str,
   rule: Rule,
+  is_kept: Bool,
 ) -> Bool {
-  after.last() is some(new) and after == before + [new] and new.object == name and new.rule == rule
+  after.last() is some(new)
+    and after == before + [new]
+    and new.object == name
+    and new.rule == rule
+    and new.is_kept == is_kept
 }

@@ -20,7 +20,14 @@ internal fn companion_positions(
   spec wanted = catalog.get(companion.object)
   claim every it in result { has_footprint(wanted, it) }
   claim every it in result {
-    follows_rule(layout.room, layout.placements, wanted, it, :companion(host_index, companion))
+    follows_rule(
+      layout.room,
+      layout.placements,
+      wanted,
+      it,
+      :companion(host_index, companion),
+      is_kept: false,
+    )
   }
 
   placement = layout.placements[host_index]

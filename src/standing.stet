@@ -6,7 +6,7 @@ part of layouts
 pub spec fn all_follow_rules(room: Room, objects: [Object], placements: [Placement]) -> Bool {
   every i, it in placements {
     named(objects, it.object) is some(object)
-      and follows_rule(room, placements[..i], object, position_of(it), it.rule)
+      and follows_rule(room, placements[..i], object, position_of(it), it.rule, it.is_kept)
   }
 }
 
@@ -16,17 +16,20 @@ internal spec fn follows_rule(
   object: Object,
   position: Position,
   rule: Rule,
+  is_kept: Bool,
 ) -> Bool {
-  (position.surface is not none or is_in_spot(room, position, object.spot)) and match rule {
-    :anchor(spot) => position.surface is none and spot == object.spot
-    :companion(host, wish) => earlier.get(host) is some(it)
-      and if wish.relation is :on_top {
-        position.surface == host
-      } else {
-        is_by_host(position_of(it), position, wish)
-          and (it.surface is not none or has_clear_view(room, it.area, position.area))
-      }
-  }
+  (is_kept or position.surface is not none or is_in_spot(room, position, object.spot))
+    and match rule {
+      :anchor(spot) => not is_kept and position.surface is none and spot == object.spot
+      :by_itself => is_kept and position.surface is none
+      :companion(host, wish) => earlier.get(host) is some(it)
+        and if wish.relation is :on_top {
+          position.surface == host
+        } else {
+          is_by_host(position_of(it), position, wish)
+            and (it.surface is not none or has_clear_view(room, it.area, position.area))
+        }
+    }
 }
 
 internal spec fn is_in_spot(room: Room, position: Position, spot: Spot) -> Bool {

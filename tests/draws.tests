@@ -168,6 +168,13 @@ pub fn Case.items(self) -> List<Item> {
   @plan.placements().map(it => {
     object =
       @catalog.first_where(each_object => each_object.name == it.object) else panic("unknown")
-    Item { object, area: it.area, facing: it.facing, surface: it.surface, rule: it.rule }
+    Item {
+      object,
+      area: it.area,
+      facing: it.facing,
+      surface: it.surface,
+      rule: it.rule,
+      is_kept: it.is_kept,
+    }
   })
 }

@@ -6,7 +6,14 @@ import furnish {
   Side, Spot, Window,
 }
 
-pub data Item { object: Object, area: Rect, facing: Direction, surface: Size?, rule: Rule }
+pub data Item {
+  object: Object,
+  area: Rect,
+  facing: Direction,
+  surface: Size?,
+  rule: Rule,
+  is_kept: Bool = false,
+}
 
 data Cell { x: Int, y: Int }
 
@@ -259,9 +266,11 @@ pub fn follows_rule(room: Room, items: [Item], item: Item) -> Bool {
     return false
   }
 
-  if item.surface is none and not is_in_spot(room, item, item.object.spot) { return false }
+  is_bound_by_spot = item.surface is none and not item.is_kept
+  if is_bound_by_spot and not is_in_spot(room, item, item.object.spot) { return false }
   match item.rule {
-    :anchor(spot) => item.surface is none and spot == item.object.spot
+    :anchor(spot) => is_bound_by_spot and spot == item.object.spot
+    :by_itself => item.is_kept and item.surface is none
     :companion(index, wish) => {
       host = items[index]
       sides: List<Side> = match wish.relation {
@@ -279,7 +288,7 @@ pub fn follows_rule(room: Room, items: [Item], item: Item) -> Bool {
 // Every way for the object to stand wholly on its surface as the rule says, whatever's in the way.
 fn stances(room: Room, items: [Item], object: Object, rule: Rule) -> List<Item> {
   surface: Size? = match rule {
-    :anchor(_) => none
+    :anchor(_) | :by_itself => none
     :companion(host, wish) => if wish.relation is :on_top { host } else { items[host].surface }
   }
 

@@ -1,0 +1,165 @@
+// Furnishing around kept objects, by example.
+
+import furnish {
+  CatalogError, Companion, CompanionError, Door, Kept, KeptError, KeptReason, Object, Options, Plan,
+  Room, RoomError, Window, arrange,
+}
+
+const bedroom = Room {
+  width: 12,
+  depth: 9,
+  doors: [Door { wall: :south, offset: 0, width: 3 }],
+  windows: [Window { wall: :north, offset: 4, width: 4 }],
+  walking_width: 2,
+}
+
+const nightstands = Companion { object: "nightstand", relation: :beside, count: 2 }
+const lamps = Companion { object: "lamp", relation: :on_top, is_required: true }
+
+const bedroom_catalog: List<Object> = [
+  Object {
+    name: "bed",
+    width: 4,
+    depth: 6,
+    access: [:left, :right],
+    spot: :under_window,
+    companions: [nightstands],
+  },
+  Object { name: "nightstand", width: 2, depth: 2, access: [:front], companions: [lamps] },
+  Object { name: "lamp", width: 1, depth: 1 },
+  Object { name: "bookcase", width: 3, depth: 1, access: [:front], spot: :against_wall },
+]
+
+const study = Room {
+  width: 5,
+  depth: 3,
+  doors: [Door { wall: :south, offset: 0, width: 1 }],
+  windows: [Window { wall: :north, offset: 3, width: 1 }],
+  walking_width: 1,
+}
+
+const stools = Companion { object: "stool", relation: :beside, is_required: true }
+
+const study_catalog: List<Object> = [
+  Object { name: "desk", width: 1, depth: 1, companions: [stools] },
+  Object { name: "stool", width: 1, depth: 1 },
+  Object { name: "plant", width: 1, depth: 1, spot: :under_window },
+  Object { name: "sink", width: 1, depth: 1, access: [:front] },
+]
+
+fn at(object: Str, x: Int, y: Int) -> Kept { Kept { object, x, y } }
+
+fn in_bedroom(kept: [Kept], seed: Int) -> Plan {
+  arrange(bedroom, bedroom_catalog, [], Options { seed }, kept)
+}
+
+fn count(plan: Plan, name: Str) -> Int { plan.placements().count(it => it.object == name) }
+
+fn expect_last_is_rejected(kept: [Kept], reason: KeptReason, seed: Int = 0) {
+  _ = in_bedroom(kept, seed) catch KeptError(error) {
+    index = kept.size - 1
+    expect error == KeptError { index, object: kept[index].object, reason }
+    return
+  }
+
+  panic("the list was accepted")
+}
+
+test "a kept bed stays out of its spot, and attracts its companions" (seed: Int) {
+  plan = in_bedroom([at("bed", 6, 0)], seed)
+  bed = plan.placements()[0]
+  expect (bed.object, bed.area.x, bed.area.y, bed.facing) == ("bed", 6, 0, :south)
+  expect bed.rule == :by_itself
+  expect plan.placements().map(it => it.is_kept) == [true, false, false, false, false]
+  expect count(plan, "nightstand") == 2 and count(plan, "lamp") == 2 and plan.unmet.is_empty()
+}
+
+test "a kept object without a host counts toward no wish" (seed: Int) {
+  plan = in_bedroom([at("bed", 6, 0), at("nightstand", 4, 0)], seed)
+  expect count(plan, "nightstand") == 3 and count(plan, "lamp") == 3 and plan.unmet.is_empty()
+}
+
+test "an anchor comes in addition to a kept object of its name" {
+  plan = arrange(study, study_catalog, ["plant"], kept: [at("plant", 1, 0)])
+  expect plan.explain() == """
+    A  plant by itself, kept at (1, 0), facing south
+    B  plant under a window, at (3, 0), facing south
+
+    """
+}
+
+test "a kept object meets the same refusals as any other" (seed: Int) {
+  expect_last_is_rejected([at("bed", 9, 0)], :refused(:no_space), seed)
+  expect_last_is_rejected([at("bed", 2, 1)], :refused(:blocks_door), seed)
+  expect_last_is_rejected([at("bed", 8, 0)], :refused(:cuts_walkway), seed)
+  expect_last_is_rejected([at("bed", 6, 0), at("nightstand", 5, 0)], :refused(:overlaps), seed)
+}
+
+test "the room and the catalog are checked first, and then the list in its order" {
+  kept = [at("lamp", 5, 5), at("harp", 6, 0), at("lamp", 5, 5)]
+  expect arrange(
+    Room { ..bedroom, doors: [] },
+    [],
+    ["tuba"],
+    kept: kept,
+  ) fails RoomError.no_entrance
+  expect arrange(bedroom, bedroom_catalog, ["tuba"], kept: kept) fails CatalogError.unknown("tuba")
+  expect in_bedroom(kept, 0) fails KeptError { index: 1, object: "harp", reason: :unknown_object }
+}
+
+test "one kept desk doesn't lose its stool to another's" (seed: Int) {
+  options = Options { seed, attempts: each(1, 24) }
+  plan = arrange(study, study_catalog, [], options, [at("desk", 2, 0), at("desk", 4, 0)])
+  expect plan.placements()[2..]
+      .sorted_by(it => it.area.x)
+      .map(it => (it.area.x, it.area.y, it.rule))
+    == [(1, 0, :companion(0, stools)), (3, 0, :companion(1, stools))]
+}
+
+test "three desks can't share two places for stools" (seed: Int) {
+  desks = [at("desk", 2, 0), at("desk", 4, 0), at("desk", 0, 0)]
+  expect arrange(
+    study,
+    study_catalog,
+    [],
+    Options { seed, attempts: each(1, 24) },
+    desks,
+  ) fails CompanionError { object: "desk", misfit: "stool", refusal: :overlaps, gave_up: false, .. }
+}
+
+test "a kept object's required companion comes before any anchor" (seed: Int) {
+  plan = arrange(study, study_catalog, ["plant"], Options { seed }, [at("desk", 4, 0)])
+  expect plan.placements().map(it => (it.object, it.area.x, it.area.y))
+    == [("desk", 4, 0), ("stool", 3, 0)]
+  expect plan.unmet.map(it => (it.object, it.refusal)) == [("plant", :overlaps)]
+}
+
+test "a later attempt moves a kept object's companion out of an anchor's way" {
+  plan = arrange(study, study_catalog, ["plant"], Options { seed: each(0..20) }, [at("desk", 2, 0)])
+  expect plan.placements().map(it => it.area.x) == [2, 1, 3]
+}
+
+test "an anchor can't cut off a kept object's access side" (seed: Int) {
+  sink = Kept { object: "sink", x: 3, y: 1, facing: :north }
+  plan = arrange(study, study_catalog, ["plant"], Options { seed }, [sink])
+  expect plan.unmet.map(it => (it.object, it.refusal)) == [("plant", :cuts_walkway)]
+}
+
+test "the errors are written for people too" {
+  expect "{KeptError { index: 2, object: "bed", reason: :refused(:blocks_door) }}"
+    == "kept object 2 (bed) can't be added: it would be in a door's swing"
+
+  error = CompanionError {
+    index: 1,
+    object: "desk",
+    misfit: "stool",
+    refusal: :overlaps,
+    gave_up: false,
+  }
+
+  details =
+    "kept object 1 (desk): its required stool doesn't fit, as it would overlap another object"
+  expect "{error}" == "there's no way to place the companions of {details}"
+  expect "{CompanionError { ..error, gave_up: true }}"
+    == "the search gave up on the companions of {details}"
+}
