@@ -31,6 +31,7 @@ pub type Relation = catalogs.Relation
 pub type CatalogError = catalogs.CatalogError
 
 pub type Kept = keeping.Kept
+pub type Host = keeping.Host
 pub type KeptError = keeping.KeptError
 pub type KeptReason = keeping.KeptReason
 pub type CompanionError = groups.CompanionError

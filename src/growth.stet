@@ -144,7 +144,8 @@ fn grow(start: Layout, catalog: Catalog, steps: [Step], effort: Size, edit rng: 
     invariant are_anchors_tried(names_in(steps), layout.placements, unmet)
 
     spec earlier = layout.placements
-    for entry, companion in catalog.get(layout.placements[host].object).companions {
+    wishes = catalog.get(layout.placements[host].object).companions
+    for entry, companion in wishes {
       invariant earlier.is_prefix_of(layout.placements)
       invariant are_groups_whole(layout.objects, layout.placements)
       invariant is_tried_up_to(layout.objects, layout.placements, unmet, host, entry)
@@ -153,7 +154,10 @@ fn grow(start: Layout, catalog: Catalog, steps: [Step], effort: Size, edit rng: 
       spec before = layout.placements
       proof ask_next(layout.objects, before, before, host, entry)
       if companion.is_required { continue }
-      wish = Wish.of_companion(layout, catalog, host, companion, companion.count, edit rng)
+
+      // Only kept objects can have met an optional wish before its turn.
+      count = groups.lacking(start.placements, host, wishes, entry)
+      wish = Wish.of_companion(layout, catalog, host, companion, count, edit rng)
       if grant(edit layout, catalog, wish, effort, edit rng) is some(rest) { unmet.push(rest) }
       proof ask_next(layout.objects, before, layout.placements, host, entry)
     }

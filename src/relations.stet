@@ -34,7 +34,7 @@ internal fn companion_positions(
   host = Position { area: placement.area, facing: placement.facing, surface: placement.surface }
   object = catalog.get(companion.object)
 
-  gaps = Gaps { narrowest: companion.gap, widest: companion.gap + companion.slack }
+  gaps = Gaps.of(companion)
   bounds = layout.room.bounds()
   var ranked = match companion.relation {
     :beside => beside(host, object, gaps, bounds)
@@ -61,7 +61,37 @@ internal fn companion_positions(
   spots.best_first(ranked, edit rng)
 }
 
+// Whether a position on the right surface is in the companion's relation to the host. It may have
+// any coordinates, so they're only compared until they're known to be near the host.
+internal fn stands_as_wished(
+  layout: Layout,
+  host_index: Size,
+  companion: Companion,
+  position: Position,
+) -> Bool {
+  host = layout.placements[host_index]
+  behind = position.facing.opposite()
+  directions: List<Direction> = match companion.relation {
+    :on_top => return host.area.contains(position.area)
+    :beside if position.facing == host.facing => [
+      host.facing.toward(:left),
+      host.facing.toward(:right),
+    ]
+    :facing if behind == host.facing => [behind]
+    :around => [behind]
+    :beside | :facing => []
+  }
+
+  gaps = Gaps.of(companion)
+  directions.any(toward => is_lined_up(host.area.edge(toward), gaps, position.area))
+    and not is_walled_off(layout, host.area, position.area)
+}
+
 data Gaps { narrowest: Int, widest: Int }
+
+fn Gaps.of(companion: Companion) -> Gaps {
+  Gaps { narrowest: companion.gap, widest: companion.gap + companion.slack }
+}
 
 spec fn Gaps.leads_to(self, host: Rect, toward: Direction, area: Rect) -> Bool {
   is_across(host, toward, area, @narrowest, @widest)
@@ -180,6 +210,23 @@ fn lined_up(edge: Edge, length: Int, depth: Int, gaps: Gaps, bounds: Rect) -> Li
   }
 
   areas
+}
+
+// Whether the area lines up with the edge across one of the gaps.
+fn is_lined_up(edge: Edge, gaps: Gaps, area: Rect) -> Bool {
+  (corner, start, length, depth) = if edge.toward.is_north_or_south() {
+    (area.y, area.x, area.width, area.depth)
+  } else {
+    (area.x, area.y, area.depth, area.width)
+  }
+
+  (first, last) = edge.aligned_starts(length)
+  first <= start <= last
+    and if edge.toward is :south | :east {
+      edge.line + gaps.narrowest <= corner <= edge.line + gaps.widest
+    } else {
+      edge.line - gaps.widest - depth <= corner <= edge.line - gaps.narrowest - depth
+    }
 }
 
 // Whether a solid stands between two areas that line up.

@@ -1,8 +1,8 @@
 // Furnishing around kept objects, by example.
 
 import furnish {
-  CatalogError, Companion, CompanionError, Door, Kept, KeptError, KeptReason, Object, Options, Plan,
-  Room, RoomError, Window, arrange,
+  CatalogError, Companion, CompanionError, Direction, Door, Host, Kept, KeptError, KeptReason,
+  Object, Options, Plan, Rect, Relation, Room, RoomError, Window, arrange,
 }
 
 const bedroom = Room {
@@ -49,6 +49,10 @@ const study_catalog: List<Object> = [
 
 fn at(object: Str, x: Int, y: Int) -> Kept { Kept { object, x, y } }
 
+fn hosted(index: Int, wish: Companion, x: Int, y: Int) -> Kept {
+  Kept { object: wish.object, x, y, host: Host { index, wish } }
+}
+
 fn in_bedroom(kept: [Kept], seed: Int) -> Plan {
   arrange(bedroom, bedroom_catalog, [], Options { seed }, kept)
 }
@@ -79,6 +83,29 @@ test "a kept object without a host counts toward no wish" (seed: Int) {
   expect count(plan, "nightstand") == 3 and count(plan, "lamp") == 3 and plan.unmet.is_empty()
 }
 
+test "a kept object with a host counts toward its wish" (seed: Int) {
+  plan = in_bedroom([at("bed", 6, 0), hosted(0, nightstands, 4, 0)], seed)
+  expect count(plan, "nightstand") == 2 and count(plan, "lamp") == 2 and plan.unmet.is_empty()
+  expect plan.explain().lines()[1] == "B  nightstand beside bed A, kept at (4, 0), facing south"
+}
+
+test "kept objects count toward the sum of a wish that's listed twice" {
+  cups = Companion { object: "cup", relation: :on_top, count: 2, is_required: each(false, true) }
+  catalog = [
+    Object { name: "tray", width: 5, depth: 1, companions: [cups, cups] },
+    Object { name: "cup", width: 1, depth: 1 },
+  ]
+
+  kept = [at("tray", 0, 0)] + List.filled_by(5, x => hosted(0, cups, x, 0))
+  plan = arrange(study, catalog, [], kept: kept[..each(1..=5)])
+  expect count(plan, "cup") == 4 and plan.unmet.is_empty()
+  expect arrange(study, catalog, [], kept: kept) fails KeptError {
+    index: 5,
+    object: "cup",
+    reason: :wish_already_met,
+  }
+}
+
 test "an anchor comes in addition to a kept object of its name" {
   plan = arrange(study, study_catalog, ["plant"], kept: [at("plant", 1, 0)])
   expect plan.explain() == """
@@ -93,6 +120,61 @@ test "a kept object meets the same refusals as any other" (seed: Int) {
   expect_last_is_rejected([at("bed", 2, 1)], :refused(:blocks_door), seed)
   expect_last_is_rejected([at("bed", 8, 0)], :refused(:cuts_walkway), seed)
   expect_last_is_rejected([at("bed", 6, 0), at("nightstand", 5, 0)], :refused(:overlaps), seed)
+}
+
+test "a host has to be earlier, and to have a wish that's still open" (seed: Int) {
+  bed = at("bed", 6, 0)
+  expect_last_is_rejected([bed, hosted(each(-1, 1, 2), nightstands, 4, 0)], :host_not_earlier)
+  expect_last_is_rejected([bed, hosted(0, lamps, 6, 0)], :no_such_wish)
+  expect_last_is_rejected(
+    [bed, Kept { ..hosted(0, nightstands, 5, 0), object: "lamp" }],
+    :no_such_wish,
+  )
+
+  three = [
+    hosted(0, nightstands, 4, 0),
+    hosted(0, nightstands, 10, 0),
+    hosted(0, nightstands, 4, 4),
+  ]
+  expect_last_is_rejected([bed] + three, :wish_already_met, seed)
+}
+
+test "a kept object has to stand as its host's wish says" (seed: Int) {
+  bed = at("bed", 6, 0)
+  nightstand = hosted(0, nightstands, 4, 0)
+  expect_last_is_rejected([bed, hosted(0, nightstands, 0, 0)], :not_as_wished, seed)
+  expect_last_is_rejected([bed, Kept { ..nightstand, facing: :west }], :not_as_wished)
+  expect_last_is_rejected([bed, nightstand, hosted(1, lamps, 3, 0)], :not_as_wished)
+  expect in_bedroom([bed, nightstand, hosted(1, lamps, 4, 1)], seed).placements()[2].surface == 1
+}
+
+test "a solid can't stand between a kept object and its host" {
+  wish = Companion { ..stools, gap: 1 }
+  catalog = [Object { ..study_catalog[0], companions: [wish] }, study_catalog[1]]
+  room = Room { ..study, solids: [Rect { x: 1, y: 0, width: 1, depth: 1 }] }
+  kept = [at("desk", 0, 0), hosted(0, wish, 2, 0)]
+  expect arrange(study, catalog, [], kept: kept).placements().size == 2
+  expect arrange(room, catalog, [], kept: kept) fails KeptError { reason: :not_as_wished, .. }
+}
+
+test "what's beside its host but off the floor lacks space" {
+  expect arrange(study, study_catalog, [], kept: [
+    at("desk", 4, 0),
+    hosted(0, stools, 5, 0),
+  ]) fails KeptError { index: 1, object: "stool", reason: :refused(:no_space) }
+}
+
+test "no coordinates are too wild" {
+  wild = each(Int.min_value(), -1 << 40, 1 << 40, Int.max_value())
+  (x, y) = each((wild, 0), (3, wild), (wild, wild))
+  facing = each(Direction.all)
+  expect_last_is_rejected([Kept { object: "bed", x, y, facing }], :refused(:no_space))
+  expect_last_is_rejected([hosted(wild, lamps, x, y)], :host_not_earlier)
+
+  wish = Companion { ..stools, relation: each(Relation.all), slack: 1_000_000_000 }
+  catalog = [Object { ..study_catalog[0], companions: [wish] }, study_catalog[1]]
+  kept = [at("desk", 3, 0), Kept { ..hosted(0, wish, x, y), facing }]
+  expect arrange(study, catalog, [], kept: kept) fails KeptError { reason: :not_as_wished, .. }
 }
 
 test "the room and the catalog are checked first, and then the list in its order" {
