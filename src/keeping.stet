@@ -1,9 +1,10 @@
-// The objects that the caller has placed by hand, and whether a list of them makes sense.
+// Lists of objects that stay where they're put: whether one makes sense, and how to get one from a
+// plan.
 
 import ./catalogs { Catalog, Companion }
 import ./geometry { Direction, Rect }
 import ./groups
-import ./layouts { Layout, Position, Refusal, Rule }
+import ./layouts { Layout, Placement, Position, Refusal, Rule }
 import ./relations
 
 // An object of the catalog that stays where it's put. (x, y) is the north-west cell of its area.
@@ -82,4 +83,42 @@ fn is_lacking(layout: Layout, host: Size, wishes: [Companion], wish: Companion) 
   }
 
   false
+}
+
+// A placement was chosen by a position that the plan doesn't have.
+pub data NoSuchPlacement { index: Int }
+
+NoSuchPlacement is Shown {
+  fn text(self) -> Text { "the plan has no placement {@index}" }
+}
+
+// The list that keeps the chosen placements, their hosts and so on up, in their own order.
+internal fn list_for(placements: [Placement], chosen: [Int]) -> List<Kept> fails NoSuchPlacement {
+  var is_wanted = List.filled(placements.size, false)
+  for index in chosen {
+    if not (0 <= index < placements.size) { fail NoSuchPlacement { index } }
+    is_wanted[index] = true
+  }
+
+  // A host comes before its companions, so one pass reaches all the way up.
+  for index, placement in reverse placements {
+    if is_wanted[index] and placement.rule is :companion(host, _) { is_wanted[host] = true }
+  }
+
+  var kept = List<Kept>(), new_indexes = List<Int>()
+  for index, placement in placements {
+    new_indexes.push(kept.size)
+    if not is_wanted[index] { continue }
+
+    Placement { object, area, facing, rule, .. } = placement
+    host: Host? = if rule is :companion(old_index, wish) {
+      Host { index: new_indexes[old_index], wish }
+    } else {
+      none
+    }
+
+    kept.push(Kept { object, x: area.x, y: area.y, facing, host })
+  }
+
+  kept
 }

@@ -1,6 +1,7 @@
 // A furnished room, and the wishes that couldn't be met.
 
 import ./catalogs { Object }
+import ./keeping { Kept, NoSuchPlacement }
 import ./layouts { Layout, Placement, Refusal, Rule }
 import ./pictures
 import ./rooms { Room }
@@ -38,11 +39,24 @@ pub fn Plan.placements(self) -> [Placement] {
   @layout.placements
 }
 
+// The list that keeps some of the placements, which are chosen by their positions, in any order.
+// Choosing a companion keeps its host too, and so on up. They stay in the plan's order.
+pub fn Plan.keep(self, chosen: [Int]) -> List<Kept> fails NoSuchPlacement {
+  keeping.list_for(@layout.placements, chosen)
+}
+
+// The list that keeps every placement.
+pub fn Plan.keep_all(self) -> List<Kept> {
+  @keep(List.filled_by(@layout.placements.size, index => index)) catch _ {
+    panic("each of those is a placement")
+  }
+}
+
 // Draws the room from above, with north at the top and two characters for each cell. A placement
 // has the letter that `explain` gives it, and an arrow at its front. # is a wall, = is a window and
 // / is a door's swing.
 pub fn Plan.draw(self) -> Text { pictures.draw(self) }
 
 // Has a line for each placement, with the rule behind it, and then one for each unmet wish.
-// Placements are named A to z, then A2 to z2, and so on.
+// Kept ones are marked. Placements are named A to z, then A2 to z2, and so on.
 pub fn Plan.explain(self) -> Text { pictures.explain(self) }

@@ -2,7 +2,8 @@
 
 import furnish {
   CatalogError, Companion, CompanionError, Direction, Door, Host, Kept, KeptError, KeptReason,
-  Object, Options, Plan, Rect, Relation, Room, RoomError, Window, arrange,
+  NoSuchPlacement, Object, Options, Placement, Plan, Rect, Relation, Room, RoomError, Window,
+  arrange,
 }
 
 const bedroom = Room {
@@ -187,6 +188,47 @@ test "the room and the catalog are checked first, and then the list in its order
   ) fails RoomError.no_entrance
   expect arrange(bedroom, bedroom_catalog, ["tuba"], kept: kept) fails CatalogError.unknown("tuba")
   expect in_bedroom(kept, 0) fails KeptError { index: 1, object: "harp", reason: :unknown_object }
+}
+
+test "a whole plan is kept, and added to" (seed: Int, other_seed: Int) {
+  first = arrange(bedroom, bedroom_catalog, ["bed"], Options { seed })
+  expect first.placements().size == 5
+
+  options = Options { seed: other_seed }
+  second = arrange(bedroom, bedroom_catalog, ["bookcase"], options, first.keep_all())
+  expect second.placements()[..5] == first.placements().map(it => {
+    Placement {
+      ..it,
+      is_kept: true,
+      rule: if it.rule is :anchor(_) { :by_itself } else { it.rule },
+    }
+  })
+
+  expect second.placements()[5..].map(it => (it.object, it.is_kept)) == [("bookcase", false)]
+}
+
+test "choosing a lamp keeps its nightstand and the bed" (seed: Int) {
+  first = arrange(bedroom, bedroom_catalog, ["bed"], Options { seed })
+  areas = first.placements().map(it => it.area)
+  lamp = each(2, 4)
+  kept = first.keep([lamp])
+  expect kept == [
+    at("bed", areas[0].x, areas[0].y),
+    hosted(0, nightstands, areas[lamp - 1].x, areas[lamp - 1].y),
+    hosted(1, lamps, areas[lamp].x, areas[lamp].y),
+  ]
+
+  expect first.keep([lamp, 0, lamp]) == kept
+  second = in_bedroom(kept, seed)
+  expect second.placements()[3..].map(it => (it.object, it.rule))
+    == [("nightstand", :companion(0, nightstands)), ("lamp", :companion(3, lamps))]
+}
+
+test "choosing a placement that isn't there is an error" {
+  plan = arrange(bedroom, bedroom_catalog, ["bed"])
+  index = each(-1, 5, Int.max_value())
+  expect plan.keep([0, index]) fails NoSuchPlacement { index: index }
+  expect plan.keep([]).is_empty()
 }
 
 test "one kept desk doesn't lose its stool to another's" (seed: Int) {
