@@ -2,11 +2,11 @@
 // that's wrongly rejected fails the test that drew it.
 
 import furnish {
-  Companion, Direction, Door, Object, Options, Plan, Rect, Relation, Room, Side, Spot, Window,
-  arrange,
+  Companion, Direction, Door, Host, Kept, Object, Options, Plan, Rect, Relation, Room, Side, Spot,
+  Window, arrange,
 }
 import random { Rng }
-import ./model { Item, catalog_faults, is_in_wall, room_faults }
+import ./model { Item, catalog_faults, is_in_wall, kept_fault, kept_item, room_faults, stances }
 
 pub const names: List<Text> = ["a", "b", "c", "d", "e"]
 
@@ -112,7 +112,7 @@ pub fn any_catalog(edit rng: Rng) -> List<Object> {
   catalog
 }
 
-fn valid_catalog(edit rng: Rng) -> List<Object> {
+pub fn valid_catalog(edit rng: Rng) -> List<Object> {
   loop {
     catalog = any_catalog(edit rng)
     if catalog_faults(catalog, []).is_empty() { return catalog }
@@ -162,6 +162,53 @@ pub fn crowded_counter(seed: Int, effort: Size) -> Case {
   anchors = [names[0]]
   plan = arrange(room, catalog, anchors, Options { seed, effort, attempts: 1 })
   Case { room, catalog, anchors, plan }
+}
+
+// Something to keep after the items, which may or may not make sense.
+pub fn any_kept(edit rng: Rng, room: Room, catalog: [Object], items: [Item]) -> Kept {
+  var kept = Kept {
+    object: if rng.chance(0.03) { "unknown" } else { pick(edit rng, catalog).name },
+    x: rng.between(-1, room.width),
+    y: rng.between(-1, room.depth),
+    facing: pick(edit rng, Direction.all),
+  }
+
+  if items.is_empty() or rng.chance(0.4) { return kept }
+  index = rng.below(items.size)
+  wisher = if rng.chance(0.9) { items[index].object } else { pick(edit rng, catalog) }
+  wish = rng.choice(wisher.companions) else return kept
+  kept.host = Host {
+    index: if rng.chance(0.9) { index } else { rng.between(-1, items.size) },
+    wish,
+  }
+
+  if rng.chance(0.95) { kept.object = wish.object }
+
+  // It stands as wished, in any spot, or else nearly so.
+  object = catalog.first_where(it => it.name == wish.object) else panic("unknown")
+  ways = stances(room, items, Object { ..object, spot: :anywhere }, :companion(index, wish))
+  way = rng.choice(ways) else return kept
+  (east, south) = if rng.chance(0.6) { (0, 0) } else { (rng.between(-1, 1), rng.between(-1, 1)) }
+  facing = if rng.chance(0.9) { way.facing } else { kept.facing }
+  Kept { ..kept, x: way.area.x + east, y: way.area.y + south, facing }
+}
+
+// A list of up to `limit` that makes sense, and the items that it stands for.
+pub fn valid_kept(
+  edit rng: Rng,
+  room: Room,
+  catalog: [Object],
+  limit: Int,
+) -> (List<Kept>, List<Item>) {
+  var kept = List<Kept>(), items = List<Item>()
+  for _ in 0..8 * limit {
+    next = any_kept(edit rng, room, catalog, items)
+    if kept.size == limit or kept_fault(room, catalog, items, next) is not none { continue }
+    items.push(kept_item(catalog, items, next) else panic("it makes sense"))
+    kept.push(next)
+  }
+
+  (kept, items)
 }
 
 pub fn Case.items(self) -> List<Item> {

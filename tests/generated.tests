@@ -1,11 +1,11 @@
 // Random rooms and catalogs, whose plans are judged by the model.
 
-import furnish { Options, Plan, Rule, arrange }
-import ./draws { Case, crowded_counter, names, random_case }
+import furnish { CompanionError, Options, Plan, Rule, arrange }
+import random
+import ./draws { Case, crowded_counter, names, random_case, valid_kept }
 import ./model { broken_rule, follows_rule, invites_itself, is_access_of }
 
-test "a plan keeps every rule, and accounts for every wish" (seed: Int) {
-  case = random_case(seed, 12, each(0, 200))
+fn expect_rules_and_accounts(case: Case) {
   items = case.items()
   unmet = case.plan.unmet
   expect broken_rule(case.room, items) is none
@@ -31,6 +31,31 @@ test "a plan keeps every rule, and accounts for every wish" (seed: Int) {
       expect missing == 0 or not wish.is_required
     }
   }
+}
+
+test "a plan keeps every rule, and accounts for every wish" (seed: Int) {
+  expect_rules_and_accounts(random_case(seed, 12, each(0, 200)))
+}
+
+test "so does a plan around kept objects, which come first and stay where they're put" (seed: Int) {
+  set_time_limit(120s)
+  var rng = random.new(seed)
+  Case { room, catalog, anchors, .. } = random_case(seed, 9, 0)
+  (kept, kept_items) = valid_kept(edit rng, room, catalog, rng.between(1, 5))
+  options = Options { seed, effort: 200, attempts: 2 }
+  plan = arrange(room, catalog, anchors, options, kept) catch CompanionError(_) { return }
+  case = Case { room, catalog, anchors, plan }
+  expect_rules_and_accounts(case)
+  expect case.items()[..kept.size] == kept_items
+
+  // Then come their required companions, before any anchor or optional companion.
+  added = plan.placements()[kept.size..]
+  expect not added.any(it => it.is_kept)
+  rest =
+    added.find_where(it => not (it.rule is :companion(_, wish) and wish.is_required)) else return
+  expect not added[rest..].any(it => {
+    it.rule is :companion(host, wish) and wish.is_required and host < kept.size + rest
+  })
 }
 
 test "whatever stands on a crowded counter can be used from the floor" (seed: Int) {

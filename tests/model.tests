@@ -2,8 +2,8 @@
 // of its functions, so that a mistake there isn't repeated here.
 
 import furnish {
-  CatalogError, Companion, Direction, Door, Edge, Object, Rect, Refusal, Room, RoomError, Rule,
-  Side, Spot, Window,
+  CatalogError, Companion, Direction, Door, Edge, Host, Kept, KeptReason, Object, Rect, Refusal,
+  Room, RoomError, Rule, Side, Spot, Window,
 }
 
 pub data Item {
@@ -252,7 +252,7 @@ fn is_across(room: Room, host: Item, side: Side, item: Item, wish: Companion) ->
     if lines_up(item.area, pointing(toward, :back), row) {
       shared = row.filter(it => has(item.area, it))
       between = shared.flat_map(cell => List.filled_by(gap, i => step(cell, toward, -1 - i)))
-      return between.all(it => is_floor(room, it))
+      return not between.any(cell => room.solids.any(it => has(it, cell)))
     }
   }
 
@@ -286,7 +286,7 @@ pub fn follows_rule(room: Room, items: [Item], item: Item) -> Bool {
 }
 
 // Every way for the object to stand wholly on its surface as the rule says, whatever's in the way.
-fn stances(room: Room, items: [Item], object: Object, rule: Rule) -> List<Item> {
+pub fn stances(room: Room, items: [Item], object: Object, rule: Rule) -> List<Item> {
   surface: Size? = match rule {
     :anchor(_) | :by_itself => none
     :companion(host, wish) => if wish.relation is :on_top { host } else { items[host].surface }
@@ -366,6 +366,65 @@ pub fn Trial.add(
       @add(room, catalog, more, rest, is_enough, placed + 1)
     }
   }
+}
+
+// What a kept object would be if it came after the items, if its name and its host mean anything.
+pub fn kept_item(catalog: [Object], items: [Item], kept: Kept) -> Item? {
+  object = try catalog.first_where(it => it.name == kept.object)
+  area = if kept.facing is :north | :south {
+    Rect { x: kept.x, y: kept.y, width: object.width, depth: object.depth }
+  } else {
+    Rect { x: kept.x, y: kept.y, width: object.depth, depth: object.width }
+  }
+
+  alone = Item { object, area, facing: kept.facing, surface: none, rule: :by_itself, is_kept: true }
+  Host { index, wish } = kept.host else return alone
+  host = try items.get(index)
+  surface: Size? = if wish.relation is :on_top { index } else { host.surface }
+  Item { ..alone, surface, rule: :companion(index, wish) }
+}
+
+// How many more a host wishes for than it has.
+pub fn still_wanted(items: [Item], host: Size, wish: Companion) -> Int {
+  wish.count * items[host].object.companions.count(it => it == wish)
+    - items.count(it => it.rule == :companion(host, wish))
+}
+
+// The first reason why a kept object can't be added to the items.
+pub fn kept_fault(room: Room, catalog: [Object], items: [Item], kept: Kept) -> KeptReason? {
+  if not catalog.any(it => it.name == kept.object) { return :unknown_object }
+  item = kept_item(catalog, items, kept) else return :host_not_earlier
+  if item.rule is :companion(host, wish) {
+    if wish.object != kept.object or not items[host].object.companions.has(wish) {
+      return :no_such_wish
+    }
+
+    if still_wanted(items, host, wish) == 0 { return :wish_already_met }
+    hangs_over =
+      wish.relation is :on_top and not cells(item.area).all(it => has(items[host].area, it))
+    if hangs_over or not follows_rule(room, items, item) { return :not_as_wished }
+  }
+
+  refusal = broken_rule(room, items + [item]) else return none
+  :refused(refusal)
+}
+
+// Every required companion that the items lack.
+pub fn lacked_by(items: [Item]) -> List<Wanted> {
+  var wanted = List<Wanted>()
+  for host, item in items {
+    for wish in Set.of(item.object.companions.filter(it => it.is_required)) {
+      for index in 0..still_wanted(items, host, wish) {
+        wanted.push(Wanted {
+          name: wish.object,
+          rule: :companion(host, wish),
+          earlier_twins: index,
+        })
+      }
+    }
+  }
+
+  wanted
 }
 
 // Whether an opening has floor in front of it, and none behind.
