@@ -1,6 +1,6 @@
 // Measuring a room in smaller cells doesn't cost its furniture. test/cafes.stet has larger rooms.
 
-import furnish { Companion, Door, Object, Options, Relation, Room, arrange }
+import furnish { Companion, CompanionError, Door, Kept, Object, Options, Relation, Room, arrange }
 import random { Rng }
 import ./draws { pick }
 
@@ -26,11 +26,26 @@ test "a table that just fits with its chairs is found with cells of 5 cm" {
   expect plan.unmet.is_empty() and plan.placements().size == 7
 }
 
+test "a kept table gets the chairs that just fit with cells of 5 cm" {
+  kept = [Kept { object: "table", x: 15, y: 20 }]
+  options = Options { seed: each(0..5), attempts: each(1, 24), effort: each(2_000, 1 << 56) }
+  plan = arrange(empty_room(60, 60, 10, 15), dining_set(30, 20, 10, 6), [], options, kept)
+  expect plan.placements()[1..].map(it => (it.area.y, it.area.x)).sorted()
+    == [(10, 15), (10, 25), (10, 35), (40, 15), (40, 25), (40, 35)]
+}
+
 // One anchor, which is the catalog's first object.
 data Scene { room: Room, catalog: List<Object> }
 
+// If the anchor is found, keeping it alone has to get it its companions again.
 fn Scene.is_furnished(self, options: Options) -> Bool {
-  arrange(@room, @catalog, [@catalog[0].name], options).unmet.is_empty()
+  plan = arrange(@room, @catalog, [@catalog[0].name], options)
+  if not plan.unmet.is_empty() { return false }
+
+  again =
+    arrange(@room, @catalog, [], Options { ..options, seed: options.seed +% 1 }, plan.keep([0]))
+  expect again.placements().size == plan.placements().size
+  true
 }
 
 // The same scene in smaller cells, where all that fitted still does. If there are `spare` cells,
@@ -85,6 +100,30 @@ test "a group that's found on a coarse grid is found on a finer one" (seed: Int)
   coarse = tight_scene(edit rng)
   if not coarse.is_furnished(Options { seed }) { return }
   expect coarse.refined(rng.between(2, 6), rng.below(2)).is_furnished(Options { seed })
+}
+
+test "a kept object that gets its companions on a coarse grid does on a finer one" (seed: Int) {
+  set_time_limit(120s)
+  var rng = random.new(seed)
+  coarse = tight_scene(edit rng)
+  anchor = Kept {
+    object: coarse.catalog[0].name,
+    x: rng.between(0, coarse.room.width - coarse.catalog[0].width),
+    y: rng.between(3, 5),
+  }
+
+  _ = arrange(coarse.room, coarse.catalog, [], Options { seed, attempts: 2 }, [anchor]) catch _ {
+    return
+  }
+
+  factor = rng.between(2, 6)
+  Scene { room, catalog } = coarse.refined(factor, 0)
+  kept = [Kept { ..anchor, x: factor * anchor.x, y: factor * anchor.y }]
+  expect arrange(room, catalog, [], Options { seed }, kept).unmet.is_empty()
+
+  // With little effort it may give up, but it never says that they don't fit.
+  options = Options { seed, attempts: 1, effort: pick(edit rng, [0, 120, 300]) }
+  _ = arrange(room, catalog, [], options, kept) catch CompanionError { gave_up: true, .. } {}
 }
 
 test "a group that fits is never said not to, however fine the grid and small the effort" (
