@@ -143,7 +143,7 @@ internal fn grant(
 fn allowance_for(turn: Int) -> Int { 16 * (turn & -turn) }
 
 // Makes quick tries all over the room until one places a group, and returns its position. The neat
-// tries come first, and the packed ones have more of the effort.
+// tries come first.
 fn skim(
   edit layout: Layout,
   catalog: Catalog,
@@ -165,7 +165,7 @@ fn skim(
   positions =
     skimming.spread_out(layout, walkways, wish.object, wish.rule, wish.positions, effort / 2)
   for is_neat in [true, false] {
-    var effort_left: Int = if is_neat { effort / 8 } else { effort / 2 }
+    var effort_left = skimming.share_of(effort, is_neat)
     for position in positions {
       if effort_left <= 0 { break }
       var search = Search {

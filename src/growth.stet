@@ -15,11 +15,13 @@ import ./spots { Taste }
 pub data Options {
   // The same input and options give the same plan.
   seed: Int = 0,
-  // How many times the room may be furnished from scratch, while some wish is still unmet.
+  // How many times the room may be furnished from scratch, while some wish is still unmet. If the
+  // search gives up on the kept objects' companions, it has as many tries at those first.
   attempts: Attempts = 24,
   // How many setbacks the search for one group may have before it gives up. A setback is a position
   // that would cut a walkway, or a member that's taken away to try it elsewhere. Quick tries all
-  // over the room may have up to about five eighths as many besides.
+  // over the room may have up to about five eighths as many besides. Each kept object's companions
+  // are a group, and so are those of kept objects that are in each other's way.
   effort: Size = 2_000,
   // A room with more cells is refused, since each takes about 500 bytes. The default allows 100 by
   // 100 meters at 5 cm a cell.
@@ -82,7 +84,7 @@ pub fn arrange(
     }
 
     // The kept objects' companions may have been in the way, so they're placed afresh too.
-    start = groups.supply(bare, catalog, options.effort, edit rng) catch _ { supplied }
+    start = groups.supply(bare, catalog, options.effort, edit rng) catch _ { copy supplied }
     plan = grow(start, catalog, steps, options.effort, edit rng)
     if merit(plan, anchors) > merit(best, anchors) { best = plan }
   }

@@ -23,14 +23,78 @@ CompanionError is Shown {
   }
 }
 
+// Kept objects whose companions were found together, as the placements from `start` on.
+data Supplied { hosts: List<Size>, start: Size }
+
 // The kept objects with all of their required companions, and theirs.
+//
+// One search for them all would waste its effort on stepping back through hosts that have nothing
+// to do with a dead end. So each is supplied by itself, and only those that turn out to be in each
+// other's way are joined, as rivals. That can't go on forever, since sets of rivals only grow. It
+// only fails when some hosts can't be supplied with just the kept objects in the room.
 internal fn supply(kept: Layout, catalog: Catalog, effort: Size, edit rng: Rng) -> Layout
     fails CompanionError {
-  var layout = kept
-  hosts = List.filled_by(kept.placements.size, index => Size(index))
-  if hosts.is_empty() { return layout }
-  if supply_together(edit layout, catalog, hosts, effort, edit rng) is some(error) { fail error }
+  var layout = copy kept, done = List<Supplied>(), rivals = List<List<Size>>(), from: Size = 0
+  while next_need(layout, catalog, [], 0, from) is some(need) {
+    hosts = copy (rivals.first_where(it => it.has(need.host)) else [need.host])
+    start = layout.placements.size
+    error = supply_together(edit layout, catalog, hosts, effort, edit rng) else {
+      done.push(Supplied { hosts, start })
+      from = need.turn
+      continue
+    }
+
+    if done.is_empty() { fail error }
+    index = find_rival(layout, catalog, done, hosts, effort, edit rng)
+    rival = copy done[index]
+    layout.keep_first(rival.start)
+    done.truncate(index)
+    rivals.retain(it => it != hosts and it != rival.hosts)
+    rivals.push(hosts + rival.hosts)
+    from = 0
+  }
+
   layout
+}
+
+// The hosts' companions weren't found after all that's `done`. Returns the first of those whose
+// companions are in their way, or fails if they aren't found without any.
+fn find_rival(
+  layout: Layout,
+  catalog: Catalog,
+  done: [Supplied],
+  hosts: [Size],
+  effort: Size,
+  edit rng: Rng,
+) -> Size fails CompanionError {
+  if try_before(layout, catalog, done[0], hosts, effort, edit rng) is some(error) { fail error }
+
+  // They're found before `low`, and aren't before `high`.
+  var low = 0, high = done.size
+  while high - low > 1 {
+    middle = (low + high) / 2
+    if try_before(layout, catalog, done[middle], hosts, effort, edit rng) is none {
+      low = middle
+    } else {
+      high = middle
+    }
+  }
+
+  low
+}
+
+// Why the hosts couldn't have been supplied before some others were, if they couldn't.
+fn try_before(
+  layout: Layout,
+  catalog: Catalog,
+  others: Supplied,
+  hosts: [Size],
+  effort: Size,
+  edit rng: Rng,
+) -> CompanionError? {
+  var earlier = copy layout
+  earlier.keep_first(others.start)
+  supply_together(edit earlier, catalog, hosts, effort, edit rng)
 }
 
 // Adds all that the hosts lack, or else changes nothing and says why. As in `grant`, stepping back
@@ -70,14 +134,17 @@ fn skim_around(
   edit rng: Rng,
 ) -> Bool {
   walkways = layout.walkways()
-  var order = copy hosts, effort_left: Int = effort / 8 + effort / 2
-  for round in 0..layout.room.width * layout.room.depth {
-    if effort_left <= 0 { break }
-    var search = Search.for_hosts(layout, order, effort_left)
-    quick = QuickTry { walkways, is_neat: round % 5 == 0 }
-    if search.complete(edit layout, catalog, edit rng, quick) is :whole { return true }
-    effort_left -= max(1, search.setbacks)
-    rng.shuffle(edit order)
+  var order = copy hosts
+  for is_neat in [true, false] {
+    var effort_left = skimming.share_of(effort, is_neat)
+    for _ in 0..layout.room.width * layout.room.depth {
+      if effort_left <= 0 { break }
+      var search = Search.for_hosts(layout, order, effort_left)
+      quick = QuickTry { walkways, is_neat }
+      if search.complete(edit layout, catalog, edit rng, quick) is :whole { return true }
+      effort_left -= max(1, search.setbacks)
+      rng.shuffle(edit order)
+    }
   }
 
   false

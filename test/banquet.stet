@@ -1,4 +1,5 @@
-// Furnishes a hall that's far larger than a room, and asks for more than it can hold.
+// Furnishes a hall that's far larger than a room, and asks for more than it can hold. Then it
+// keeps just the tables, which have to get their chairs and candles again.
 
 import furnish { Companion, Door, Object, Options, Room }
 
@@ -29,9 +30,9 @@ fn main() -> u8 {
   tables = plan.placements().count(it => it.object == "table")
   missing = plan.unmet.sum(it => it.count)
   Console.print("{tables} tables, {plan.placements().size} objects and {missing} missing")
-  if tables >= 70 and tables + missing == 120 and plan.placements().size == 9 * tables {
-    0
-  } else {
-    1
-  }
+  if tables < 70 or tables + missing != 120 or plan.placements().size != 9 * tables { return 1 }
+
+  kept = plan.keep_all().filter(it => it.object == "table")
+  again = furnish.arrange(hall, catalog, [], Options {}, kept)
+  if again.placements().size == 9 * tables { 0 } else { 1 }
 }

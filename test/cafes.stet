@@ -1,4 +1,5 @@
 // Furnishes two cafes that are measured in cells of 5 cm. The second's sizes have no common factor.
+// Then it keeps just the tables, which have to get their chairs again.
 
 import furnish { Companion, Door, Object, Options, Room }
 
@@ -27,7 +28,11 @@ fn is_furnished(spare: Int, seed: Int) -> Bool {
   plan = furnish.arrange(cafe, catalog, List.filled(8, Text("table")), Options { seed })
   tables = plan.placements().count(it => it.object == "table")
   Console.print("{cafe.width} by {cafe.depth}, seed {seed}: {tables} tables")
-  tables == 8 and plan.placements().size == 8 * 7
+  if tables != 8 or plan.placements().size != 8 * 7 { return false }
+
+  kept = plan.keep(List.filled_by(8, index => 7 * index))
+  again = furnish.arrange(cafe, catalog, [], Options { seed }, kept)
+  kept.size == 8 and again.placements().size == 8 * 7
 }
 
 fn main() -> u8 {

@@ -251,6 +251,89 @@ test "three desks can't share two places for stools" (seed: Int) {
   ) fails CompanionError { object: "desk", misfit: "stool", refusal: :overlaps, gave_up: false, .. }
 }
 
+// Two desks in the north row, with 30 between them in the list that each have two places for a
+// stool.
+fn office(first: Int, last: Int, options: Options, solids: [Rect] = []) -> Plan {
+  others = List.filled_by(30, index => at("desk", 2 + 4 * (index % 5), 2 + 2 * (index / 5)))
+  kept = [at("desk", first, 0)] + others + [at("desk", last, 0)]
+  arrange(
+    Room { ..study, width: 21, depth: 15, windows: [], solids },
+    study_catalog,
+    [],
+    options,
+    kept,
+  )
+}
+
+test "desks that have nothing to do with a dead end don't use up the effort" {
+  options = Options { seed: each(0..10), attempts: 1 }
+  expect office(2, 0, options).placements().size == 64
+
+  expect office(2, 0, options, [Rect { x: 3, y: 0, width: 1, depth: 1 }]) fails CompanionError {
+    index: 0 | 31,
+    misfit: "stool",
+    refusal: :overlaps,
+    gave_up: false,
+    ..,
+  }
+
+  expect office(9, 0, options, [Rect { x: 1, y: 0, width: 1, depth: 1 }]) fails CompanionError {
+    index: 31,
+    misfit: "stool",
+    refusal: :no_space,
+    gave_up: false,
+    ..,
+  }
+}
+
+test "a misfit is put down to the nearest kept object above it" {
+  required = Companion { ..nightstands, is_required: true }
+  catalog = [
+    Object { ..bedroom_catalog[0], companions: [required] },
+    bedroom_catalog[1],
+    Object { name: "lamp", width: 3, depth: 3 },
+    bedroom_catalog[3],
+  ]
+
+  kept = [
+    at("bookcase", 0, 0),
+    at("bed", 6, 0),
+    hosted(1, required, 4, 0),
+    hosted(1, required, 10, 0),
+  ]
+  expect arrange(bedroom, catalog, [], kept: kept[..2]) fails CompanionError {
+    index: 1,
+    object: "bed",
+    misfit: "lamp",
+    refusal: :no_space,
+    gave_up: false,
+  }
+
+  expect arrange(bedroom, catalog, [], kept: kept) fails CompanionError {
+    index: 2,
+    object: "nightstand",
+    misfit: "lamp",
+    ..,
+  }
+}
+
+test "a search that runs out of effort says so" {
+  cups = Companion { object: "cup", relation: :on_top, count: 5, is_required: true }
+  catalog = [
+    Object { name: "tray", width: 2, depth: 2, companions: [cups] },
+    Object { name: "cup", width: 1, depth: 1 },
+  ]
+
+  (effort, gave_up) = each((0, true), (2_000, false))
+  expect arrange(study, catalog, [], Options { effort }, [at("tray", 2, 0)]) fails CompanionError {
+    index: 0,
+    object: "tray",
+    misfit: "cup",
+    refusal: :overlaps,
+    gave_up,
+  }
+}
+
 test "a kept object's required companion comes before any anchor" (seed: Int) {
   plan = arrange(study, study_catalog, ["plant"], Options { seed }, [at("desk", 4, 0)])
   expect plan.placements().map(it => (it.object, it.area.x, it.area.y))
