@@ -64,6 +64,7 @@ pub fn arrange(
   claim if succeeds {
     placements = result.placements()
     result.room() == room
+      and keeping.are_as_kept(kept, placements)
       and layouts.is_all_as_listed(catalog, placements)
       and layouts.is_all_invited(catalog, placements)
       and layouts.all_follow_rules(room, catalog, placements)

@@ -45,9 +45,20 @@ spec fn missing(unmet: [Unmet], host: Int, wish: Companion) -> Int {
   })
 }
 
-// The optional companions before a slot are all placed or reported, and none from it on.
+// There's no anchor yet, and no object has more of a companion than it asks for.
+internal spec fn is_fit_to_start(objects: [Object], placements: [Placement]) -> Bool {
+  (every it in placements { it.rule is not :anchor(_) }) and every host: Size {
+    every wish: Companion {
+      granted(placements, host, wish) <= asked(wishes_of(objects, placements, host), wish)
+    }
+  }
+}
+
+// The optional companions before a slot are all placed or reported, and none from it on, except
+// those that were there from the start.
 internal spec fn is_tried_up_to(
   objects: [Object],
+  start: [Placement],
   placements: [Placement],
   unmet: [Unmet],
   last_host: Int,
@@ -58,8 +69,10 @@ internal spec fn is_tried_up_to(
       if wish.is_required {
         missing(unmet, host, wish) == 0
       } else {
-        granted(placements, host, wish) + missing(unmet, host, wish)
-          == asked_before(objects, placements, last_host, entry, host, wish)
+        granted(placements, host, wish) + missing(unmet, host, wish) == max(
+          granted(start, host, wish),
+          asked_before(objects, placements, last_host, entry, host, wish),
+        )
       }
     }
   }

@@ -10,8 +10,8 @@ part accounts, supplying, wholeness
 import random { Rng }
 import ./catalogs { Catalog, Companion, Object, named }
 import ./layouts {
-  Layout, Placement, Position, Refusal, Rule, follows_rule, has_footprint, is_invited, is_one_more,
-  wishes_of,
+  Layout, Placement, Position, Refusal, Rule, follows_rule, has_footprint, is_all_invited,
+  is_invited, is_one_more, wishes_of,
 }
 import ./plans { Unmet }
 import ./relations
@@ -64,7 +64,7 @@ internal fn grant(
   proved require catalog.is_from(layout.objects) and wish.suits(layout)
   proved require are_groups_whole(layout.objects, layout.placements) and not is_required(wish.rule)
   claim layout.room == old layout.room and layout.objects == old layout.objects
-  claim (old layout.placements).is_prefix_of(layout.placements)
+  claim has_grown(old layout.placements, layout.placements)
   claim are_groups_whole(layout.objects, layout.placements)
   claim if result is some(rest) {
     rest.object == wish.object.name and rest.rule == wish.rule and rest.count > 0
@@ -155,7 +155,7 @@ fn skim(
   proved require are_groups_whole(layout.objects, layout.placements) and not is_required(wish.rule)
   claim layout.room == old layout.room and layout.objects == old layout.objects
   claim if result is none { layout.placements == old layout.placements }
-  claim (old layout.placements).is_prefix_of(layout.placements)
+  claim has_grown(old layout.placements, layout.placements)
   claim are_groups_whole(layout.objects, layout.placements)
   claim if result is not none {
     has_gained(old layout.placements, layout.placements, wish.object.name, wish.rule, 1)
@@ -235,7 +235,7 @@ fn Search.grow(
   proved require are_groups_whole(layout.objects, layout.placements) and not is_required(wish.rule)
   claim layout.room == old layout.room and layout.objects == old layout.objects
   claim if result is not :whole { layout.placements == old layout.placements }
-  claim (old layout.placements).is_prefix_of(layout.placements)
+  claim has_grown(old layout.placements, layout.placements)
   claim are_groups_whole(layout.objects, layout.placements)
   claim if result is :whole {
     has_gained(old layout.placements, layout.placements, wish.object.name, wish.rule, 1)
@@ -315,7 +315,12 @@ fn Search.complete(
 
     edit choice = choices[choices.size - 1]
     if choice.wish.positions.get(choice.next) is some(next) {
-      if @try_member(edit layout, choice.wish, next) { choice.chosen.push(choice.next) }
+      spec before = layout.placements
+      if @try_member(edit layout, choice.wish, next) {
+        proof add_member(layout.objects, before, layout.placements, choice.start)
+        choice.chosen.push(choice.next)
+      }
+
       choice.next += 1
     } else if quick is not none {
       @setbacks += layout.placements.size - @start
@@ -323,6 +328,7 @@ fn Search.complete(
     } else {
       @note_dead_end(layout, choice)
       @setbacks += 1
+      proof withdraw_any(layout.objects, layout.placements)
       layout.keep_first(undo_last(edit choices) else @start)
       if choices.is_empty() { return :impossible }
     }
@@ -402,6 +408,7 @@ fn next_need(layout: Layout, catalog: Catalog, hosts: [Size], start: Size, from:
     some(it) => is_supplied_up_to(objects, placements, hosts, start, it.turn)
       and wishes_of(objects, placements, it.host).has(it.companion)
       and it.companion.is_required
+      and it.count > 0
       and granted(placements, it.host, it.companion) + it.count
         <= asked(wishes_of(objects, placements, it.host), it.companion)
   }
@@ -438,7 +445,10 @@ internal fn lacking(placements: [Placement], host: Size, wishes: [Companion], en
 
   wish = wishes[entry]
   var spare = placements.count(it => {
-    it.rule is :companion(own_host, own_wish) and own_host == host and own_wish == wish
+    it.rule is :companion(own_host, own_wish)
+      and own_host == host
+      and own_wish == wish
+      and it.object == wish.object
   })
 
   for index, earlier in wishes[..entry] {

@@ -3,10 +3,10 @@
 import random { Rng }
 import ./catalogs { Catalog, CatalogError, Object }
 import ./groups {
-  CompanionError, Wish, are_anchors_tried, ask_next, are_groups_whole, grant, is_all_accounted_for,
-  is_tried_up_to,
+  CompanionError, Wish, are_anchors_tried, ask_next, are_groups_whole, grant, has_grown,
+  is_fit_to_start, is_all_accounted_for, is_tried_up_to,
 }
-import ./keeping { Kept, KeptError }
+import ./keeping { Kept, KeptError, are_as_kept }
 import ./layouts { Layout }
 import ./plans { Plan, Unmet }
 import ./rooms { Room, RoomError }
@@ -41,6 +41,7 @@ pub fn arrange(
   kept: [Kept],
 ) -> Plan fails RoomError | CatalogError | KeptError | CompanionError {
   claim if succeeds { result.room() == room and result.objects() == objects }
+  claim if succeeds { are_as_kept(kept, result.placements()) }
   claim if succeeds { are_groups_whole(objects, result.placements()) }
   claim if succeeds {
     is_all_accounted_for(objects, anchors, result.placements(), result.unmet)
@@ -95,6 +96,9 @@ pub fn arrange(
 // Tries to find the kept objects' required companions until it's clear whether they fit, or there
 // are no attempts left.
 fn supply_first(bare: Layout, catalog: Catalog, options: Options, edit rng: Rng) -> Layout {
+  proved require catalog.is_from(bare.objects) and is_fit_to_start(bare.objects, bare.placements)
+  claim if succeeds { groups.is_supplied_from(bare, result) }
+
   for _ in 1..options.attempts {
     return groups.supply(bare, catalog, options.effort, edit rng) catch error {
       if error.gave_up { continue }
@@ -113,14 +117,16 @@ spec fn names_in(steps: [Step]) -> [Text] { steps.map(it => it.anchor) }
 fn grow(start: Layout, catalog: Catalog, steps: [Step], effort: Size, edit rng: Rng) -> Plan {
   proved require catalog.is_from(start.objects)
     and are_groups_whole(start.objects, start.placements)
+  proved require is_fit_to_start(start.objects, start.placements)
   claim result.room() == start.room and result.objects() == start.objects
+  claim has_grown(start.placements, result.placements())
   claim are_groups_whole(start.objects, result.placements())
   claim is_all_accounted_for(start.objects, names_in(steps), result.placements(), result.unmet)
 
   var layout = start, unmet = List<Unmet>()
   for done, step in steps {
     invariant every it in unmet { it.rule is :anchor(_) }
-    invariant is_tried_up_to(layout.objects, layout.placements, unmet, 0, 0)
+    invariant is_tried_up_to(layout.objects, start.placements, layout.placements, unmet, 0, 0)
     invariant are_anchors_tried(names_in(steps)[..done], layout.placements, unmet)
 
     // The room has only filled up since another of these failed.
@@ -142,7 +148,7 @@ fn grow(start: Layout, catalog: Catalog, steps: [Step], effort: Size, edit rng: 
   while host < layout.placements.size {
     invariant are_groups_whole(layout.objects, layout.placements)
     invariant host <= layout.placements.size
-    invariant is_tried_up_to(layout.objects, layout.placements, unmet, host, 0)
+    invariant is_tried_up_to(layout.objects, start.placements, layout.placements, unmet, host, 0)
     invariant are_anchors_tried(names_in(steps), layout.placements, unmet)
 
     spec earlier = layout.placements
@@ -150,7 +156,9 @@ fn grow(start: Layout, catalog: Catalog, steps: [Step], effort: Size, edit rng: 
     for entry, companion in wishes {
       invariant earlier.is_prefix_of(layout.placements)
       invariant are_groups_whole(layout.objects, layout.placements)
-      invariant is_tried_up_to(layout.objects, layout.placements, unmet, host, entry)
+      invariant is_tried_up_to(
+        layout.objects, start.placements, layout.placements, unmet, host, entry,
+      )
       invariant are_anchors_tried(names_in(steps), layout.placements, unmet)
 
       spec before = layout.placements

@@ -1,10 +1,12 @@
 // Lists of objects that stay where they're put: whether one makes sense, and how to get one from a
 // plan.
 
+part staying
+
 import ./catalogs { Catalog, Companion }
 import ./geometry { Direction, Rect }
-import ./groups
-import ./layouts { Layout, Placement, Position, Refusal, Rule }
+import ./groups { asked, granted, is_fit_to_start }
+import ./layouts { Layout, Placement, Position, Refusal, Rule, wishes_of }
 import ./relations
 
 // An object of the catalog that stays where it's put. (x, y) is the north-west cell of its area.
@@ -44,8 +46,22 @@ KeptError is Shown {
 
 // The room with just the kept objects in it.
 internal fn lay_out(take empty: Layout, catalog: Catalog, kept: [Kept]) -> Layout fails KeptError {
+  proved require catalog.is_from(empty.objects) and empty.placements.is_empty()
+  claim if succeeds {
+    result.room == old empty.room and result.objects == old empty.objects
+  }
+
+  claim if succeeds {
+    result.placements.size == kept.size and are_as_kept(kept, result.placements)
+  }
+
+  claim if succeeds { is_fit_to_start(result.objects, result.placements) }
+
   var layout = empty
   for index, it in kept {
+    invariant layout.placements.size == index and are_as_kept(kept[..index], layout.placements)
+    invariant is_fit_to_start(layout.objects, layout.placements)
+
     if add(edit layout, catalog, it) is some(reason) {
       fail KeptError { index, object: it.object, reason }
     }
@@ -56,6 +72,16 @@ internal fn lay_out(take empty: Layout, catalog: Catalog, kept: [Kept]) -> Layou
 
 // Adds the object, or else changes nothing and says why.
 fn add(edit layout: Layout, catalog: Catalog, kept: Kept) -> KeptReason? {
+  proved require catalog.is_from(layout.objects)
+    and is_fit_to_start(layout.objects, layout.placements)
+  claim layout.room == old layout.room and layout.objects == old layout.objects
+  claim is_fit_to_start(layout.objects, layout.placements)
+  claim if result is none {
+    layout.placements.last() is some(new)
+      and layout.placements == old layout.placements + [new]
+      and is_as_kept(kept, new)
+  }
+
   if not catalog.has(kept.object) { return :unknown_object }
 
   object = catalog.get(kept.object)
@@ -78,6 +104,8 @@ fn add(edit layout: Layout, catalog: Catalog, kept: Kept) -> KeptReason? {
 }
 
 fn is_lacking(layout: Layout, host: Size, wishes: [Companion], wish: Companion) -> Bool {
+  claim if result { granted(layout.placements, host, wish) < asked(wishes, wish) }
+
   for entry, it in wishes {
     if it == wish and groups.lacking(layout.placements, host, wishes, entry) > 0 { return true }
   }

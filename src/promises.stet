@@ -7,7 +7,7 @@ spec fn covers(area: Rect, x: Int, y: Int) -> Bool {
   area.x <= x < area.x + area.width and area.y <= y < area.y + area.depth
 }
 
-spec fn position_of(it: Placement) -> Position {
+internal spec fn position_of(it: Placement) -> Position {
   Position { area: it.area, facing: it.facing, surface: it.surface }
 }
 

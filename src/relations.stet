@@ -5,7 +5,7 @@ import ./catalogs { Catalog, Companion, Object }
 import ./geometry { Direction, Edge, Rect, Side }
 import ./layouts {
   Layout, Position, follows_rule, has_clear_view, has_footprint, is_across, is_by_host, lines_up,
-  pointing,
+  pointing, position_of,
 }
 import ./spots
 
@@ -69,6 +69,13 @@ internal fn stands_as_wished(
   companion: Companion,
   position: Position,
 ) -> Bool {
+  spec placed = layout.placements[host_index]
+  require host_index < layout.placements.size
+  claim if result and companion.relation is not :on_top and position.surface == placed.surface {
+    is_by_host(position_of(placed), position, companion)
+      and has_clear_view(layout.room, placed.area, position.area)
+  }
+
   host = layout.placements[host_index]
   behind = position.facing.opposite()
   directions: List<Direction> = match companion.relation {

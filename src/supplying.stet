@@ -34,19 +34,31 @@ data Supplied { hosts: List<Size>, start: Size }
 // only fails when some hosts can't be supplied with just the kept objects in the room.
 internal fn supply(kept: Layout, catalog: Catalog, effort: Size, edit rng: Rng) -> Layout
     fails CompanionError {
+  proved require catalog.is_from(kept.objects) and is_fit_to_start(kept.objects, kept.placements)
+  claim if succeeds { is_supplied_from(kept, result) }
+
   var layout = copy kept, done = List<Supplied>(), rivals = List<List<Size>>(), from: Size = 0
   while next_need(layout, catalog, [], 0, from) is some(need) {
+    invariant layout.room == kept.room and layout.objects == kept.objects
+    invariant has_only_gained_required(kept.placements, layout.placements)
+    invariant has_no_surplus(layout.objects, layout.placements)
+    invariant is_supplied_up_to(layout.objects, layout.placements, [], 0, from)
+    invariant every it in done { it.start >= kept.placements.size }
+
     hosts = copy (rivals.first_where(it => it.has(need.host)) else [need.host])
     start = layout.placements.size
+    spec before = layout.placements
     error = supply_together(edit layout, catalog, hosts, effort, edit rng) else {
       done.push(Supplied { hosts, start })
       from = need.turn
+      proof stay_supplied(layout.objects, before, layout.placements, from)
       continue
     }
 
     if done.is_empty() { fail error }
     index = find_rival(layout, catalog, done, hosts, effort, edit rng)
     rival = copy done[index]
+    proof withdraw_any(layout.objects, layout.placements)
     layout.keep_first(rival.start)
     done.truncate(index)
     rivals.retain(it => it != hosts and it != rival.hosts)
@@ -54,6 +66,7 @@ internal fn supply(kept: Layout, catalog: Catalog, effort: Size, edit rng: Rng) 
     from = 0
   }
 
+  proof stay_fit(layout.objects, kept.placements, layout.placements)
   layout
 }
 
@@ -67,6 +80,9 @@ fn find_rival(
   effort: Size,
   edit rng: Rng,
 ) -> Size fails CompanionError {
+  proved require catalog.is_from(layout.objects)
+    and has_no_surplus(layout.objects, layout.placements)
+
   if try_before(layout, catalog, done[0], hosts, effort, edit rng) is some(error) { fail error }
 
   // They're found before `low`, and aren't before `high`.
@@ -92,7 +108,11 @@ fn try_before(
   effort: Size,
   edit rng: Rng,
 ) -> CompanionError? {
+  proved require catalog.is_from(layout.objects)
+    and has_no_surplus(layout.objects, layout.placements)
+
   var earlier = copy layout
+  proof withdraw_any(layout.objects, layout.placements)
   earlier.keep_first(others.start)
   supply_together(edit earlier, catalog, hosts, effort, edit rng)
 }
@@ -106,6 +126,12 @@ fn supply_together(
   effort: Size,
   edit rng: Rng,
 ) -> CompanionError? {
+  proved require catalog.is_from(layout.objects)
+    and has_no_surplus(layout.objects, layout.placements)
+  claim layout.room == old layout.room and layout.objects == old layout.objects
+  claim has_only_gained_required(old layout.placements, layout.placements)
+  claim has_no_surplus(layout.objects, layout.placements)
+
   first = catalog.get(layout.placements[hosts[0]].object)
   (head_start, skim_effort) = skimming.schedule(layout.room, first, effort)
   var search = Search.for_hosts(layout, hosts, head_start)
@@ -133,6 +159,13 @@ fn skim_around(
   effort: Size,
   edit rng: Rng,
 ) -> Bool {
+  proved require catalog.is_from(layout.objects)
+    and has_no_surplus(layout.objects, layout.placements)
+  claim layout.room == old layout.room and layout.objects == old layout.objects
+  claim has_only_gained_required(old layout.placements, layout.placements)
+  claim has_no_surplus(layout.objects, layout.placements)
+  claim result or layout.placements == old layout.placements
+
   walkways = layout.walkways()
   var order = copy hosts
   for is_neat in [true, false] {

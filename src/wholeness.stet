@@ -15,7 +15,7 @@ pub spec fn are_groups_whole(objects: [Object], placements: [Placement]) -> Bool
 }
 
 // How many of the wished-for object are there for that wish of that host.
-spec fn granted(placements: [Placement], host: Int, wish: Companion) -> Int {
+internal spec fn granted(placements: [Placement], host: Int, wish: Companion) -> Int {
   placements.count(it => it.object == wish.object and is_for(it.rule, host, wish))
 }
 
@@ -24,7 +24,7 @@ spec fn is_for(rule: Rule, host: Int, wish: Companion) -> Bool {
 }
 
 // An object may list the same wish several times.
-spec fn asked(wishes: [Companion], wish: Companion) -> Int {
+internal spec fn asked(wishes: [Companion], wish: Companion) -> Int {
   wishes.sum(it => if it == wish { it.count } else { 0 })
 }
 
@@ -32,6 +32,7 @@ spec fn is_required(rule: Rule) -> Bool { rule is :companion(_, wish) and wish.i
 
 // No object has more of a required companion than it asks for.
 spec fn has_no_surplus(objects: [Object], placements: [Placement]) -> Bool {
+  opaque
   every host: Size {
     every wish: Companion {
       if wish.is_required {
@@ -62,9 +63,23 @@ spec fn is_supplied_up_to(
     and every host in start..start + turn - hosts.size { is_supplied(objects, placements, host) }
 }
 
-// All that has changed is that required companions were added.
+// All that has changed is that objects were added, none of which is marked as kept.
+internal spec fn has_grown(before: [Placement], after: [Placement]) -> Bool {
+  before.is_prefix_of(after) and every i in before.size..after.size { not after[i].is_kept }
+}
+
+// Those were all required companions.
 spec fn has_only_gained_required(before: [Placement], after: [Placement]) -> Bool {
-  before.is_prefix_of(after) and every i in before.size..after.size { is_required(after[i].rule) }
+  has_grown(before, after) and every i in before.size..after.size { is_required(after[i].rule) }
+}
+
+// The later layout is the earlier one with its required companions.
+internal spec fn is_supplied_from(earlier: Layout, later: Layout) -> Bool {
+  later.room == earlier.room
+    and later.objects == earlier.objects
+    and has_grown(earlier.placements, later.placements)
+    and are_groups_whole(later.objects, later.placements)
+    and is_fit_to_start(later.objects, later.placements)
 }
 
 // The choice is for what a host lacked, and the placements after that are its members.
@@ -81,4 +96,60 @@ spec fn Choice.is_sound(self, layout: Layout, hosts: [Size], group_start: Size) 
     and granted(placements[..@start], host, wish) + @wish.count
       <= asked(wishes_of(objects, placements, host), wish)
     and @wish.suits(layout)
+}
+
+// The host would have room for a new member even if all the placements from `start` on were its
+// twins.
+proof fn add_member(objects: [Object], before: [Placement], after: [Placement], start: Size) {
+  require has_no_surplus(objects, before), start <= before.size
+  require after.last() is some(new)
+    and after == before + [new]
+    and new.rule is :companion(host, wish)
+    and granted(before[..start], host, wish) + before.size - start
+      < asked(wishes_of(objects, before, host), wish)
+  claim has_no_surplus(objects, after)
+
+  prove before == before[..start] + before[start..]
+}
+
+// A host comes before its companions, so withdrawing the last placements leaves no surplus.
+proof fn withdraw(objects: [Object], placements: [Placement], count: Size) {
+  require has_no_surplus(objects, placements),
+    is_all_invited(objects, placements),
+    count <= placements.size
+  claim has_no_surplus(objects, placements[..count])
+
+  prove placements == placements[..count] + placements[count..]
+  prove every it in placements[..count] {
+    if it.rule is :companion(host, _) { host < count }
+  }
+}
+
+proof fn withdraw_any(objects: [Object], placements: [Placement]) {
+  require has_no_surplus(objects, placements), is_all_invited(objects, placements)
+  claim every count in 0..=placements.size { has_no_surplus(objects, placements[..count]) } by {
+    withdraw(objects, placements, count)
+  }
+}
+
+proof fn stay_supplied(objects: [Object], before: [Placement], after: [Placement], turn: Int) {
+  require before.is_prefix_of(after), is_supplied_up_to(objects, before, [], 0, turn)
+  claim is_supplied_up_to(objects, after, [], 0, turn)
+
+  prove after == before + after[before.size..]
+}
+
+// Adding required companions leaves the optional ones as they were.
+proof fn stay_fit(objects: [Object], before: [Placement], after: [Placement]) {
+  require is_fit_to_start(objects, before),
+    has_only_gained_required(before, after),
+    has_no_surplus(objects, after)
+  claim is_fit_to_start(objects, after)
+
+  prove after == before + after[before.size..]
+  prove every host: Size {
+    every wish: Companion {
+      wish.is_required or granted(after[before.size..], host, wish) == 0
+    }
+  }
 }
