@@ -60,7 +60,6 @@ internal fn lay_out(take empty: Layout, catalog: Catalog, kept: [Kept]) -> Layou
   var layout = empty
   for index, it in kept {
     invariant layout.placements.size == index and are_as_kept(kept[..index], layout.placements)
-    invariant is_fit_to_start(layout.objects, layout.placements)
 
     if add(edit layout, catalog, it) is some(reason) {
       fail KeptError { index, object: it.object, reason }

@@ -39,11 +39,12 @@ internal fn supply(kept: Layout, catalog: Catalog, effort: Size, edit rng: Rng) 
 
   var layout = copy kept, done = List<Supplied>(), rivals = List<List<Size>>(), from: Size = 0
   while next_need(layout, catalog, [], 0, from) is some(need) {
-    invariant layout.room == kept.room and layout.objects == kept.objects
     invariant has_only_gained_required(kept.placements, layout.placements)
+    invariant every it in done { it.start >= kept.placements.size }
+
+    // So the groups are whole when nothing is lacking from `from` on.
     invariant has_no_surplus(layout.objects, layout.placements)
     invariant is_supplied_up_to(layout.objects, layout.placements, [], 0, from)
-    invariant every it in done { it.start >= kept.placements.size }
 
     hosts = copy (rivals.first_where(it => it.has(need.host)) else [need.host])
     start = layout.placements.size

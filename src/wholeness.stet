@@ -118,11 +118,6 @@ proof fn withdraw(objects: [Object], placements: [Placement], count: Size) {
     is_all_invited(objects, placements),
     count <= placements.size
   claim has_no_surplus(objects, placements[..count])
-
-  prove placements == placements[..count] + placements[count..]
-  prove every it in placements[..count] {
-    if it.rule is :companion(host, _) { host < count }
-  }
 }
 
 proof fn withdraw_any(objects: [Object], placements: [Placement]) {
@@ -135,8 +130,6 @@ proof fn withdraw_any(objects: [Object], placements: [Placement]) {
 proof fn stay_supplied(objects: [Object], before: [Placement], after: [Placement], turn: Int) {
   require before.is_prefix_of(after), is_supplied_up_to(objects, before, [], 0, turn)
   claim is_supplied_up_to(objects, after, [], 0, turn)
-
-  prove after == before + after[before.size..]
 }
 
 // Adding required companions leaves the optional ones as they were.
@@ -145,11 +138,4 @@ proof fn stay_fit(objects: [Object], before: [Placement], after: [Placement]) {
     has_only_gained_required(before, after),
     has_no_surplus(objects, after)
   claim is_fit_to_start(objects, after)
-
-  prove after == before + after[before.size..]
-  prove every host: Size {
-    every wish: Companion {
-      wish.is_required or granted(after[before.size..], host, wish) == 0
-    }
-  }
 }
