@@ -17,9 +17,14 @@ pub data CompanionError {
 
 CompanionError is Shown {
   fn text(self) -> Text {
-    verdict = if @gave_up { "the search gave up on" } else { "there's no way to place" }
-    "{verdict} the companions of kept object {@index} ({@object}): "
-      + "its required {@misfit} doesn't fit, as {@refusal.explanation}"
+    whose = "the companions of kept object {@index} ({@object})"
+    verdict = if @gave_up {
+      "the search gave up on {whose}; at best,"
+    } else {
+      "there's no way to place {whose}:"
+    }
+
+    "{verdict} its required {@misfit} doesn't fit, as {@refusal.explanation}"
   }
 }
 

@@ -1,6 +1,6 @@
-// Furnishes the largest room that's allowed by default.
+// Furnishes the largest room that's allowed by default, and then again around 100 kept desks.
 
-import furnish { Door, Object, Options, Room }
+import furnish { Companion, Door, Kept, Object, Options, Room }
 
 const hall = Room {
   width: 2_000,
@@ -17,8 +17,26 @@ const stage = Object {
   spot: :against_wall,
 }
 
+const desk = Object {
+  name: "desk",
+  width: 24,
+  depth: 12,
+  companions: [Companion { object: "chair", relation: :facing, is_required: true }],
+}
+
+const chair = Object { name: "chair", width: 10, depth: 10, access: [:back] }
+
 fn main() -> u8 {
   plan = furnish.arrange(hall, [stage], ["stage"])
   Console.print(plan.explain())
-  if hall.width * hall.depth == Options {}.max_cells and plan.unmet.is_empty() { 0 } else { 1 }
+  if hall.width * hall.depth != Options {}.max_cells or not plan.unmet.is_empty() { return 1 }
+
+  desks = List.filled_by(100, i => Kept {
+    object: "desk",
+    x: 500 + 100 * (i % 10),
+    y: 500 + 100 * (i / 10),
+  })
+
+  again = furnish.arrange(hall, [stage, desk, chair], [], kept: plan.keep_all() + desks)
+  if again.placements().size == 201 { 0 } else { 1 }
 }

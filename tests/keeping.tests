@@ -76,6 +76,10 @@ fn try_all(room: Room, catalog: [Object], items: [Item], is_enough: fn(Trial) ->
   trial
 }
 
+fn shows(trial: Trial, error: CompanionError) -> Bool {
+  trial.misses.any(it => it.object == error.misfit and it.refusal == error.refusal)
+}
+
 // Whether an object requires the misfit, directly or through others.
 fn requires(catalog: [Object], name: Str, misfit: Str) -> Bool {
   object = catalog.first_where(it => it.name == name) else panic("unknown")
@@ -107,6 +111,18 @@ test "kept objects' companions are only said not to fit if they can't all be pla
     } else {
       expect not try_all(room, catalog, items, it => it.fits).fits
     }
+  }
+}
+
+test "the misfit of a lone kept object really meets its refusal" (seed: Int) {
+  set_time_limit(120s)
+  var rng = random.new(seed)
+  room = valid_room(edit rng, 5)
+  catalog = if rng.chance(0.5) { rivals(edit rng) } else { valid_catalog(edit rng) }
+  (kept, items) = valid_kept(edit rng, room, catalog, 1)
+  options = Options { seed, effort: each(0, endless_effort), attempts: 1 }
+  _ = arrange(room, catalog, [], options, kept) catch CompanionError(error) {
+    expect shows(try_all(room, catalog, items, it => shows(it, error)), error)
   }
 }
 

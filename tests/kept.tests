@@ -364,9 +364,10 @@ test "the errors are written for people too" {
     gave_up: false,
   }
 
-  details =
-    "kept object 1 (desk): its required stool doesn't fit, as it would overlap another object"
-  expect "{error}" == "there's no way to place the companions of {details}"
+  whose = "the companions of kept object 1 (desk)"
+  miss = "its required stool doesn't fit, as it would overlap another object"
+  expect "{error}" == "there's no way to place {whose}: {miss}"
   expect "{CompanionError { ..error, gave_up: true }}"
-    == "the search gave up on the companions of {details}"
+    == "the search gave up on {whose}; at best, {miss}"
+  expect "{NoSuchPlacement { index: 7 }}" == "the plan has no placement 7"
 }
