@@ -1,14 +1,14 @@
 // Random lists of kept objects, whose errors are judged by the model.
 
 import furnish {
-  Companion, CompanionError, KeptError, KeptReason, Object, Options, Placement, Refusal, Relation,
-  Room, Side, arrange,
+  Companion, CompanionError, Direction, Kept, KeptError, KeptReason, Object, Options, Placement,
+  Refusal, Relation, Room, Side, arrange,
 }
 import random { Rng }
 import ./draws {
   Case, any_kept, crowded_counter, pick, random_case, valid_catalog, valid_kept, valid_room,
 }
-import ./model { Item, Trial, kept_fault, lacked_by }
+import ./model { Item, Trial, kept_fault, kept_item, lacked_by }
 
 const endless_effort = 1 << 56
 const hasty = Options { effort: 0, attempts: 1 }
@@ -111,6 +111,33 @@ test "kept objects' companions are only said not to fit if they can't all be pla
     } else {
       expect not try_all(room, catalog, items, it => it.fits).fits
     }
+  }
+}
+
+// Random lists seldom compete, so this adds hosts to a small room until their companions don't fit.
+test "a room only runs out of places for companions when no rearranging would help" (seed: Int) {
+  set_time_limit(120s)
+  var rng = random.new(seed), kept = List<Kept>(), items = List<Item>()
+  room = valid_room(edit rng, 4)
+  catalog = rivals(edit rng)
+  options = Options { seed, effort: endless_effort, attempts: 1 }
+  for _ in 0..30 {
+    next = Kept {
+      object: if rng.chance(0.8) { "desk" } else { "bench" },
+      x: rng.below(room.width),
+      y: rng.below(room.depth),
+      facing: pick(edit rng, Direction.all),
+    }
+
+    if kept_fault(room, catalog, items, next) is not none { continue }
+    more = items + [kept_item(catalog, items, next) else panic("it makes sense")]
+    _ = arrange(room, catalog, [], options, kept + [next]) catch CompanionError(error) {
+      expect not error.gave_up and not try_all(room, catalog, more, it => it.fits).fits
+      continue
+    }
+
+    kept.push(next)
+    items = more
   }
 }
 

@@ -1,8 +1,10 @@
 // What a plan says about the wishes that it didn't meet, as judged by the model.
 
-import furnish { Companion, Object, Options, Refusal, Relation, Rule, Side, Spot, Unmet, arrange }
+import furnish {
+  Companion, CompanionError, Object, Options, Refusal, Relation, Rule, Side, Spot, Unmet, arrange,
+}
 import random
-import ./draws { Case, crowded_counter, pick, random_case, valid_room }
+import ./draws { Case, crowded_counter, pick, random_case, valid_kept, valid_room }
 import ./model { Miss, Trial, Wanted }
 
 const endless_effort = 1 << 56
@@ -69,6 +71,17 @@ test "a wish that's said not to fit can't be added in any way" (seed: Int) {
   set_time_limit(120s)
   case = random_case(seed, 6, each(0, 5, 200))
   for wish in case.plan.unmet { expect wish.gave_up or not can_add(case, wish) }
+}
+
+test "nor can one in a plan with kept objects" (seed: Int) {
+  set_time_limit(120s)
+  var rng = random.new(seed)
+  Case { room, catalog, anchors, .. } = random_case(seed, 6, 0)
+  (kept, _) = valid_kept(edit rng, room, catalog, 3)
+  options = Options { seed, effort: 200, attempts: 2 }
+  plan = arrange(room, catalog, anchors, options, kept) catch CompanionError(_) { return }
+  case = Case { room, catalog, anchors, plan }
+  for wish in plan.unmet { expect wish.gave_up or not can_add(case, wish) }
 }
 
 test "a search with effort to spare never gives up" (seed: Int) {
