@@ -55,6 +55,8 @@
 - The default `effort` serves fine grids too, whether or not the sizes have a common factor. Every
   cell is a possible position. A tight group's members may be pushed together, and not spread
   evenly.
+- Each attempt places the kept objects' required companions afresh. If the search gives up on them,
+  it has `attempts` tries before the call fails, and those don't count against the anchors' attempts.
 - The best plan has the earliest anchors, and then the most objects. It needn't have placed its
   anchors in the order given.
 - Sizes and gaps go up to 1,000,000,000 cells, so that their products fit in an Int.

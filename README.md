@@ -36,6 +36,7 @@ fn main() {
     },
     Object { name: "lamp", width: 1, depth: 1 },
     Object { name: "piano", width: 5, depth: 4, access: [:front] },
+    Object { name: "bookcase", width: 3, depth: 1, access: [:front], spot: :against_wall },
   ]
 
   plan = furnish.arrange(room, catalog, ["bed", "piano"])
@@ -66,6 +67,62 @@ Unmet: 1 × piano anywhere: an access side or a door would be cut off from the e
 demo/main.stet has a larger catalog and two rooms. Build it with
 `stet build demo/main.stet -o tmp/demo`, and run `tmp/demo 3`, where 3 is any seed.
 
+## Keeping what's there
+To add a bookcase to that room without moving anything, keep the plan:
+
+```stet
+  fuller = furnish.arrange(room, catalog, ["bookcase"], kept: plan.keep_all())
+  Console.print("{fuller.draw()}{fuller.explain()}")
+```
+
+```text
+##########========##########
+## . .BBC↓AAAAAAAADDE↓ . .##
+## . .BBB↓AAAAAAAADDD↓ . .##
+## . . . .AAAAAAAA . . . .##
+## . . . .AAAAAAAA . . . .##
+## . . . .AAAAAAAA . . .FF##
+## . . . .AAAAA↓AA . . .F←##
+## / / / . . . . . . . .FF##
+## / / / . . . . . . . . .##
+## / / / . . . . . . . . .##
+##      ####################
+A  bed by itself, kept at (4, 0), facing south
+B  nightstand beside bed A, kept at (2, 0), facing south
+C  lamp on top of nightstand B, kept at (3, 0), facing south
+D  nightstand beside bed A, kept at (8, 0), facing south
+E  lamp on top of nightstand D, kept at (9, 0), facing south
+F  bookcase against a wall, at (11, 4), facing west
+```
+
+`plan.keep([2])` keeps just placement 2, the first lamp, with its nightstand and the bed. It fails
+with `NoSuchPlacement` if you choose one that isn't there. You can also write the list yourself:
+
+```stet
+  kept = [
+    furnish.Kept { object: "bed", x: 6, y: 0, facing: :south },
+    furnish.Kept {
+      object: "nightstand",
+      x: 4,
+      y: 0,
+      facing: :south,
+      host: furnish.Host { index: 0, wish: catalog[0].companions[0] },
+    },
+  ]
+```
+
+Kept objects are the plan's first placements, and anchors come in addition. Their spots don't bind
+them, but every other rule does. One with a `host` has to stand as that wish says, and counts toward
+it. Each attracts the companions that it still lacks, so this bed gets one more nightstand.
+
+A kept object is never withdrawn, so `arrange` has two more ways to fail. Each gives the `index` of a
+kept object in your list, counted from 0, and its name.
+- A `KeptError` is for the first one that can't be added to those before it. Its `reason` is
+  `unknown_object`, `host_not_earlier`, `no_such_wish`, `wish_already_met`, `not_as_wished` or
+  `refused`, which holds a `Refusal`.
+- A `CompanionError` says that their required companions couldn't all be placed, and which `misfit`
+  met which `refusal`. Unless `gave_up` is set, there's no way to place them all together.
+
 ## What you give it
 Sizes are in cells. (0, 0) is the north-west corner, x grows eastward and y southward.
 
@@ -74,15 +131,17 @@ Sizes are in cells. (0, 0) is the north-west corner, x grows eastward and y sout
 | `Room` | Its size, `doors` (the first is the entrance), `windows` and `walking_width`. `solids` cut out pillars, or the corner of an L. |
 | `Object` | Its footprint, the `access` sides that a person must reach, the `clearance` kept empty along them, whether it `is_tall` and so can't block a window, and its `companions`. Its `spot` is `anywhere`, `against_wall`, `in_corner`, `under_window` or `in_the_open`. |
 | `Companion` | Which object, how many, and whether they're required. The `relation` is `beside`, `facing`, `around` or `on_top`, at a distance of `gap` to `gap + slack`. |
-| `Options` | An optional last argument: the `seed`, the number of `attempts` at the whole room, the `effort` for each group, and the `max_cells` that a room may have. |
+| `Options` | An optional argument: the `seed`, the number of `attempts` at the whole room, the `effort` for each group, and the `max_cells` that a room may have. |
+| `Kept` | An optional list, given last. Each has an `object`, the `x` and `y` of its north-west cell, its `facing` (south by default) and maybe a `host`. |
 
-Anchors are placed first, each with its required companions, and then optional companions grow
-outward. If a wish is unmet, it tries the room again, and returns the best plan. `arrange` fails,
-with a `RoomError` or a `CatalogError`, only if the input makes no sense or the room has too many
-cells.
+Kept objects get their required companions first. Anchors are placed next, each with its required
+companions, and then optional companions grow outward. If a wish is unmet, it tries again with all
+that isn't kept, and returns the best plan. When nothing is kept, `arrange` fails, with a `RoomError`
+or a `CatalogError`, only if the input makes no sense or the room has too many cells.
 
 ## What you get back
-- `plan.placements()` has each object's `area`, `facing`, `surface` (none for the floor) and `rule`.
+- `plan.placements()` has each object's `area`, `facing`, `surface` (none for the floor) and `rule`,
+  and whether it `is_kept`. The rule of a kept object without a host is `by_itself`.
 - `plan.unmet` has each missing object's `rule` and `count`, and which `misfit` of its group met
   which `refusal`. Unless `gave_up` is set, there's no way to add it to this plan. A different plan
   might still have held it, since the search isn't exhaustive.
@@ -97,6 +156,7 @@ The default options serve fine grids too. When stepping back a cell at a time ge
 search makes quick tries all over the room, with a group's members at their neatest and then pushed
 together. With cells of 5 cm, a table with six chairs that just fits in 3 by 3 meters takes a few
 milliseconds. Eight of them in 11 by 8 meters take about a second, and asking for too many about 8.
+Kept objects get the same quick tries, and each has its own `effort`.
 
 The search can still give up on what fits, and does so more often on a fine grid:
 - Quick tries take a group's members in the catalog's order, so they can miss a top that's full in
@@ -109,17 +169,19 @@ Showing that a group doesn't fit also takes more `effort` on a fine grid, so exp
 for many that don't.
 
 ## What's proved, and what isn't
-Proved, for every plan that's returned, against the room, catalog and anchors that you gave:
+Proved, for every plan that's returned, against the room, catalog, anchors and kept objects that
+you gave:
 
 | What's proved | Its wording |
 |-|-|
+| The kept objects are the first placements, in your order, each where you put it, facing as you said and with the host that you gave. No other is marked as kept. | src/staying.stet |
 | Objects on the same surface never overlap, and each rests wholly on the floor or on another object. | src/promises.stet |
 | Nothing stands in a door's swing, and nothing tall is right in front of a window. | src/promises.stet |
 | Each placement is of an object in the catalog. It has that object's footprint and clearance, and an `access` edge for each of its access sides, with that much empty floor in front. | src/promises.stet |
 | Nothing stands between an access side of an object on top and the edge of the lowest object in its stack, except what carries it. | src/promises.stet |
 | A person of the walking width can walk from the entrance to every door and every access side. | src/promises.stet, src/walking.stet |
 | Each object has exactly the companions that it requires. Each companion is the object that its host asks for, and its host is there. | src/wholeness.stet, src/promises.stet |
-| An object on the floor is in its kind of spot, and a companion is beside, facing, around or on top of its host, as its rule says. | src/standing.stet |
+| An object on the floor is in its kind of spot, unless it's kept, and then it isn't credited with one. A companion, kept or not, is beside, facing, around or on top of its host, as its rule says. | src/standing.stet |
 | Each anchor, and each companion of an object that's there, is either placed or counted in `unmet`. | src/accounts.stet |
 
 That wording calls none of the package's code, and none of these is checked at run time.
@@ -139,12 +201,19 @@ up to 12 by 12 cells, against the cell-by-cell model in tests/model.tests:
 - A `misfit` really met its `refusal`, though maybe before later objects were placed. It's the try
   that came closest, or for a wish that's partly met, at least as close as any try in the finished
   plan. That isn't tested for a group such as two required nightstands that each require a lamp.
+  Misfits in `unmet` are only tried with nothing kept.
+- A kept list is rejected just when it makes no sense, at its first fault and for the right reason.
+- Kept objects' required companions are only said not to fit if there's no way to place them all,
+  in rooms of up to 5 by 5. That the `misfit` met its `refusal` is tried with one kept object.
+- `keep` gives just what's chosen and its hosts. That list is never rejected as making no sense, and
+  a whole plan is always accepted.
 
 That a fine grid still finds a group which fits, and never says that it doesn't fit, is only tested
-too. Those tests draw one tight table, bar or shelf in an empty room.
+too. Those tests draw one tight table, bar or shelf in an empty room, as an anchor and kept.
 
-Also only tested, on random rooms: anchors come before optional companions, another attempt never
-makes the plan worse, what fits on a tray isn't blamed for a missing tray, memory stays in
-proportion to the cells, `draw` shows each object on its cells, and `explain` names each companion's
-own host. Neatness and the rest of `explain` are tested by examples. That the search ends, and
+Also only tested, on random rooms: kept objects' required companions come before anchors, anchors
+come before optional companions, another attempt never makes the plan worse, what fits on a tray
+isn't blamed for a missing tray, memory stays in proportion to the cells, `draw` shows each object
+on its cells, and `explain` names each companion's own host. Neatness and the rest of `explain` are
+tested by examples, and so is that wild coordinates cause no crash. That the search ends, and
 doesn't panic, is only tested.
