@@ -1,5 +1,10 @@
 # Notes
 
+## Open questions
+- What should taking out a required companion do, such as a nightstand's lamp? Taking out just that
+  would break rule 4, so it's refused, and the error names the host. The other way to keep the rule
+  is to take the host out too, but that removes something that I didn't ask to lose.
+
 ## Rules that must always hold
 1. Two objects on the same surface never overlap, and none hangs over its surface's edge.
 2. Nothing stands where a door swings.
@@ -7,16 +12,18 @@
 4. An object is never there without all of its required companions.
 5. Each object really stands as the rule that's given for it says. A kept one is never credited with
    a spot.
-6. Every wish is either met or reported, and is only said not to fit if it doesn't, however fine the
-   grid.
+6. Every wish is either met or reported, as unmet or as taken out. It's only said not to fit if it
+   doesn't, however fine the grid, and even after something has been taken out.
 7. Nothing stands between an access side of an object on top and the place on the floor from which I
    use it, except what carries that object.
-8. In every plan, each kept object is exactly where I put it, facing as I said. The rules above hold
-   for kept and new objects alike.
+8. In every plan, each kept object is exactly where I put it, facing as I said, until I take it out,
+   or a host above it. The rules above hold for kept and new objects alike.
 9. The required companions of kept objects are only said not to fit if there's no way to place them
    all together.
 10. With the same room and catalog, a list that keeps part of a plan is never rejected as making no
     sense, and one that keeps all of it is always accepted.
+11. Taking something out never moves, turns or adds an object, and the plan that I started from stays
+    as it was.
 
 ## Other rules that a user would notice
 - Kept objects come first, and then all of their required companions. Each anchor is placed together
@@ -59,4 +66,9 @@
   it has `attempts` tries before the call fails, and those don't count against the anchors' attempts.
 - The best plan has the earliest anchors, and then the most objects. It needn't have placed its
   anchors in the order given.
+- When something is taken out, each unmet wish is searched for again, by itself and with the plan's
+  `effort`, and nothing is added. If even one of its `count` could be added, it `fits_now`, and keeps
+  its old `misfit` and `refusal`. Otherwise those and `gave_up` come from the new search.
+- Objects that were taken out for the same wish are reported together, in the order in which the
+  first of each went. A wish can be partly unmet and partly taken out, and is then in both lists.
 - Sizes and gaps go up to 1,000,000,000 cells, so that their products fit in an Int.
