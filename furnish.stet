@@ -45,6 +45,7 @@ pub type Attempts = growth.Attempts
 pub type Plan = plans.Plan
 pub type Unmet = plans.Unmet
 pub type NoSuchPlacement = keeping.NoSuchPlacement
+pub type RequiredByHost = plans.RequiredByHost
 
 // Furnishes the room. `anchors` names the objects to start from, with the most wanted first, and
 // may name one several times. They come in addition to the `kept` objects, which are the plan's

@@ -12,6 +12,12 @@ import ./walkways { Floor, Walkways, can_reach, is_standing_at, reach_with_fewer
 // Only a kept object that has no host is `by_itself`.
 pub type Rule = anchor(Spot) | companion(Size, Companion) | by_itself
 
+// The same rule among placements that are numbered afresh, or none if its host is gone.
+internal fn Rule.renumbered(self, new_indexes: [Size?]) -> Rule? {
+  :companion(host, wish) = self else return self
+  :companion(try new_indexes[host], wish)
+}
+
 pub data Placement {
   object: Text,
   area: Rect,
@@ -159,6 +165,27 @@ internal fn Layout.keep_first(edit self, count: Size) {
   spec before = obstacles_in(@room, @placements)
   @placements.truncate(count)
   proof reach_with_fewer(floor_in(@room), before, obstacles_in(@room, @placements))
+}
+
+// What's left when a placement goes with its companions and theirs, and each placement's new
+// position, or none if it's gone.
+internal fn Layout.without(self, index: Size) -> (Layout, List<Size?>) {
+  var left = List<Placement>(), new_indexes = List<Size?>()
+  for old_index, placement in @placements {
+    // A host comes before its companions, so it's already known whether it stays.
+    if old_index != index and placement.rule.renumbered(new_indexes) is some(rule) {
+      surface = placement.surface.map(below => {
+        new_indexes[below] else panic("a surface is a host, or a host's host, and so on")
+      })
+
+      new_indexes.push(left.size)
+      left.push(Placement { ..placement, surface, rule })
+    } else {
+      new_indexes.push(none)
+    }
+  }
+
+  (Layout { room: @room, objects: @objects, placements: left }, new_indexes)
 }
 
 fn Layout.placement_of(self, object: Object, position: Position, rule: Rule) -> Placement {

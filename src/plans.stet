@@ -21,6 +21,16 @@ pub data Unmet {
   gave_up: Bool,
 }
 
+// The placement at `index` can't be taken out, since the one at `host_index` requires it.
+pub data RequiredByHost { index: Size, object: Text, host_index: Size, host: Text }
+
+RequiredByHost is Shown {
+  fn text(self) -> Text {
+    why = "placement {@host_index} ({@host}) requires it"
+    "placement {@index} ({@object}) can't be taken out: {why}"
+  }
+}
+
 internal fn Plan.new(take layout: Layout, take unmet: List<Unmet>) -> Plan {
   Plan { layout, unmet }
 }
@@ -50,6 +60,19 @@ pub fn Plan.keep_all(self) -> List<Kept> {
   @keep(List.filled_by(@layout.placements.size, index => index)) catch _ {
     panic("each of those is a placement")
   }
+}
+
+// A new plan without the placement at `index`, its companions and theirs. What's left stays in its
+// order, and is numbered afresh. A required companion can only go with its host.
+pub fn Plan.take_out(self, index: Int) -> Plan fails NoSuchPlacement | RequiredByHost {
+  Placement { object, rule, .. } = @layout.placements.get(index) else fail NoSuchPlacement { index }
+  if rule is :companion(host_index, wish) and wish.is_required {
+    fail RequiredByHost { index, object, host_index, host: @layout.placements[host_index].object }
+  }
+
+  (layout, new_indexes) = @layout.without(index)
+  unmet = @unmet.filter_map(it => Unmet { ..it, rule: try it.rule.renumbered(new_indexes) })
+  Plan { layout, unmet }
 }
 
 // Draws the room from above, with north at the top and two characters for each cell. A placement

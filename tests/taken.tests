@@ -1,0 +1,140 @@
+// Taking something out of a plan, by example.
+
+import furnish {
+  Companion, Door, Host, Kept, NoSuchPlacement, Object, Options, Placement, Plan, RequiredByHost,
+  Room, Window, arrange,
+}
+
+const bedroom = Room {
+  width: 12,
+  depth: 9,
+  doors: [Door { wall: :south, offset: 0, width: 3 }],
+  windows: [Window { wall: :north, offset: 4, width: 4 }],
+  walking_width: 2,
+}
+
+const nightstands = Companion { object: "nightstand", relation: :beside, count: 2 }
+const lamps = Companion { object: "lamp", relation: :on_top, is_required: true }
+
+const catalog: List<Object> = [
+  Object {
+    name: "bed",
+    width: 4,
+    depth: 6,
+    access: [:left, :right],
+    spot: :under_window,
+    companions: [nightstands],
+  },
+  Object { name: "nightstand", width: 2, depth: 2, access: [:front], companions: [lamps] },
+  Object { name: "lamp", width: 1, depth: 1 },
+  Object { name: "piano", width: 5, depth: 4, access: [:front] },
+  Object { name: "bookcase", width: 3, depth: 1, access: [:front], spot: :against_wall },
+]
+
+fn hosted(index: Int, wish: Companion, x: Int, y: Int) -> Kept {
+  Kept { object: wish.object, x, y, host: Host { index, wish } }
+}
+
+fn six_kept(seed: Int) -> Plan {
+  arrange(bedroom, catalog, [], Options { seed }, [
+    Kept { object: "bed", x: 4, y: 0 },
+    hosted(0, nightstands, 2, 0),
+    hosted(1, lamps, 3, 0),
+    hosted(0, nightstands, 8, 0),
+    hosted(3, lamps, 9, 0),
+    Kept { object: "bookcase", x: 11, y: 4, facing: :west },
+  ])
+}
+
+fn names(plan: Plan) -> List<Text> { plan.placements().map(it => it.object) }
+
+test "a nightstand goes with its lamp, and the rest are numbered afresh" (seed: Int) {
+  first = six_kept(seed)
+  plan = first.take_out(1)
+  expect plan.placements().map(it => (it.object, it.area.x, it.area.y, it.is_kept)) == [
+    ("bed", 4, 0, true),
+    ("nightstand", 8, 0, true),
+    ("lamp", 9, 0, true),
+    ("bookcase", 11, 4, true),
+  ]
+
+  lamp = plan.placements()[2]
+  expect lamp.rule == :companion(1, lamps) and lamp.surface == 1
+  expect plan.unmet.is_empty()
+  expect plan.draw().lines()[1] == "## . . . .AAAAAAAABBC↓ . .##"
+  expect plan.explain() == """
+    A  bed by itself, kept at (4, 0), facing south
+    B  nightstand beside bed A, kept at (8, 0), facing south
+    C  lamp on top of nightstand B, kept at (9, 0), facing south
+    D  bookcase by itself, kept at (11, 4), facing west
+
+    """
+
+  expect first.placements().size == 6 and first.placements() == six_kept(seed).placements()
+  expect first.unmet.is_empty()
+}
+
+test "one thing is taken out after another" (seed: Int) {
+  plan = six_kept(seed).take_out(1).take_out(1)
+  expect names(plan) == ["bed", "bookcase"] and plan.unmet.is_empty()
+
+  last = plan.take_out(0)
+  expect names(last) == ["bookcase"] and last.unmet.is_empty()
+  expect last.take_out(0).explain() == ""
+}
+
+test "taking out a placement that isn't there is an error" (seed: Int) {
+  index = each(6, -1, Int.min_value(), Int.max_value())
+  expect six_kept(seed).take_out(index) fails NoSuchPlacement { index: index }
+}
+
+test "a required companion can't be taken from its host, whether or not it's kept" {
+  plan = each(six_kept(0), arrange(bedroom, catalog, ["bed"]))
+  _ = plan.take_out(4) catch RequiredByHost(error) {
+    expect error == RequiredByHost { index: 4, object: "lamp", host_index: 3, host: "nightstand" }
+    expect "{error}"
+      == "placement 4 (lamp) can't be taken out: placement 3 (nightstand) requires it"
+    return
+  }
+
+  panic("the lamp was taken out")
+}
+
+test "furnishing again brings back what a host lacks" (seed: Int) {
+  plan = arrange(bedroom, catalog, [], Options { seed }, six_kept(seed).take_out(1).keep_all())
+  expect plan.placements().map(it => it.is_kept) == [true, true, true, true, false, false]
+  expect plan.unmet.is_empty()
+}
+
+test "an anchor goes with all that it invited" (seed: Int) {
+  first = arrange(bedroom, catalog, ["bed", "bookcase"], Options { seed })
+  expect first.placements().size == 6
+  bookcase = first.placements().first_where(it => it.object == "bookcase") else panic("it's there")
+
+  plan = first.take_out(names(first).find("bed") else panic("it's there"))
+  expect plan.placements() == [bookcase] and not bookcase.is_kept
+  expect plan.unmet.is_empty()
+}
+
+test "a wish that didn't fit is still reported" (seed: Int) {
+  stage = Object { name: "stage", width: 20, depth: 20 }
+  first = arrange(bedroom, catalog + [stage], ["bed", "stage"], Options { seed })
+  expect names(first) == ["bed", "nightstand", "lamp", "nightstand", "lamp"]
+
+  plan = first.take_out(each(1, 3))
+  expect plan.placements().size == 3 and plan.unmet == first.unmet
+  expect plan.unmet.map(it => (it.object, it.refusal, it.gave_up)) == [("stage", :no_space, false)]
+}
+
+test "an unmet wish follows its host to a new position, and goes when that does" {
+  crates = Companion { object: "crate", relation: :on_top }
+  objects = [
+    Object { name: "stool", width: 1, depth: 1, companions: [crates] },
+    Object { name: "crate", width: 2, depth: 2 },
+  ]
+
+  first = arrange(bedroom, objects, ["crate", "stool"], Options { attempts: 1 })
+  expect first.unmet.map(it => it.rule) == [:companion(1, crates)]
+  expect first.take_out(0).unmet.map(it => it.rule) == [:companion(0, crates)]
+  expect first.take_out(1).unmet.is_empty()
+}
