@@ -44,6 +44,7 @@ pub type Options = growth.Options
 pub type Attempts = growth.Attempts
 pub type Plan = plans.Plan
 pub type Unmet = plans.Unmet
+pub type TakenOut = plans.TakenOut
 pub type NoSuchPlacement = keeping.NoSuchPlacement
 pub type RequiredByHost = plans.RequiredByHost
 

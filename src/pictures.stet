@@ -49,6 +49,10 @@ internal fn explain(plan: Plan) -> Text {
     text.add("Unmet: {wish.count} × {wish.object} {rule_text(plan, wish.rule)}: {reason(wish)}\n")
   }
 
+  for wish in plan.taken_out {
+    text.add("Taken out: {wish.count} × {wish.object} {rule_text(plan, wish.rule)}\n")
+  }
+
   text
 }
 

@@ -1,4 +1,4 @@
-// A furnished room, and the wishes that couldn't be met.
+// A furnished room, and the wishes that aren't met.
 
 import ./catalogs { Object }
 import ./keeping { Kept, NoSuchPlacement }
@@ -6,7 +6,11 @@ import ./layouts { Layout, Placement, Refusal, Rule }
 import ./pictures
 import ./rooms { Room }
 
-pub type Plan { layout: Layout, pub readonly unmet: List<Unmet> }
+pub type Plan {
+  layout: Layout,
+  pub readonly unmet: List<Unmet>,
+  pub readonly taken_out: List<TakenOut>,
+}
 
 // `count` of an object were wanted by a rule, and aren't there.
 pub data Unmet {
@@ -21,6 +25,9 @@ pub data Unmet {
   gave_up: Bool,
 }
 
+// `count` of an object met a rule's wish, until the caller took them out.
+pub data TakenOut { object: Text, count: Size, rule: Rule }
+
 // The placement at `index` can't be taken out, since the one at `host_index` requires it.
 pub data RequiredByHost { index: Size, object: Text, host_index: Size, host: Text }
 
@@ -32,7 +39,7 @@ RequiredByHost is Shown {
 }
 
 internal fn Plan.new(take layout: Layout, take unmet: List<Unmet>) -> Plan {
-  Plan { layout, unmet }
+  Plan { layout, unmet, taken_out: [] }
 }
 
 pub fn Plan.room(self) -> read Room { @layout.room }
@@ -63,7 +70,8 @@ pub fn Plan.keep_all(self) -> List<Kept> {
 }
 
 // A new plan without the placement at `index`, its companions and theirs. What's left stays in its
-// order, and is numbered afresh. A required companion can only go with its host.
+// order, and is numbered afresh. The wish that it met, if any, is reported in `taken_out`. A
+// required companion can only go with its host.
 pub fn Plan.take_out(self, index: Int) -> Plan fails NoSuchPlacement | RequiredByHost {
   Placement { object, rule, .. } = @layout.placements.get(index) else fail NoSuchPlacement { index }
   if rule is :companion(host_index, wish) and wish.is_required {
@@ -72,7 +80,21 @@ pub fn Plan.take_out(self, index: Int) -> Plan fails NoSuchPlacement | RequiredB
 
   (layout, new_indexes) = @layout.without(index)
   unmet = @unmet.filter_map(it => Unmet { ..it, rule: try it.rule.renumbered(new_indexes) })
-  Plan { layout, unmet }
+  var taken_out = @taken_out
+  if edit taken_out.first_where(it => it.object == object and it.rule == rule) is some(earlier) {
+    earlier.count += 1
+  } else if rule is not :by_itself {
+    taken_out.push(TakenOut { object, count: 1, rule })
+  }
+
+  Plan {
+    layout,
+    unmet,
+    taken_out: taken_out.filter_map(it => TakenOut {
+      ..it,
+      rule: try it.rule.renumbered(new_indexes),
+    }),
+  }
 }
 
 // Draws the room from above, with north at the top and two characters for each cell. A placement
@@ -80,6 +102,6 @@ pub fn Plan.take_out(self, index: Int) -> Plan fails NoSuchPlacement | RequiredB
 // / is a door's swing.
 pub fn Plan.draw(self) -> Text { pictures.draw(self) }
 
-// Has a line for each placement, with the rule behind it, and then one for each unmet wish.
-// Kept ones are marked. Placements are named A to z, then A2 to z2, and so on.
+// Has a line for each placement, with the rule behind it, and then one for each wish that's unmet
+// or taken out. Kept ones are marked. Placements are named A to z, then A2 to z2, and so on.
 pub fn Plan.explain(self) -> Text { pictures.explain(self) }

@@ -2,7 +2,7 @@
 
 import furnish {
   Companion, Door, Host, Kept, NoSuchPlacement, Object, Options, Placement, Plan, RequiredByHost,
-  Room, Window, arrange,
+  Room, TakenOut, Window, arrange,
 }
 
 const bedroom = Room {
@@ -48,6 +48,10 @@ fn six_kept(seed: Int) -> Plan {
 
 fn names(plan: Plan) -> List<Text> { plan.placements().map(it => it.object) }
 
+fn taken_nightstands(count: Size, host: Size = 0) -> List<TakenOut> {
+  [TakenOut { object: "nightstand", count, rule: :companion(host, nightstands) }]
+}
+
 test "a nightstand goes with its lamp, and the rest are numbered afresh" (seed: Int) {
   first = six_kept(seed)
   plan = first.take_out(1)
@@ -60,26 +64,28 @@ test "a nightstand goes with its lamp, and the rest are numbered afresh" (seed: 
 
   lamp = plan.placements()[2]
   expect lamp.rule == :companion(1, lamps) and lamp.surface == 1
-  expect plan.unmet.is_empty()
+  expect plan.unmet.is_empty() and plan.taken_out == taken_nightstands(1)
   expect plan.draw().lines()[1] == "## . . . .AAAAAAAABBC↓ . .##"
   expect plan.explain() == """
     A  bed by itself, kept at (4, 0), facing south
     B  nightstand beside bed A, kept at (8, 0), facing south
     C  lamp on top of nightstand B, kept at (9, 0), facing south
     D  bookcase by itself, kept at (11, 4), facing west
+    Taken out: 1 × nightstand beside bed A
 
     """
 
   expect first.placements().size == 6 and first.placements() == six_kept(seed).placements()
-  expect first.unmet.is_empty()
+  expect first.unmet.is_empty() and first.taken_out.is_empty()
 }
 
 test "one thing is taken out after another" (seed: Int) {
   plan = six_kept(seed).take_out(1).take_out(1)
   expect names(plan) == ["bed", "bookcase"] and plan.unmet.is_empty()
+  expect plan.taken_out == taken_nightstands(2)
 
   last = plan.take_out(0)
-  expect names(last) == ["bookcase"] and last.unmet.is_empty()
+  expect names(last) == ["bookcase"] and last.unmet.is_empty() and last.taken_out.is_empty()
   expect last.take_out(0).explain() == ""
 }
 
@@ -103,7 +109,7 @@ test "a required companion can't be taken from its host, whether or not it's kep
 test "furnishing again brings back what a host lacks" (seed: Int) {
   plan = arrange(bedroom, catalog, [], Options { seed }, six_kept(seed).take_out(1).keep_all())
   expect plan.placements().map(it => it.is_kept) == [true, true, true, true, false, false]
-  expect plan.unmet.is_empty()
+  expect plan.unmet.is_empty() and plan.taken_out.is_empty()
 }
 
 test "an anchor goes with all that it invited" (seed: Int) {
@@ -114,6 +120,8 @@ test "an anchor goes with all that it invited" (seed: Int) {
   plan = first.take_out(names(first).find("bed") else panic("it's there"))
   expect plan.placements() == [bookcase] and not bookcase.is_kept
   expect plan.unmet.is_empty()
+  expect plan.taken_out == [TakenOut { object: "bed", count: 1, rule: :anchor(:under_window) }]
+  expect plan.explain().lines()[1] == "Taken out: 1 × bed under a window"
 }
 
 test "a wish that didn't fit is still reported" (seed: Int) {
@@ -124,6 +132,7 @@ test "a wish that didn't fit is still reported" (seed: Int) {
   plan = first.take_out(each(1, 3))
   expect plan.placements().size == 3 and plan.unmet == first.unmet
   expect plan.unmet.map(it => (it.object, it.refusal, it.gave_up)) == [("stage", :no_space, false)]
+  expect plan.taken_out == taken_nightstands(1)
 }
 
 test "an unmet wish follows its host to a new position, and goes when that does" {
@@ -137,4 +146,15 @@ test "an unmet wish follows its host to a new position, and goes when that does"
   expect first.unmet.map(it => it.rule) == [:companion(1, crates)]
   expect first.take_out(0).unmet.map(it => it.rule) == [:companion(0, crates)]
   expect first.take_out(1).unmet.is_empty()
+}
+
+test "so does a wish that was taken out" {
+  kept = [
+    Kept { object: "bookcase", x: 11, y: 4, facing: :west },
+    Kept { object: "bed", x: 4, y: 0 },
+  ]
+  plan = arrange(bedroom, catalog, [], kept: kept).take_out(2)
+  expect plan.taken_out == taken_nightstands(1, host: 1)
+  expect plan.take_out(0).taken_out == taken_nightstands(1, host: 0)
+  expect plan.take_out(1).taken_out.is_empty()
 }
