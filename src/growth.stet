@@ -55,7 +55,7 @@ pub fn arrange(
   }
 
   empty = Layout(room, objects)
-  catalog = Catalog(objects)
+  catalog = Frozen.of(Catalog(objects))
   for name in anchors { catalog.expect_name(name) }
 
   bare = keeping.lay_out(empty, catalog, kept)
@@ -114,7 +114,13 @@ data Step { anchor: Text, taste: Taste }
 spec fn names_in(steps: [Step]) -> [Text] { steps.map(it => it.anchor) }
 
 // One attempt. It places the anchors' groups, and then the optional companions' groups.
-fn grow(start: Layout, catalog: Catalog, steps: [Step], effort: Size, edit rng: Rng) -> Plan {
+fn grow(
+  start: Layout,
+  catalog: Frozen<Catalog>,
+  steps: [Step],
+  effort: Size,
+  edit rng: Rng,
+) -> Plan {
   proved require catalog.is_from(start.objects)
     and are_groups_whole(start.objects, start.placements)
   proved require is_fit_to_start(start.objects, start.placements)
@@ -175,7 +181,42 @@ fn grow(start: Layout, catalog: Catalog, steps: [Step], effort: Size, edit rng: 
     host += 1
   }
 
-  Plan(layout, unmet)
+  Plan(layout, catalog, effort, unmet)
+}
+
+// What's true of the unmet wishes after something has been taken out, which may have made room for
+// them. Each is tried by itself, in a copy of the layout.
+internal fn reconsider(
+  layout: Layout,
+  catalog: Catalog,
+  unmet: [Unmet],
+  effort: Size,
+) -> List<Unmet> {
+  var trial = copy layout, rng = random.new(0), judged = List<Unmet>()
+  for it in unmet {
+    // The room has only emptied since it was found to fit.
+    if it.fits_now {
+      judged.push(it)
+      continue
+    }
+
+    wish = if it.rule is :companion(host, companion) {
+      Wish.of_companion(trial, catalog, host, companion, 1, edit rng)
+    } else {
+      object = catalog.get(it.object)
+      positions = spots.anchor_positions(trial, object, :roomy, edit rng)
+      Wish { object, rule: it.rule, count: 1, positions }
+    }
+
+    if grant(edit trial, catalog, wish, effort, edit rng) is some(rest) {
+      judged.push(Unmet { ..rest, count: it.count })
+    } else {
+      judged.push(Unmet { ..it, gave_up: false, fits_now: true })
+      trial.keep_first(layout.placements.size)
+    }
+  }
+
+  judged
 }
 
 // Which of the anchors a plan has, and then how many objects. So an earlier anchor outweighs all

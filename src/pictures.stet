@@ -106,6 +106,8 @@ table relation_text(relation: Relation) -> Str {
 }
 
 fn reason(wish: Unmet) -> Text {
+  if wish.fits_now { return "there's room for one now" }
+
   var text = ""
   if wish.gave_up { text.add("the search gave up; at best, ") }
   if wish.misfit != wish.object { text.add("its required {wish.misfit} doesn't fit, as ") }

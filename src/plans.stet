@@ -1,6 +1,7 @@
 // A furnished room, and the wishes that aren't met.
 
-import ./catalogs { Object }
+import ./catalogs { Catalog, Object }
+import ./growth
 import ./keeping { Kept, NoSuchPlacement }
 import ./layouts { Layout, Placement, Refusal, Rule }
 import ./pictures
@@ -8,6 +9,9 @@ import ./rooms { Room }
 
 pub type Plan {
   layout: Layout,
+  // What it takes to search for the unmet wishes again.
+  catalog: Frozen<Catalog>,
+  effort: Size,
   pub readonly unmet: List<Unmet>,
   pub readonly taken_out: List<TakenOut>,
 }
@@ -21,8 +25,12 @@ pub data Unmet {
   // the object itself, then the whole group was withdrawn.
   misfit: Text,
   refusal: Refusal,
-  // Whether the search ran out of effort. If not, there's no way to add the group to this plan.
+  // Whether the search ran out of effort. Unless this or `fits_now` is set, there's no way to add
+  // the group to this plan.
   gave_up: Bool,
+  // Whether at least one could be added, now that something has been taken out. If so, `misfit` and
+  // `refusal` say what was refused before.
+  fits_now: Bool = false,
 }
 
 // `count` of an object met a rule's wish, until the caller took them out.
@@ -38,8 +46,13 @@ RequiredByHost is Shown {
   }
 }
 
-internal fn Plan.new(take layout: Layout, take unmet: List<Unmet>) -> Plan {
-  Plan { layout, unmet, taken_out: [] }
+internal fn Plan.new(
+  take layout: Layout,
+  take catalog: Frozen<Catalog>,
+  effort: Size,
+  take unmet: List<Unmet>,
+) -> Plan {
+  Plan { layout, catalog, effort, unmet, taken_out: [] }
 }
 
 pub fn Plan.room(self) -> read Room { @layout.room }
@@ -70,8 +83,8 @@ pub fn Plan.keep_all(self) -> List<Kept> {
 }
 
 // A new plan without the placement at `index`, its companions and theirs. What's left stays in its
-// order, and is numbered afresh. The wish that it met, if any, is reported in `taken_out`. A
-// required companion can only go with its host.
+// order, and is numbered afresh. The wish that it met, if any, is reported in `taken_out`, and
+// those in `unmet` are judged again. A required companion can only go with its host.
 pub fn Plan.take_out(self, index: Int) -> Plan fails NoSuchPlacement | RequiredByHost {
   Placement { object, rule, .. } = @layout.placements.get(index) else fail NoSuchPlacement { index }
   if rule is :companion(host_index, wish) and wish.is_required {
@@ -89,7 +102,9 @@ pub fn Plan.take_out(self, index: Int) -> Plan fails NoSuchPlacement | RequiredB
 
   Plan {
     layout,
-    unmet,
+    catalog: @catalog,
+    effort: @effort,
+    unmet: growth.reconsider(layout, @catalog.value, unmet, @effort),
     taken_out: taken_out.filter_map(it => TakenOut {
       ..it,
       rule: try it.rule.renumbered(new_indexes),

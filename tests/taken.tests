@@ -158,3 +158,57 @@ test "so does a wish that was taken out" {
   expect plan.take_out(0).taken_out == taken_nightstands(1, host: 0)
   expect plan.take_out(1).taken_out.is_empty()
 }
+
+test "a wish isn't said not to fit once there's room for it, and nothing is added" (seed: Int) {
+  first = arrange(bedroom, catalog, ["bed", "piano"], Options { seed })
+  expect first.unmet.map(it => (it.object, it.fits_now)) == [("piano", false)]
+
+  plan = first.take_out(0)
+  expect plan.placements().is_empty()
+  expect plan.unmet.map(it => (it.object, it.gave_up, it.fits_now)) == [("piano", false, true)]
+  expect plan.explain() == """
+    Unmet: 1 × piano anywhere: there's room for one now
+    Taken out: 1 × bed under a window
+
+    """
+
+  expect not first.unmet[0].fits_now
+}
+
+test "wishes that compete for the freed space each fit, and keep their counts" {
+  cups = Companion { object: "cup", relation: :on_top, count: 4 }
+  vases = Companion { object: "vase", relation: :on_top }
+  objects = [
+    Object { name: "tray", width: 2, depth: 1, companions: [cups, vases] },
+    Object { name: "cup", width: 1, depth: 1 },
+    Object { name: "vase", width: 1, depth: 1 },
+  ]
+
+  var plan = arrange(bedroom, objects, ["tray"])
+  for count in 1..=2 {
+    plan = plan.take_out(1)
+    expect plan.unmet.map(it => (it.object, it.count, it.fits_now))
+      == [("cup", 2, true), ("vase", 1, true)]
+    expect plan.taken_out == [TakenOut { object: "cup", count, rule: :companion(0, cups) }]
+  }
+}
+
+test "a wish that still doesn't fit isn't put down to what's gone" {
+  wardrobe = Object { name: "wardrobe", width: 4, depth: 1, spot: :under_window, is_tall: true }
+  first = arrange(bedroom, catalog + [wardrobe], ["wardrobe"], kept: six_kept(0).keep_all())
+  expect first.unmet.map(it => it.refusal) == [:overlaps]
+  expect first.take_out(0).unmet.map(it => (it.refusal, it.gave_up, it.fits_now))
+    == [(:blocks_window, false, false)]
+}
+
+test "the new search has the effort that the plan was made with" {
+  cups = Companion { object: "cup", relation: :on_top, count: 3, is_required: true }
+  objects = catalog + [
+    Object { name: "tray", width: 2, depth: 1, spot: :under_window, companions: [cups] },
+    Object { name: "cup", width: 1, depth: 1 },
+  ]
+
+  (effort, gave_up) = each((0, true), (2_000, false))
+  plan = arrange(bedroom, objects, ["tray"], Options { effort }, six_kept(0).keep_all()).take_out(0)
+  expect plan.unmet.map(it => (it.misfit, it.gave_up, it.fits_now)) == [("cup", gave_up, false)]
+}
