@@ -5,16 +5,18 @@ import random
 import ./draws { Case, crowded_counter, names, random_case, valid_kept }
 import ./model { broken_rule, follows_rule, invites_itself, is_access_of }
 
-fn expect_rules_and_accounts(case: Case) {
+pub fn expect_rules_and_accounts(case: Case) {
   items = case.items()
   unmet = case.plan.unmet
+  taken_out = case.plan.taken_out
   expect broken_rule(case.room, items) is none
   expect items.all(item => follows_rule(case.room, items, item))
 
   for name in names {
     placed = items.count(it => it.object.name == name and it.rule is :anchor(_))
     missing = unmet.filter(it => it.object == name and it.rule is :anchor(_)).sum(it => it.count)
-    expect placed + missing == case.anchors.count(it => it == name)
+    taken = taken_out.filter(it => it.object == name and it.rule is :anchor(_)).sum(it => it.count)
+    expect placed + missing + taken == case.anchors.count(it => it == name)
   }
 
   for host, item in items {
@@ -27,14 +29,17 @@ fn expect_rules_and_accounts(case: Case) {
       rule = Rule.companion(host, wish)
       wanted = wish.count * item.object.companions.count(it => it == wish)
       missing = unmet.filter(it => it.rule == rule).sum(it => it.count)
-      expect items.count(it => it.rule == rule) + missing == wanted
-      expect missing == 0 or not wish.is_required
+      taken = taken_out.filter(it => it.rule == rule).sum(it => it.count)
+      expect items.count(it => it.rule == rule) + missing + taken == wanted
+      expect missing + taken == 0 or not wish.is_required
     }
   }
 }
 
 test "a plan keeps every rule, and accounts for every wish" (seed: Int) {
-  expect_rules_and_accounts(random_case(seed, 12, each(0, 200)))
+  case = random_case(seed, 12, each(0, 200))
+  expect_rules_and_accounts(case)
+  expect case.plan.taken_out.is_empty() and not case.plan.unmet.any(it => it.fits_now)
 }
 
 test "so does a plan around kept objects, which come first and stay where they're put" (seed: Int) {
@@ -47,6 +52,7 @@ test "so does a plan around kept objects, which come first and stay where they'r
   case = Case { room, catalog, anchors, plan }
   expect_rules_and_accounts(case)
   expect case.items()[..kept.size] == kept_items
+  expect plan.taken_out.is_empty() and not plan.unmet.any(it => it.fits_now)
 
   // Then come their required companions, before any anchor or optional companion.
   added = plan.placements()[kept.size..]

@@ -427,6 +427,11 @@ pub fn lacked_by(items: [Item]) -> List<Wanted> {
   wanted
 }
 
+// Whether the item at `index` is the one that's taken out, or its companion, or theirs.
+pub fn goes_with(items: [Item], taken: Int, index: Int) -> Bool {
+  index == taken or (items[index].rule is :companion(host, _) and goes_with(items, taken, host))
+}
+
 // Whether an opening has floor in front of it, and none behind.
 pub fn is_in_wall(room: Room, opening: Window) -> Bool {
   inside_window(room, opening)

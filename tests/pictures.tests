@@ -98,15 +98,18 @@ test "the 53rd object isn't explained under the first one's name" {
 }
 
 // Reads the explanation as a person would: a name means the first line that begins with it.
-fn expect_hosts_are_named(plan: Plan) {
+pub fn expect_hosts_are_named(plan: Plan) {
   text = plan.explain()
   lines = text.lines()
   labels = lines[..plan.placements().size].map(line => line.cut(' ').0)
-  rules = plan.placements().map(it => it.rule) + plan.unmet.map(it => it.rule)
+  rules = plan.placements().map(it => it.rule)
+    + plan.unmet.map(it => it.rule)
+    + plan.taken_out.map(it => it.rule)
   expect lines.size == rules.size
   for index, rule in rules {
     :companion(host, _) = rule else continue
-    (wish, _) = lines[index].trim_prefix("Unmet:").replace(":", ",").cut(',')
+    (wish, _) =
+      lines[index].trim_prefix("Unmet:").trim_prefix("Taken out:").replace(":", ",").cut(',')
     expect labels.find(wish.cut_last(' ').1 else "") == host
   }
 }
