@@ -1,7 +1,7 @@
 // A room and what stands in it. `Layout.place` is the only way in, so whatever the search proposes,
 // it can't make objects overlap or block a door or a walkway.
 
-part promises, standing
+part leaving, promises, standing
 
 import ./catalogs { Companion, Object, Spot, named }
 import ./geometry { Direction, Distance, Edge, Rect, Side }
@@ -170,8 +170,18 @@ internal fn Layout.keep_first(edit self, count: Size) {
 // What's left when a placement goes with its companions and theirs, and each placement's new
 // position, or none if it's gone.
 internal fn Layout.without(self, index: Size) -> (Layout, List<Size?>) {
+  claim result.0.room == @room and result.0.objects == @objects
+  claim is_left_of(@placements, index, result.0.placements)
+  claim result.1.size == @placements.size
+  claim are_inverse(result.1, survivors(@placements, index, @placements.size))
+
   var left = List<Placement>(), new_indexes = List<Size?>()
   for old_index, placement in @placements {
+    invariant new_indexes.size == old_index
+    invariant every at, it in new_indexes { (it is none) == goes_with(@placements, index, at) }
+    invariant are_inverse(new_indexes, survivors(@placements, index, old_index))
+    invariant is_selection(@placements, survivors(@placements, index, old_index), left)
+
     // A host comes before its companions, so it's already known whether it stays.
     if old_index != index and placement.rule.renumbered(new_indexes) is some(rule) {
       surface = placement.surface.map(below => {
@@ -185,6 +195,7 @@ internal fn Layout.without(self, index: Size) -> (Layout, List<Size?>) {
     }
   }
 
+  proof keep_promises(self, survivors(@placements, index, @placements.size), left)
   (Layout { room: @room, objects: @objects, placements: left }, new_indexes)
 }
 
