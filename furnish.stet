@@ -73,6 +73,7 @@ pub fn arrange(
       and layouts.windows_are_clear(room, catalog, placements)
       and groups.are_groups_whole(catalog, placements)
       and groups.is_all_accounted_for(catalog, anchors, placements, result.unmet)
+      and result.taken_out.is_empty()
   }
 
   growth.arrange(room, catalog, anchors, options, kept)

@@ -149,3 +149,23 @@ internal proof fn ask_next(
     }
   }
 }
+
+// Once every host has had its turn, each of its companions is placed or reported.
+internal proof fn ask_all(
+  objects: [Object],
+  start: [Placement],
+  placements: [Placement],
+  unmet: [Unmet],
+) {
+  require is_fit_to_start(objects, start), start.is_prefix_of(placements)
+  require are_groups_whole(objects, placements)
+  require is_tried_up_to(objects, start, placements, unmet, placements.size, 0)
+  claim every host: Size {
+    every wish: Companion {
+      granted(placements, host, wish) + missing(unmet, host, wish)
+        == asked(wishes_of(objects, placements, host), wish)
+    }
+  }
+
+  claim are_companions_counted(objects, placements, unmet, [])
+}

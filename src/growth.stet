@@ -4,7 +4,7 @@ import random { Rng }
 import ./catalogs { Catalog, CatalogError, Object }
 import ./groups {
   CompanionError, Wish, are_anchors_tried, ask_next, are_groups_whole, grant, has_grown,
-  is_fit_to_start, is_all_accounted_for, is_tried_up_to,
+  is_fit_to_start, is_all_accounted_for, is_optional, is_tried_up_to,
 }
 import ./keeping { Kept, KeptError, are_as_kept }
 import ./layouts { Layout }
@@ -41,7 +41,10 @@ pub fn arrange(
   kept: [Kept],
 ) -> Plan fails RoomError | CatalogError | KeptError | CompanionError {
   claim if succeeds { result.room() == room and result.objects() == objects }
-  claim if succeeds { are_as_kept(kept, result.placements()) }
+  claim if succeeds {
+    are_as_kept(kept, result.placements()) and result.taken_out.is_empty()
+  }
+
   claim if succeeds { are_groups_whole(objects, result.placements()) }
   claim if succeeds {
     is_all_accounted_for(objects, anchors, result.placements(), result.unmet)
@@ -125,6 +128,7 @@ fn grow(
     and are_groups_whole(start.objects, start.placements)
   proved require is_fit_to_start(start.objects, start.placements)
   claim result.room() == start.room and result.objects() == start.objects
+  claim result.taken_out.is_empty()
   claim has_grown(start.placements, result.placements())
   claim are_groups_whole(start.objects, result.placements())
   claim is_all_accounted_for(start.objects, names_in(steps), result.placements(), result.unmet)
@@ -153,7 +157,8 @@ fn grow(
   var host = 0
   while host < layout.placements.size {
     invariant are_groups_whole(layout.objects, layout.placements)
-    invariant host <= layout.placements.size
+    invariant host <= layout.placements.size and has_grown(start.placements, layout.placements)
+    invariant every it in unmet { is_optional(layout.objects, layout.placements, it.rule) }
     invariant is_tried_up_to(layout.objects, start.placements, layout.placements, unmet, host, 0)
     invariant are_anchors_tried(names_in(steps), layout.placements, unmet)
 
@@ -161,6 +166,7 @@ fn grow(
     wishes = catalog.get(layout.placements[host].object).companions
     for entry, companion in wishes {
       invariant earlier.is_prefix_of(layout.placements)
+      invariant every it in unmet { is_optional(layout.objects, layout.placements, it.rule) }
       invariant are_groups_whole(layout.objects, layout.placements)
       invariant is_tried_up_to(
         layout.objects, start.placements, layout.placements, unmet, host, entry,
@@ -181,6 +187,7 @@ fn grow(
     host += 1
   }
 
+  proof groups.ask_all(layout.objects, start.placements, layout.placements, unmet)
   Plan(layout, catalog, effort, unmet)
 }
 
@@ -192,8 +199,16 @@ internal fn reconsider(
   unmet: [Unmet],
   effort: Size,
 ) -> List<Unmet> {
+  proved require catalog.is_from(layout.objects)
+    and are_groups_whole(layout.objects, layout.placements)
+  proved require every it in unmet { is_optional(layout.objects, layout.placements, it.rule) }
+  claim groups.are_same_wishes(unmet, result)
+
   var trial = copy layout, rng = random.new(0), judged = List<Unmet>()
-  for it in unmet {
+  for done, it in unmet {
+    invariant trial.objects == layout.objects and trial.placements == layout.placements
+    invariant groups.are_same_wishes(unmet[..done], judged)
+
     // The room has only emptied since it was found to fit.
     if it.fits_now {
       judged.push(it)
@@ -205,15 +220,15 @@ internal fn reconsider(
     } else {
       object = catalog.get(it.object)
       positions = spots.anchor_positions(trial, object, :roomy, edit rng)
-      Wish { object, rule: it.rule, count: 1, positions }
+      Wish { object, rule: :anchor(object.spot), count: 1, positions }
     }
 
-    if grant(edit trial, catalog, wish, effort, edit rng) is some(rest) {
-      judged.push(Unmet { ..rest, count: it.count })
-    } else {
-      judged.push(Unmet { ..it, gave_up: false, fits_now: true })
-      trial.keep_first(layout.placements.size)
-    }
+    judged.push(match grant(edit trial, catalog, wish, effort, edit rng) {
+      some(Unmet { misfit, refusal, gave_up, .. }) => Unmet { ..it, misfit, refusal, gave_up }
+      none => Unmet { ..it, gave_up: false, fits_now: true }
+    })
+
+    trial.keep_first(layout.placements.size)
   }
 
   judged

@@ -76,7 +76,7 @@ internal spec fn are_inverse(new_indexes: [Size?], old_indexes: [Int]) -> Bool {
 }
 
 // Whatever carries an object, or is its host, comes before it.
-spec fn looks_back(placements: [Placement]) -> Bool {
+internal spec fn looks_back(placements: [Placement]) -> Bool {
   every i, it in placements {
     (if it.surface is some(below) { below < i })
       and (if it.rule is :companion(host, _) { host < i })

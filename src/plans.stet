@@ -1,9 +1,10 @@
 // A furnished room, and the wishes that aren't met.
 
 import ./catalogs { Catalog, Object }
+import ./groups { are_companions_counted, are_groups_whole, is_optional }
 import ./growth
 import ./keeping { Kept, NoSuchPlacement }
-import ./layouts { Layout, Placement, Refusal, Rule }
+import ./layouts { Layout, Placement, Refusal, Rule, are_inverse, is_same_rule, survivors }
 import ./pictures
 import ./rooms { Room }
 
@@ -15,6 +16,10 @@ pub type Plan {
   pub readonly unmet: List<Unmet>,
   pub readonly taken_out: List<TakenOut>,
 }
+  claim @catalog.is_from(@layout.objects)
+  claim are_groups_whole(@layout.objects, @layout.placements)
+  claim are_companions_counted(@layout.objects, @layout.placements, @unmet, @taken_out)
+  claim every it in @unmet { is_optional(@layout.objects, @layout.placements, it.rule) }
 
 // `count` of an object were wanted by a rule, and aren't there.
 pub data Unmet {
@@ -52,6 +57,11 @@ internal fn Plan.new(
   effort: Size,
   take unmet: List<Unmet>,
 ) -> Plan {
+  proved require catalog.is_from(layout.objects)
+    and are_groups_whole(layout.objects, layout.placements)
+  proved require are_companions_counted(layout.objects, layout.placements, unmet, [])
+  proved require every it in unmet { is_optional(layout.objects, layout.placements, it.rule) }
+
   Plan { layout, catalog, effort, unmet, taken_out: [] }
 }
 
@@ -86,30 +96,39 @@ pub fn Plan.keep_all(self) -> List<Kept> {
 // order, and is numbered afresh. The wish that it met, if any, is reported in `taken_out`, and
 // those in `unmet` are judged again. A required companion can only go with its host.
 pub fn Plan.take_out(self, index: Int) -> Plan fails NoSuchPlacement | RequiredByHost {
+  spec chosen = @placements().get(index)
+  claim match chosen {
+    none => fails NoSuchPlacement { index: index }
+    some(it) => if it.rule is :companion(_, wish) and wish.is_required {
+      fails RequiredByHost { index: index, .. }
+    } else {
+      succeeds
+    }
+  }
+
+  claim if succeeds {
+    result.room() == @room()
+      and result.objects() == @objects()
+      and layouts.is_left_of(@placements(), index, result.placements())
+      and groups.is_reported_as_taken_out(self, index, result)
+  }
+
   Placement { object, rule, .. } = @layout.placements.get(index) else fail NoSuchPlacement { index }
   if rule is :companion(host_index, wish) and wish.is_required {
     fail RequiredByHost { index, object, host_index, host: @layout.placements[host_index].object }
   }
 
   (layout, new_indexes) = @layout.without(index)
-  unmet = @unmet.filter_map(it => Unmet { ..it, rule: try it.rule.renumbered(new_indexes) })
-  var taken_out = @taken_out
-  if edit taken_out.first_where(it => it.object == object and it.rule == rule) is some(earlier) {
-    earlier.count += 1
-  } else if rule is not :by_itself {
-    taken_out.push(TakenOut { object, count: 1, rule })
-  }
+  spec old_indexes = survivors(@layout.placements, index, @layout.placements.size)
+  unmet = unmet_left(@unmet, new_indexes, proof_only(old_indexes))
+  taken_out =
+    taken_out_left(with_one_more(@taken_out, object, rule), new_indexes, proof_only(old_indexes))
+  prove groups.is_taken_once_more(@taken_out, @layout.placements[index], old_indexes, taken_out)
+  proof groups.stay_counted(self, index, layout, unmet, taken_out)
 
-  Plan {
-    layout,
-    catalog: @catalog,
-    effort: @effort,
-    unmet: growth.reconsider(layout, @catalog.value, unmet, @effort),
-    taken_out: taken_out.filter_map(it => TakenOut {
-      ..it,
-      rule: try it.rule.renumbered(new_indexes),
-    }),
-  }
+  judged = growth.reconsider(layout, @catalog, unmet, @effort)
+  proof groups.count_the_same(unmet, judged)
+  Plan { layout, catalog: @catalog, effort: @effort, unmet: judged, taken_out }
 }
 
 // Draws the room from above, with north at the top and two characters for each cell. A placement
@@ -120,3 +139,59 @@ pub fn Plan.draw(self) -> Text { pictures.draw(self) }
 // Has a line for each placement, with the rule behind it, and then one for each wish that's unmet
 // or taken out. Kept ones are marked. Placements are named A to z, then A2 to z2, and so on.
 pub fn Plan.explain(self) -> Text { pictures.explain(self) }
+
+// Counts an object toward the wish that it had met, if it met one.
+fn with_one_more(take taken_out: List<TakenOut>, object: Str, rule: Rule) -> List<TakenOut> {
+  claim groups.has_one_more(old taken_out, object, rule, result)
+
+  if edit taken_out.first_where(it => it.object == object and it.rule == rule) is some(earlier) {
+    earlier.count += 1
+  } else if rule is not :by_itself {
+    taken_out.push(TakenOut { object, count: 1, rule })
+  }
+
+  taken_out
+}
+
+// The wishes that are for anchors, or of objects that are left, under their hosts' new numbers.
+fn unmet_left(
+  wishes: [Unmet],
+  new_indexes: [Size?],
+  old_indexes: ProofOnly<List<Int>>,
+) -> List<Unmet> {
+  proved require are_inverse(new_indexes, old_indexes)
+  claim groups.are_still_missing(wishes, old_indexes, result)
+  claim every it in result {
+    any was in wishes { is_same_rule(was.rule, it.rule, old_indexes) }
+  }
+
+  var left = List<Unmet>()
+  for done, wish in wishes {
+    invariant groups.are_still_missing(wishes[..done], old_indexes, left)
+    invariant every it in left {
+      any was in wishes { is_same_rule(was.rule, it.rule, old_indexes) }
+    }
+
+    if wish.rule.renumbered(new_indexes) is some(rule) { left.push(Unmet { ..wish, rule }) }
+  }
+
+  left
+}
+
+fn taken_out_left(
+  wishes: [TakenOut],
+  new_indexes: [Size?],
+  old_indexes: ProofOnly<List<Int>>,
+) -> List<TakenOut> {
+  proved require are_inverse(new_indexes, old_indexes)
+  claim groups.are_still_taken(wishes, old_indexes, result)
+
+  var left = List<TakenOut>()
+  for done, wish in wishes {
+    invariant groups.are_still_taken(wishes[..done], old_indexes, left)
+
+    if wish.rule.renumbered(new_indexes) is some(rule) { left.push(TakenOut { ..wish, rule }) }
+  }
+
+  left
+}
