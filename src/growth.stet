@@ -205,9 +205,8 @@ internal fn reconsider(
   claim groups.are_same_wishes(unmet, result)
 
   var trial = copy layout, rng = random.new(0), judged = List<Unmet>()
-  for done, it in unmet {
+  for it in unmet {
     invariant trial.objects == layout.objects and trial.placements == layout.placements
-    invariant groups.are_same_wishes(unmet[..done], judged)
 
     // The room has only emptied since it was found to fit.
     if it.fits_now {

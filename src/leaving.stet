@@ -88,33 +88,6 @@ proof fn keep_order(before: [Placement], old_indexes: [Int], after: [Placement])
   claim looks_back(after)
 }
 
-// An object that's left has the same stack under it.
-proof fn keep_base(before: [Placement], old_indexes: [Int], after: [Placement], i: Int) {
-  require is_selection(before, old_indexes, after), looks_back(before), looks_back(after)
-  require 0 <= i < after.size
-
-  spec at = old_indexes[i]
-  claim base_of(after[..i], position_of(after[i])) == base_of(before[..at], position_of(before[at]))
-
-  decreases i
-
-  if after[i].surface is some(below) { keep_base(before, old_indexes, after, below) }
-}
-
-proof fn keep_carrier(before: [Placement], old_indexes: [Int], after: [Placement], i: Int, j: Int) {
-  require is_selection(before, old_indexes, after), looks_back(before), looks_back(after)
-  require is_rising(old_indexes), 0 <= i < after.size, 0 <= j < after.size
-
-  spec at = old_indexes[i]
-  claim if carries(before[..at], old_indexes[j], before[at].surface) {
-    carries(after[..i], j, after[i].surface)
-  }
-
-  decreases i
-
-  if after[i].surface is some(below) { keep_carrier(before, old_indexes, after, below, j) }
-}
-
 proof fn keep_promises(layout: Layout, old_indexes: [Int], after: [Placement]) {
   spec before = layout.placements
   spec room = layout.room
@@ -134,11 +107,11 @@ proof fn keep_promises(layout: Layout, old_indexes: [Int], after: [Placement]) {
   claim is_all_reachable(room, after)
 
   keep_order(before, old_indexes, after)
+
+  // An object that's left has the same stack under it.
   prove every i in 0..after.size {
     base_of(after[..i], position_of(after[i]))
       == base_of(before[..old_indexes[i]], position_of(before[old_indexes[i]]))
-  } by {
-    keep_base(before, old_indexes, after, i)
   }
 
   prove every i in 0..after.size {
@@ -147,8 +120,6 @@ proof fn keep_promises(layout: Layout, old_indexes: [Int], after: [Placement]) {
         carries(after[..i], j, after[i].surface)
       }
     }
-  } by {
-    keep_carrier(before, old_indexes, after, i, j)
   }
 
   reach_with_fewer(floor_in(room), obstacles_in(room, before), obstacles_in(room, after))

@@ -168,9 +168,6 @@ fn unmet_left(
   var left = List<Unmet>()
   for done, wish in wishes {
     invariant groups.are_still_missing(wishes[..done], old_indexes, left)
-    invariant every it in left {
-      any was in wishes { is_same_rule(was.rule, it.rule, old_indexes) }
-    }
 
     if wish.rule.renumbered(new_indexes) is some(rule) { left.push(Unmet { ..wish, rule }) }
   }
