@@ -123,6 +123,50 @@ kept object in your list, counted from 0, and its name.
 - A `CompanionError` says that their required companions couldn't all be placed, and which `misfit`
   met which `refusal`. Unless `gave_up` is set, there's no way to place them all together.
 
+## Taking something out
+To get rid of placement 1 in the first plan, the nightstand on the left:
+
+```stet
+  barer = plan.take_out(1)
+  Console.print("{barer.draw()}{barer.explain()}")
+```
+
+```text
+##########========##########
+## . . . .AAAAAAAABBC↓ . .##
+## . . . .AAAAAAAABBB↓ . .##
+## . . . .AAAAAAAA . . . .##
+## . . . .AAAAAAAA . . . .##
+## . . . .AAAAAAAA . . . .##
+## . . . .AAAAA↓AA . . . .##
+## / / / . . . . . . . . .##
+## / / / . . . . . . . . .##
+## / / / . . . . . . . . .##
+##      ####################
+A  bed under a window, at (4, 0), facing south
+B  nightstand beside bed A, at (8, 0), facing south
+C  lamp on top of nightstand B, at (9, 0), facing south
+Unmet: 1 × piano anywhere: an access side or a door would be cut off from the entrance
+Taken out: 1 × nightstand beside bed A
+```
+
+That's a new plan, and `plan` is as it was. The object goes with its companions and theirs, whether
+or not it's kept. The rest stay where they are, and are numbered afresh. If you keep the new plan and
+furnish again, the bed attracts another nightstand.
+
+Each unmet wish is searched for again, but nothing is added. So `barer.take_out(0)` leaves an empty
+room, and this:
+
+```text
+Unmet: 1 × piano anywhere: there's room for one now
+Taken out: 1 × bed under a window
+```
+
+`take_out` has two ways to fail, and each gives the `index` that you asked for.
+- `NoSuchPlacement` is for one that isn't there.
+- `RequiredByHost` is for a required companion, such as a lamp here, since its host is never without
+  it. It names that `host` and its `host_index`, which you can take out instead.
+
 ## What you give it
 Sizes are in cells. (0, 0) is the north-west corner, x grows eastward and y southward.
 
@@ -143,14 +187,20 @@ or a `CatalogError`, only if the input makes no sense or the room has too many c
 - `plan.placements()` has each object's `area`, `facing`, `surface` (none for the floor) and `rule`,
   and whether it `is_kept`. The rule of a kept object without a host is `by_itself`.
 - `plan.unmet` has each missing object's `rule` and `count`, and which `misfit` of its group met
-  which `refusal`. Unless `gave_up` is set, there's no way to add it to this plan. A different plan
-  might still have held it, since the search isn't exhaustive.
+  which `refusal`. Unless `gave_up` or `fits_now` is set, there's no way to add it to this plan. A
+  different plan might still have held it, since the search isn't exhaustive. Only `take_out` sets
+  `fits_now`, which says that at least one could be added.
+- `plan.taken_out` has the `object`, `rule` and `count` of each wish whose objects you took out. A
+  kept object without a host met no wish, and the wishes of objects that are gone aren't in either
+  list.
 - `plan.draw()` and `plan.explain()` are the text above.
 
 A room of 30 by 20 cells takes a few milliseconds. 100 tables with 600 chairs on 200 by 200 cells
 take about 10 seconds, and an overfull hall can take longer, so lower `attempts` there. Memory is
 about 500 bytes a cell, so make a cell 5 to 25 cm, and not a millimeter. By default, `max_cells`
-refuses a room of over 4,000,000 cells, which would take over 2 GB.
+refuses a room of over 4,000,000 cells, which would take over 2 GB. Taking something out is quick,
+apart from a search for each unmet wish, which in a room of that size takes about half a second for
+an anchor, or longer if it's a hard one.
 
 The default options serve fine grids too. When stepping back a cell at a time gets nowhere, the
 search makes quick tries all over the room, with a group's members at their neatest and then pushed
@@ -169,7 +219,7 @@ Showing that a group doesn't fit also takes more `effort` on a fine grid, so exp
 for many that don't.
 
 ## What's proved, and what isn't
-Proved, for every plan that's returned, against the room, catalog, anchors and kept objects that
+Proved, for every plan that `arrange` returns, against the room, catalog, anchors and kept objects that
 you gave:
 
 | What's proved | Its wording |
@@ -184,7 +234,17 @@ you gave:
 | An object on the floor is in its kind of spot, unless it's kept, and then it isn't credited with one. A companion, kept or not, is beside, facing, around or on top of its host, as its rule says. | src/standing.stet |
 | Each anchor, and each companion of an object that's there, is either placed or counted in `unmet`. | src/accounts.stet |
 
-That wording calls none of the package's code, and none of these is checked at run time.
+Proved, for every plan that `take_out` returns, against the plan that you started from:
+
+| What's proved | Its wording |
+|-|-|
+| Just the object, its companions and theirs are gone. The rest are in their order, with the same area, facing, rule, host and surface, and are kept if they were. Nothing is added. | src/leaving.stet |
+| The wish that it had met is counted once more in `taken_out`. Every other wish for an anchor, or of an object that's left, is counted in `unmet` and `taken_out` as often as before. | src/takings.stet |
+| It fails just when there's no such placement or it's a required companion, with that error and your `index`. | src/plans.stet |
+| All of the first table still holds, but for its first and last rows, which the rows above replace. | src/layouts.stet, src/plans.stet |
+
+That wording calls none of the package's code, except to read a plan, and none of these is checked
+at run time. The plan that you started from can't change, since `take_out` only reads it.
 
 To reach a side or a door is to stand at one stretch of it that's as long as the walking width, or
 at all of it if it's shorter. So a door may be narrower than the person, and the rest of a side may
@@ -206,7 +266,10 @@ up to 12 by 12 cells, against the cell-by-cell model in tests/model.tests:
 - Kept objects' required companions are only said not to fit if there's no way to place them all,
   in rooms of up to 5 by 5. That the `misfit` met its `refusal` is tried with one kept object.
 - `keep` gives just what's chosen and its hosts. That list is never rejected as making no sense, and
-  a whole plan is always accepted.
+  a whole plan is always accepted, also after something is taken out.
+- After `take_out`, an unmet wish `fits_now` just if one can be added, unless the search gave up. If
+  it doesn't, its `misfit` meets its `refusal` in the new plan. This is tried in rooms of up to 6 by 6.
+- `taken_out` has one entry for each wish, and `RequiredByHost` names the right host.
 
 That a fine grid still finds a group which fits, and never says that it doesn't fit, is only tested
 too. Those tests draw one tight table, bar or shelf in an empty room, as an anchor and kept.

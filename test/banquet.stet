@@ -1,5 +1,5 @@
 // Furnishes a hall that's far larger than a room, and asks for more than it can hold. Then it
-// keeps just the tables, which have to get their chairs and candles again.
+// takes a table out, and keeps just the tables, which have to get their chairs and candles again.
 
 import furnish { Companion, Door, Object, Options, Room }
 
@@ -31,6 +31,11 @@ fn main() -> u8 {
   missing = plan.unmet.sum(it => it.count)
   Console.print("{tables} tables, {plan.placements().size} objects and {missing} missing")
   if tables < 70 or tables + missing != 120 or plan.placements().size != 9 * tables { return 1 }
+
+  // The search may give up, but it can't say that no table fits where one just stood.
+  barer = plan.take_out(0)
+  if barer.placements().size != 9 * (tables - 1) { return 1 }
+  if barer.unmet.map(it => (it.count, it.fits_now or it.gave_up)) != [(missing, true)] { return 1 }
 
   kept = plan.keep_all().filter(it => it.object == "table")
   again = furnish.arrange(hall, catalog, [], Options {}, kept)

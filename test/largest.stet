@@ -1,4 +1,5 @@
 // Furnishes the largest room that's allowed by default, and then again around 100 kept desks.
+// Then it takes those out, one by one.
 
 import furnish { Companion, Door, Kept, Object, Options, Room }
 
@@ -38,5 +39,9 @@ fn main() -> u8 {
   })
 
   again = furnish.arrange(hall, [stage, desk, chair], [], kept: plan.keep_all() + desks)
-  if again.placements().size == 201 { 0 } else { 1 }
+  if again.placements().size != 201 { return 1 }
+
+  var barer = again
+  for _ in desks { barer = barer.take_out(1) }
+  if barer.keep_all() == plan.keep_all() { 0 } else { 1 }
 }
