@@ -196,7 +196,7 @@ internal fn Layout.without(self, index: Size) -> (Layout, List<Size?>) {
   }
 
   proof keep_promises(self, survivors(@placements, index, @placements.size), left)
-  (Layout { room: @room, objects: @objects, placements: left }, new_indexes)
+  (Layout { room: copy @room, objects: @objects, placements: left }, new_indexes)
 }
 
 fn Layout.placement_of(self, object: Object, position: Position, rule: Rule) -> Placement {
