@@ -239,29 +239,35 @@ Proved, for every plan that `take_out` returns, against the plan that you starte
 | What's proved | Its wording |
 |-|-|
 | Just the object, its companions and theirs are gone. The rest are in their order, with the same area, facing, rule, host and surface, and are kept if they were. Nothing is added. | src/leaving.stet |
-| The wish that it had met is counted once more in `taken_out`. Every other wish for an anchor, or of an object that's left, is counted in `unmet` and `taken_out` as often as before. | src/takings.stet |
+| The wish that the object had met, if any, counts one more in `taken_out`. The wishes of objects that are gone no longer count. No other count in `unmet` or `taken_out` changes. | src/takings.stet |
 | It fails just when there's no such placement or it's a required companion, with that error and your `index`. | src/plans.stet |
-| All of the first table still holds, but for its first and last rows, which the rows above replace. | src/layouts.stet, src/plans.stet |
+| The rest of the first table still holds: all but its first row, on kept objects, and its last, on `unmet`. | src/layouts.stet, src/plans.stet |
 
-That wording calls none of the package's code, except to read a plan, and none of these is checked
-at run time. The plan that you started from can't change, since `take_out` only reads it.
+Each rule is worded apart from the code that it judges, and none relies on a last check at run time.
+The plan that you started from can't change, since `take_out` only reads it.
 
-To reach a side or a door is to stand at one stretch of it that's as long as the walking width, or
-at all of it if it's shorter. So a door may be narrower than the person, and the rest of a side may
-be blocked on the floor, unless it has a `clearance`. On top of another object, all of the side is
-kept clear as far as the edge of the stack.
+Some of those words promise less than you might expect:
+- **Walking to a side or a door** means reaching one stretch of it that's as long as the walking
+  width, or all of it if it's shorter. So a door may be narrower than the person. The rest of a side
+  may be blocked on the floor, unless it has a `clearance`.
+- **An object on top** is used from the floor, however far away that is.
+- **Right in front of a window** means one row of cells, however small they are. So does the swing of
+  a door that doesn't open inward.
+- **Beside, facing or around** allows other furniture in the gap, even a tall cupboard between a sofa
+  and its television.
 
-The proofs say that a plan is never wrong, and not that it's any good. They'd still hold if every
-input were rejected, or every wish reported as unmet. So these are only tested, on random rooms of
-up to 12 by 12 cells, against the cell-by-cell model in tests/model.tests:
+The proofs say that a plan breaks none of those rules, and not that it's any good. They'd still hold
+if every input were rejected, or every wish reported as unmet. So these are only tested, on random
+rooms of up to 12 by 12 cells, against the cell-by-cell model in tests/model.tests:
 - A room or a catalog is rejected just when it breaks one of the rules, and the error names one that
   it breaks.
 - A wish that's said not to fit can't be added, and a search with effort to spare never gives up.
-  This and the next are tried in rooms of up to 6 by 6.
-- A `misfit` really met its `refusal`, though maybe before later objects were placed. It's the try
-  that came closest, or for a wish that's partly met, at least as close as any try in the finished
-  plan. That isn't tested for a group such as two required nightstands that each require a lamp.
-  Misfits in `unmet` are only tried with nothing kept.
+  This is tried in rooms of up to 6 by 6.
+- An unmet wish's `misfit` really met its `refusal`, though maybe before later objects were placed.
+  This is tried in rooms of up to 6 by 6, with nothing kept.
+- In those rooms, the `misfit` comes from the try that came closest. For a wish that's partly met,
+  no try in the finished plan comes closer. This isn't tested where several of one required
+  companion have their own, such as two required nightstands that each require a lamp.
 - A kept list is rejected just when it makes no sense, at its first fault and for the right reason.
 - Kept objects' required companions are only said not to fit if there's no way to place them all,
   in rooms of up to 5 by 5. That the `misfit` met its `refusal` is tried with one kept object.
@@ -271,8 +277,9 @@ up to 12 by 12 cells, against the cell-by-cell model in tests/model.tests:
   it doesn't, its `misfit` meets its `refusal` in the new plan. This is tried in rooms of up to 6 by 6.
 - `taken_out` has one entry for each wish, and `RequiredByHost` names the right host.
 
-That a fine grid still finds a group which fits, and never says that it doesn't fit, is only tested
-too. Those tests draw one tight table, bar or shelf in an empty room, as an anchor and kept.
+Nothing proves that the search finds a group which fits. On fine grids, it's tested with one tight
+table, bar or shelf in an empty room, as an anchor and kept: the group is found, and is never said
+not to fit. With other groups, the search may give up even in an empty room.
 
 Also only tested, on random rooms: kept objects' required companions come before anchors, anchors
 come before optional companions, another attempt never makes the plan worse, what fits on a tray
