@@ -60,6 +60,7 @@ internal type Layout {
   claim has_no_overlaps(@placements)
   claim is_all_supported(@room, @placements)
   claim doors_can_open(@room, @placements)
+  claim doors_are_clear_behind(@room, @placements)
   claim windows_are_clear(@room, @objects, @placements)
   claim has_clearances(@room, @placements)
   claim are_approaches_clear(@placements)

@@ -101,6 +101,7 @@ proof fn keep_promises(layout: Layout, old_indexes: [Int], after: [Placement]) {
   claim has_no_overlaps(after)
   claim is_all_supported(room, after)
   claim doors_can_open(room, after)
+  claim doors_are_clear_behind(room, after)
   claim windows_are_clear(room, objects, after)
   claim has_clearances(room, after)
   claim are_approaches_clear(after)

@@ -74,6 +74,7 @@ internal spec fn Plan.objects(self) -> [Object] { @layout.objects }
 pub fn Plan.placements(self) -> [Placement] {
   claim layouts.has_no_overlaps(result) and layouts.is_all_supported(@room(), result)
   claim layouts.doors_can_open(@room(), result) and layouts.is_all_reachable(@room(), result)
+  claim layouts.doors_are_clear_behind(@room(), result)
   claim layouts.has_clearances(@room(), result) and layouts.are_approaches_clear(result)
 
   @layout.placements

@@ -138,6 +138,42 @@ spec fn is_swept(room: Room, door: Door, x: Int, y: Int) -> Bool {
     and 0 <= from_wall - door.inset < if door.opens_inward { door.width } else { 1 }
 }
 
+// No object covers a cell on the far side of a door that leads through, from the first row of floor
+// to the depth of the walking width.
+internal spec fn doors_are_clear_behind(room: Room, placements: [Placement]) -> Bool {
+  every it in placements {
+    every door in room.doors { is_out_of_exit(room, door, it.area) }
+  }
+}
+
+spec fn is_out_of_exit(room: Room, door: Door, area: Rect) -> Bool {
+  every rows in 1..=door.width {
+    if is_floor_after(room, door, rows)
+        and every fewer in 1..rows { not is_floor_after(room, door, fewer) } {
+      every x: Int {
+        every y: Int {
+          not (covers(area, x, y) and is_behind(room, door, rows, room.walking_width, x, y))
+        }
+      }
+    }
+  }
+}
+
+// Whether there's floor along the door's whole width, after that many rows behind it.
+spec fn is_floor_after(room: Room, door: Door, rows: Int) -> Bool {
+  every x: Int {
+    every y: Int {
+      if is_behind(room, door, rows, 1, x, y) { is_floor(room, x, y) }
+    }
+  }
+}
+
+// Whether a cell is straight behind the door, in the `depth` rows that come after the first few.
+spec fn is_behind(room: Room, door: Door, rows: Int, depth: Int, x: Int, y: Int) -> Bool {
+  (along_wall, from_wall) = seen_from(room, door.wall, x, y)
+  0 <= along_wall - door.offset < door.width and rows < door.inset - from_wall <= rows + depth
+}
+
 // How far a cell is along an outer wall, and how far from it.
 spec fn seen_from(room: Room, wall: Direction, x: Int, y: Int) -> (Int, Int) {
   match wall {

@@ -1,6 +1,9 @@
 // A door in a partition leads through, so the floor behind it stays clear too.
 
-import furnish { Door, Kept, KeptError, Object, Options, Rect, Room, arrange }
+import furnish { Door, Kept, KeptError, KeptReason, Object, Options, Rect, Room, arrange }
+import random { Rng }
+import ./draws { valid_room }
+import ./model { kept_fault }
 
 const box = Object { name: "box", width: 1, depth: 1 }
 
@@ -18,16 +21,15 @@ fn divided(width: Int, thickness: Int) -> Room {
   }
 }
 
-fn blocks_door(room: Room, x: Int, y: Int) -> Bool {
-  _ = arrange(room, [box], [], kept: [Kept { object: "box", x, y }]) catch KeptError {
-    reason: :refused(:blocks_door),
-    ..,
-  } {
-    return true
+fn refusal_at(room: Room, x: Int, y: Int) -> KeptReason? {
+  _ = arrange(room, [box], [], kept: [Kept { object: "box", x, y }]) catch KeptError(error) {
+    return error.reason
   }
 
-  false
+  none
 }
+
+const blocked = KeptReason.refused(:blocks_door)
 
 test "no wardrobe stands behind the door in a partition" {
   wardrobe = Object {
@@ -50,16 +52,34 @@ test "no wardrobe stands behind the door in a partition" {
 
 test "the floor behind a door stays clear, as wide as the door and as deep as a person" {
   room = divided(11, 1)
-  expect blocks_door(room, 2, 2) and blocks_door(room, 4, 3)
-  expect not blocks_door(room, 2, 1) and not blocks_door(room, 5, 3)
+  expect refusal_at(room, 2, 2) == blocked and refusal_at(room, 4, 3) == blocked
+  expect refusal_at(room, 2, 1) is none and refusal_at(room, 5, 3) is none
 }
 
 test "a door leads through a wall that's no thicker than the door is wide" {
-  expect blocks_door(divided(11, 3), 2, 0)
-  expect not blocks_door(divided(11, 4), 2, 0)
+  expect refusal_at(divided(11, 3), 2, 0) == blocked
+  expect refusal_at(divided(11, 4), 2, 0) is none
 }
 
 test "so does a door to floor that no route reaches" {
   room = divided(16, 1)
-  expect blocks_door(room, 2, 2) and not blocks_door(room, 2, 1)
+  expect refusal_at(room, 2, 2) == blocked and refusal_at(room, 2, 1) is none
+}
+
+fn room_with_inner_door(edit rng: Rng) -> Room {
+  loop {
+    room = valid_room(edit rng, 8)
+    if room.doors.any(it => it.inset > 0) { return room }
+  }
+}
+
+test "around any door in a solid, just the cells that the model says are refused" (seed: Int) {
+  set_time_limit(120s)
+  var rng = random.new(seed)
+  room = room_with_inner_door(edit rng)
+  for y in 0..room.depth {
+    for x in 0..room.width {
+      expect refusal_at(room, x, y) == kept_fault(room, [box], [], Kept { object: "box", x, y })
+    }
+  }
 }

@@ -91,6 +91,20 @@ fn swept_by(room: Room, door: Door) -> List<Cell> {
   inside_door(room, door).flat_map(cell => List.filled_by(depth, i => step(cell, door.wall, -i)))
 }
 
+// The floor that stays clear behind a door. There's none unless it leads through.
+fn floor_behind(room: Room, door: Door) -> List<Cell> {
+  for skipped in 1..=door.width {
+    row = inside_door(room, door).map(it => step(it, door.wall, skipped + 1))
+    if row.all(it => is_floor(room, it)) {
+      return row
+        .flat_map(cell => List.filled_by(room.walking_width, i => step(cell, door.wall, i)))
+        .filter(it => is_floor(room, it))
+    }
+  }
+
+  []
+}
+
 // Whether an area's side that points `toward` takes up all of a row of cells, or lies all within
 // it.
 fn lines_up(area: Rect, toward: Direction, row: [Cell]) -> Bool {
@@ -184,7 +198,8 @@ pub fn broken_rule(room: Room, items: [Item]) -> Refusal? {
   }
 
   for door in room.doors {
-    if not swept_by(room, door).all(it => is_free(room, items, it)) { return :blocks_door }
+    needed = swept_by(room, door) + floor_behind(room, door)
+    if not needed.all(it => is_free(room, items, it)) { return :blocks_door }
   }
 
   for window in room.windows {
