@@ -7,7 +7,7 @@
 
 ## Rules that must always hold
 1. Two objects on the same surface never overlap, and none hangs over its surface's edge.
-2. Nothing stands where a door swings.
+2. Nothing stands where a door swings, or in the clear floor behind a door that leads through.
 3. From the entrance, I can walk to every door and every access side, at the walking width.
 4. An object is never there without all of its required companions.
 5. Each object really stands as the rule that's given for it says. A kept one is never credited with
@@ -41,6 +41,9 @@
   door's swing.
 - A door that opens inward keeps a square clear, as deep as the door is wide. Any other door keeps
   one row of cells clear.
+- The strip behind a door that leads through starts at the first row that's floor along the door's
+  whole width. All of the floor in it stays clear, even what lies past another solid. It isn't drawn,
+  and `blocks_door` is explained as "a door's swing" on either side.
 - A room is rejected if one of its doors can't open or be reached even when it's empty.
 - An object on top of another is used from the floor, at the edge of the lowest object and in line
   with it. The strip from the whole side to that edge stays clear, whatever the `clearance` and at

@@ -178,6 +178,14 @@ Sizes are in cells. (0, 0) is the north-west corner, x grows eastward and y sout
 | `Options` | An optional argument: the `seed`, the number of `attempts` at the whole room, the `effort` for each group, and the `max_cells` that a room may have. |
 | `Kept` | An optional list, given last. Each has an `object`, the `x` and `y` of its north-west cell, its `facing` (south by default) and maybe a `host`. |
 
+A door in the face of a solid *leads through* if, straight behind it, there's floor again along its
+whole width, after no more rows than the door is wide. From that row on, a strip as wide as the door
+and as deep as the walking width stays clear, as far as it's floor. Anything there, kept or new, is
+refused as `blocks_door`. That's a guess, since a room doesn't say where its doors go: a door in a
+thicker wall, or with a solid partly behind it, keeps nothing clear there, and the door of a shallow
+closet does. Routes never pass through a door, so the floor behind one needs another way in before
+anything there can have an access side.
+
 Kept objects get their required companions first. Anchors are placed next, each with its required
 companions, and then optional companions grow outward. If a wish is unmet, it tries again with all
 that isn't kept, and returns the best plan. When nothing is kept, `arrange` fails, with a `RoomError`
@@ -226,7 +234,7 @@ you gave:
 |-|-|
 | The kept objects are the first placements, in your order, each where you put it, facing as you said and with the host that you gave. No other is marked as kept. | src/staying.stet |
 | Objects on the same surface never overlap, and each rests wholly on the floor or on another object. | src/promises.stet |
-| Nothing stands in a door's swing, and nothing tall is right in front of a window. | src/promises.stet |
+| Nothing stands in a door's swing or in the strip behind a door that leads through, and nothing tall is right in front of a window. | src/promises.stet |
 | Each placement is of an object in the catalog. It has that object's footprint and clearance, and an `access` edge for each of its access sides, with that much empty floor in front. | src/promises.stet |
 | Nothing stands between an access side of an object on top and the edge of the lowest object in its stack, except what carries it. | src/promises.stet |
 | A person of the walking width can walk from the entrance to every door and every access side. | src/promises.stet, src/walking.stet |
