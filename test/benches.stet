@@ -1,0 +1,39 @@
+// Furnishes two rooms that are measured in cells of 5 cm with a table, whose bench has to stand
+// under the window. The bench is listed after the chairs, and then before them.
+
+import furnish { Companion, Door, Object, Options, Room, Window }
+
+const chairs = Companion { object: "chair", relation: :around, count: 4, is_required: true }
+const bench = Companion { object: "bench", relation: :around, is_required: true }
+
+fn is_furnished(width: Int, depth: Int, companions: [Companion], seed: Int) -> Bool {
+  room = Room {
+    width,
+    depth,
+    doors: [Door { wall: :south, offset: 5, width: 15 }],
+    windows: [Window { wall: :east, offset: 15, width: 30 }],
+    walking_width: 10,
+  }
+
+  catalog = [
+    Object { name: "table", width: 30, depth: 20, companions },
+    Object { name: "chair", width: 10, depth: 10, access: [:back] },
+    Object { name: "bench", width: 30, depth: 10, spot: :under_window },
+  ]
+
+  furnish.arrange(room, catalog, ["table"], Options { seed }).placements().size == 6
+}
+
+fn main() -> u8 {
+  for (width, depth) in [(150, 100), (200, 150)] {
+    for companions in [[chairs, bench], [bench, chairs]] {
+      for seed in 0..20 {
+        if is_furnished(width, depth, companions, seed) { continue }
+        Console.print("{width} by {depth}, {companions[0].object} first, seed {seed}: no table")
+        return 1
+      }
+    }
+  }
+
+  0
+}
