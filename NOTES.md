@@ -65,6 +65,8 @@
 - The default `effort` serves fine grids too, whether or not the sizes have a common factor. Every
   cell is a possible position. A tight group's members may be pushed together, and not spread
   evenly.
+- A member that's bound to a wall, a corner or a window may be placed before those that its host
+  lists earlier.
 - Each attempt places the kept objects' required companions afresh. If the search gives up on them,
   it has `attempts` tries before the call fails, and those don't count against the anchors' attempts.
 - The best plan has the earliest anchors, and then the most objects. It needn't have placed its

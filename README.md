@@ -217,8 +217,11 @@ milliseconds. Eight of them in 11 by 8 meters take about a second, and asking fo
 Kept objects get the same quick tries, and each has its own `effort`.
 
 The search can still give up on what fits, and does so more often on a fine grid:
-- Quick tries take a group's members in the catalog's order, so they can miss a top that's full in
-  both directions. List its largest things first.
+- Quick tries take most of a group's members in the catalog's order, so they can miss a top that's
+  full in both directions. List its largest things first.
+- Members that are bound to a wall, a corner or a window go first, and their hosts are only tried
+  where each could reach its spot. That's judged for one member at a time, so a group with several
+  that compete for a spot can still be missed.
 - Anchors that only fit together with no cell to spare are found by luck. Of 156 random rooms that
   were furnished in full at 25 cm, 10 lacked an anchor at 5 cm, and 2 did with a cell to spare. More
   `attempts` or another `seed` may find it.
@@ -287,7 +290,8 @@ rooms of up to 12 by 12 cells, against the cell-by-cell model in tests/model.tes
 
 Nothing proves that the search finds a group which fits. On fine grids, it's tested with one tight
 table, bar or shelf in an empty room, as an anchor and kept: the group is found, and is never said
-not to fit. With other groups, the search may give up even in an empty room.
+not to fit. In roomy rooms, it's tested with a table that has one member bound to a spot, directly or
+through another, and listed first or last. With other groups, the search may give up even in an empty room.
 
 Also only tested, on random rooms: kept objects' required companions come before anchors, anchors
 come before optional companions, another attempt never makes the plan worse, what fits on a tray

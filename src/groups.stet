@@ -16,6 +16,7 @@ import ./layouts {
 import ./plans { Plan, TakenOut, Unmet }
 import ./relations
 import ./skimming { QuickTry }
+import ./surveys { Survey }
 
 // `count` of an object, wanted by a rule, at any of the positions. The best position is first.
 internal data Wish { object: read Object, rule: Rule, count: Size, positions: List<Position> }
@@ -161,9 +162,8 @@ fn skim(
     has_gained(old layout.placements, layout.placements, wish.object.name, wish.rule, 1)
   }
 
-  walkways = layout.walkways()
-  positions =
-    skimming.spread_out(layout, walkways, wish.object, wish.rule, wish.positions, effort / 2)
+  survey = Survey(layout, catalog, [wish.object.name])
+  positions = skimming.spread_out(layout, survey, wish.object, wish.positions, effort / 2)
   for is_neat in [true, false] {
     var effort_left = skimming.share_of(effort, is_neat)
     for position in positions {
@@ -174,7 +174,7 @@ fn skim(
         nearest: Miss { object: wish.object.name },
       }
 
-      quick = QuickTry { walkways, is_neat }
+      quick = QuickTry { survey, is_neat }
       outcome = search.grow(edit layout, catalog, wish, position, edit rng, quick)
       if outcome is :whole { return position }
       effort_left -= search.setbacks
@@ -295,19 +295,14 @@ fn Search.complete(
 
     if choices.last() is not some(last) or last.chosen.size == last.wish.count {
       from = choices.last()?.turn else 0
-      Need { turn, host, companion, count } =
-        next_need(layout, catalog, @hosts, @start, from) else return :whole
+      var need = next_need(layout, catalog, @hosts, @start, from) else return :whole
+      if quick is some(it) { need = tightest_need(layout, catalog, it.survey, need) }
+      Need { turn, host, companion, count } = need
       var members = Wish.of_companion(layout, catalog, host, companion, count, edit rng)
       if quick is some(it) {
         @setbacks += skimming.cost_of_shortlist(layout.room, members.positions.size)
-        members.positions = it.shortlist(
-          layout,
-          members.object,
-          members.rule,
-          members.positions,
-          members.count,
-          edit rng,
-        )
+        members.positions =
+          it.shortlist(layout, members.object, members.positions, members.count, edit rng)
       }
 
       choices.push(Choice { turn, wish: members, start: layout.placements.size })
@@ -406,11 +401,7 @@ fn next_need(layout: Layout, catalog: Catalog, hosts: [Size], start: Size, from:
   claim match result {
     none => every host in start..placements.size { is_supplied(objects, placements, host) }
     some(it) => is_supplied_up_to(objects, placements, hosts, start, it.turn)
-      and wishes_of(objects, placements, it.host).has(it.companion)
-      and it.companion.is_required
-      and it.count > 0
-      and granted(placements, it.host, it.companion) + it.count
-        <= asked(wishes_of(objects, placements, it.host), it.companion)
+      and it.is_open(objects, placements)
   }
 
   for turn in from..hosts.size + (layout.placements.size - start) {
@@ -432,6 +423,28 @@ fn next_need(layout: Layout, catalog: Catalog, hosts: [Size], start: Size, from:
   }
 
   none
+}
+
+// Of all that the same host lacks, the companion with the fewest footholds, so that the others
+// don't take its place.
+fn tightest_need(layout: Layout, catalog: Catalog, survey: Survey, take first: Need) -> Need {
+  proved require catalog.is_from(layout.objects)
+    and first.is_open(layout.objects, layout.placements)
+  claim result.turn == old first.turn and result.is_open(layout.objects, layout.placements)
+
+  var need = first, fewest: Size? = none
+  wishes = catalog.get(layout.placements[need.host].object).companions
+  for entry, companion in wishes {
+    footholds = survey.foothold_count(companion.object) else continue
+    if not companion.is_required or (fewest is some(it) and it <= footholds) { continue }
+    count = lacking(layout.placements, need.host, wishes, entry)
+    if count > 0 {
+      need = Need { ..need, companion, count }
+      fewest = footholds
+    }
+  }
+
+  need
 }
 
 // How many the placements lack of one entry in a host's wishes. If it lists the same wish several

@@ -116,14 +116,8 @@ internal fn Layout.refusal(self, object: Object, position: Position, rule: Rule)
 
 // A quick guess that saves finding the walkways again: nothing is in the object's way, and its
 // access sides could be reached when the layout had those walkways.
-internal fn Layout.might_take(
-  self,
-  object: Object,
-  position: Position,
-  rule: Rule,
-  earlier: Walkways,
-) -> Bool {
-  @nearby_refusal(object, position, rule) is none
+internal fn Layout.might_take(self, object: Object, position: Position, earlier: Walkways) -> Bool {
+  @nearby_refusal(object, position, :by_itself) is none
     and @access_edges(object, position).all(edge => earlier.reaches(edge))
 }
 

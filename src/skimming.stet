@@ -6,9 +6,9 @@
 import random { Rng }
 import ./catalogs { Object }
 import ./geometry { Direction, Rect }
-import ./layouts { Layout, Position, Rule }
+import ./layouts { Layout, Position }
 import ./rooms { Room }
-import ./walkways { Walkways }
+import ./surveys { Survey }
 
 // How many cells an object has to move before it makes much difference: half a person, or an eighth
 // of the object. It's 1 on a coarse grid.
@@ -31,9 +31,8 @@ internal fn share_of(effort: Size, is_neat: Bool) -> Int {
 // comes first, then the second best in each, and so on.
 internal fn spread_out(
   layout: Layout,
-  walkways: Walkways,
+  survey: Survey,
   object: Object,
-  rule: Rule,
   positions: [Position],
   limit: Int,
 ) -> List<Position> {
@@ -49,7 +48,7 @@ internal fn spread_out(
       square = (position.area.x / size, position.area.y / size, position.facing)
       if squares.has(square) {
         later.push(index)
-      } else if layout.might_take(object, position, rule, walkways) {
+      } else if survey.allows(layout, object, position) {
         squares.add(square)
         chosen.push(position)
       }
@@ -75,9 +74,9 @@ fn lag(area: Rect, toward: Direction) -> Int {
   if toward is :north | :west { line } else { -line }
 }
 
-// How a quick try places the other members: at their neatest positions, or else packed. `walkways`
-// are from before the group was begun.
-internal data QuickTry { walkways: read Walkways, is_neat: Bool }
+// How a quick try places the other members: at their neatest positions, or else packed. `survey`
+// is from before the group was begun.
+internal data QuickTry { survey: read Survey, is_neat: Bool }
 
 // The positions to try for `count` members, in order. There are none if they wouldn't hold so many
 // even when packed, which saves placing any.
@@ -85,14 +84,13 @@ internal fn QuickTry.shortlist(
   self,
   layout: Layout,
   object: Object,
-  rule: Rule,
   positions: [Position],
   count: Size,
   edit rng: Rng,
 ) -> List<Position> {
   claim every it in result { positions.has(it) }
 
-  open = positions.filter(it => layout.might_take(object, it, rule, @walkways))
+  open = positions.filter(it => @survey.allows(layout, object, it))
   tight = packed(open, edit rng)
   if not holds(tight, count) { return [] }
   if @is_neat { open } else { tight }

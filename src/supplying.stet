@@ -172,14 +172,14 @@ fn skim_around(
   claim has_no_surplus(layout.objects, layout.placements)
   claim result or layout.placements == old layout.placements
 
-  walkways = layout.walkways()
+  survey = Survey(layout, catalog, hosts.map(it => layout.placements[it].object))
   var order = copy hosts
   for is_neat in [true, false] {
     var effort_left = skimming.share_of(effort, is_neat)
     for _ in 0..layout.room.width * layout.room.depth {
       if effort_left <= 0 { break }
       var search = Search.for_hosts(layout, order, effort_left)
-      quick = QuickTry { walkways, is_neat }
+      quick = QuickTry { survey, is_neat }
       if search.complete(edit layout, catalog, edit rng, quick) is :whole { return true }
       effort_left -= max(1, search.setbacks)
       rng.shuffle(edit order)

@@ -82,6 +82,15 @@ internal spec fn is_supplied_from(earlier: Layout, later: Layout) -> Bool {
     and is_fit_to_start(later.objects, later.placements)
 }
 
+// The host requires the companion, and lacks at least that many.
+spec fn Need.is_open(self, objects: [Object], placements: [Placement]) -> Bool {
+  wishes = wishes_of(objects, placements, @host)
+  wishes.has(@companion)
+    and @companion.is_required
+    and @count > 0
+    and granted(placements, @host, @companion) + @count <= asked(wishes, @companion)
+}
+
 // The choice is for what a host lacked, and the placements after that are its members.
 spec fn Choice.is_sound(self, layout: Layout, hosts: [Size], group_start: Size) -> Bool {
   objects = layout.objects
