@@ -69,6 +69,8 @@
   lists earlier.
 - Each attempt places the kept objects' required companions afresh. If the search gives up on them,
   it has `attempts` tries before the call fails, and those don't count against the anchors' attempts.
+  After the first, it also lets them make way for each other one at a time, so they may be pushed
+  together and listed in any order.
 - The best plan has the earliest anchors, and then the most objects. It needn't have placed its
   anchors in the order given.
 - When something is taken out, each unmet wish is searched for again, by itself and with the plan's

@@ -225,6 +225,11 @@ The search can still give up on what fits, and does so more often on a fine grid
 - Anchors that only fit together with no cell to spare are found by luck. Of 156 random rooms that
   were furnished in full at 25 cm, 10 lacked an anchor at 5 cm, and 2 did with a cell to spare. More
   `attempts` or another `seed` may find it.
+- Kept tables in tight rows pass places on to each other until all have their chairs. 16 tables with
+  room for at most four chairs to spare take about 0.2 seconds, or 2 at 5 cm. With none to spare, or
+  many more tables, the call may still fail with `gave_up`, and more `effort` helps. If the chairs
+  don't fit, it usually can't show that. Giving up on 25 tables takes about 7 seconds, or over a
+  minute at 5 cm, so lower `attempts` there.
 
 Showing that a group doesn't fit also takes more `effort` on a fine grid, so expect `gave_up` there
 for many that don't.

@@ -21,7 +21,8 @@ pub data Options {
   // How many setbacks the search for one group may have before it gives up. A setback is a position
   // that would cut a walkway, or a member that's taken away to try it elsewhere. Quick tries all
   // over the room may have up to about five eighths as many besides. Each kept object's companions
-  // are a group, and so are those of kept objects that are in each other's way.
+  // are a group, and so are those of kept objects that are in each other's way. Reseating those
+  // ends after this many moves in a row that gain nothing.
   effort: Size = 2_000,
   // A room with more cells is refused, since each takes about 500 bytes. The default allows 100 by
   // 100 meters at 5 cm a cell.
@@ -97,19 +98,24 @@ pub fn arrange(
 }
 
 // Tries to find the kept objects' required companions until it's clear whether they fit, or there
-// are no attempts left.
+// are no attempts left. If the first try gives up, they're reseated before the next.
 fn supply_first(bare: Layout, catalog: Catalog, options: Options, edit rng: Rng) -> Layout {
   proved require catalog.is_from(bare.objects) and is_fit_to_start(bare.objects, bare.placements)
   claim if succeeds { groups.is_supplied_from(bare, result) }
 
-  for _ in 1..options.attempts {
+  var attempt = 0
+  loop {
+    attempt += 1
     return groups.supply(bare, catalog, options.effort, edit rng) catch error {
-      if error.gave_up { continue }
-      fail error
+      if not error.gave_up { fail error }
+      if attempt == 1 and groups.reseat(bare, catalog, options.effort, edit rng) is some(layout) {
+        return layout
+      }
+
+      if attempt == options.attempts { fail error }
+      continue
     }
   }
-
-  groups.supply(bare, catalog, options.effort, edit rng)
 }
 
 data Step { anchor: Text, taste: Taste }

@@ -6,7 +6,7 @@ part leaving, promises, standing
 import ./catalogs { Companion, Object, Spot, named }
 import ./geometry { Direction, Distance, Edge, Length, Rect, Side }
 import ./rooms { Door, Room, RoomError, Window }
-import ./walkways { Floor, Walkways, can_reach, is_standing_at, reach_with_fewer }
+import ./walkways { Floor, Walkways, can_reach, crowds, is_standing_at, reach_with_fewer }
 
 // Why an object is wanted. A companion's case holds its host's position among the placements.
 // Only a kept object that has no host is `by_itself`.
@@ -383,12 +383,24 @@ fn Layout.keeps_walkways(self, new: Placement) -> Bool {
   if new.surface is not none and new.access.is_empty() { return true }
 
   var obstacles = @obstacles()
+  if @is_plainly_cut_off(new, obstacles) { return false }
   if new.surface is none { obstacles.push(new.area) }
   prove obstacles == obstacles_in(@room, @placements + [new])
   walkways = Walkways(floor_of(@room), obstacles)
   new.access.all(edge => walkways.reaches(edge))
     and @room.doors.all(door => walkways.reaches(@room.doorway(door)))
     and @placements.all(other => other.access.all(edge => walkways.reaches(edge)))
+}
+
+// Whether one thing alone would leave a person nowhere to stand at an access side. Most walkways
+// are cut that way, and it saves finding them all.
+fn Layout.is_plainly_cut_off(self, new: Placement, obstacles: [Rect]) -> Bool {
+  width = @room.walking_width
+  new.access.any(edge => {
+    not @room.bounds().contains(edge.strip(width)) or obstacles.any(it => crowds(it, edge, width))
+  })
+    or (new.surface is none
+      and @placements.any(other => other.access.any(edge => crowds(new.area, edge, width))))
 }
 
 fn Layout.obstacles(self) -> List<Rect> {

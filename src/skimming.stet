@@ -62,7 +62,7 @@ internal fn spread_out(
 
 // Sorts positions so that members are pushed into a corner that's left to chance. Each then stands
 // flush with the one before, whatever their sizes.
-fn packed(positions: [Position], edit rng: Rng) -> List<Position> {
+internal fn packed(positions: [Position], edit rng: Rng) -> List<Position> {
   first = Direction.all[rng.below(4)]
   second = first.toward(if rng.chance(0.5) { :left } else { :right })
   positions.sorted_by(it => (lag(it.area, first), lag(it.area, second)))

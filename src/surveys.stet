@@ -44,8 +44,8 @@ internal fn Survey.foothold_count(self, name: Str) -> Size? {
   if @footholds.get(name) is some(some(it)) { it.count } else { none }
 }
 
+// allow(may-not-terminate): no object of a catalog requires itself, even through others.
 fn Survey.add(edit self, layout: Layout, catalog: Catalog, object: Object) {
-  // allow(may-not-terminate): no object of a catalog requires itself, even through others.
   if @footholds.has(object.name) { return }
 
   var bonds = List<Companion>()

@@ -51,6 +51,12 @@ internal fn Walkways.reaches(self, edge: Edge) -> Bool {
   positions_at(edge, @floor.walking_width).any(((x, y)) => has_mark(@rows, x, y, :reached))
 }
 
+// Whether the obstacle is in the way of a person at the edge, wherever along it they stand.
+internal fn crowds(obstacle: Rect, edge: Edge, width: Length) -> Bool {
+  (first, last) = edge.aligned_starts(width)
+  [first, last].all(start => Edge { ..edge, start, length: width }.strip(width).overlaps(obstacle))
+}
+
 // The positions of a person who stands right in front of the edge, and lines up with it.
 fn positions_at(edge: Edge, width: Length) -> List<(Int, Int)> {
   claim every (x, y) in result { is_standing_at(edge, width, x, y) }

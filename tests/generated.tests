@@ -47,7 +47,9 @@ test "so does a plan around kept objects, which come first and stay where they'r
   var rng = random.new(seed)
   Case { room, catalog, anchors, .. } = random_case(seed, 9, 0)
   (kept, kept_items) = valid_kept(edit rng, room, catalog, rng.between(1, 5))
-  options = Options { seed, effort: 200, attempts: 2 }
+
+  // With little effort, stepping back gives up and their companions are reseated.
+  options = Options { seed, effort: each(2, 200), attempts: 2 }
   plan = arrange(room, catalog, anchors, options, kept) catch CompanionError(_) { return }
   case = Case { room, catalog, anchors, plan }
   expect_rules_and_accounts(case)
