@@ -1,6 +1,8 @@
 // Asking for plenty of an optional companion means "as many as fit".
 
-import furnish { Companion, Door, Object, Options, Room, arrange }
+import furnish { Companion, Door, Object, Options, Relation, Room, Side, Spot, arrange }
+import random
+import ./draws { pick }
 
 // `cell` is how many cells make 25 cm.
 fn empty_room(width: Int, depth: Int, cell: Int) -> Room {
@@ -49,4 +51,38 @@ test "a shelf gets the twenty boxes that fit, however many it asks for" {
 
   box = Object { name: "box", width: cell, depth: cell }
   expect count_placed(empty_room(30, 10, cell), shelf, box, Options { seed: each(0..8) }) == 20
+}
+
+test "a host that's alone with one wish never gets fewer by asking for more" (seed: Int) {
+  set_time_limit(120s)
+  var rng = random.new(seed)
+  guest = Object {
+    name: "guest",
+    width: rng.between(2, 4),
+    depth: rng.between(2, 4),
+    access: if rng.chance(0.5) { [pick(edit rng, Side.all)] } else { [] },
+    clearance: pick(edit rng, [0, 0, 1]),
+  }
+
+  wish = Companion {
+    object: "guest",
+    relation: pick(edit rng, Relation.all),
+    gap: pick(edit rng, [0, 0, 1]),
+    slack: pick(edit rng, [0, 0, 2]),
+  }
+
+  host = Object {
+    name: "host",
+    width: rng.between(4, 10),
+    depth: rng.between(2, 7),
+    spot: pick(edit rng, [Spot.in_the_open, :against_wall, :in_corner]),
+  }
+
+  options = Options { seed, attempts: rng.between(1, 2) }
+  placed = [1, 2, 3, 4, 5, 6, 8, 10, 13, 20, 1 << 56].map(count => {
+    asking = Object { ..host, companions: [Companion { ..wish, count }] }
+    count_placed(empty_room(22, 20, 1), asking, guest, options)
+  })
+
+  expect placed.is_sorted()
 }
