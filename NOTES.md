@@ -55,6 +55,8 @@
   their two sides doesn't stick out past the longer. Furniture may stand in the gap, but a solid
   may not.
 - An object's spot binds it whenever it's on the floor, even as a companion, unless it's kept.
+- If a wish's optional companions don't all fit when spread evenly, they're spread as if fewer had
+  been asked for, or pushed together, whichever places the most.
 - An optional companion is withdrawn with its own required companions, and its host stays. The
   wishes of an object that's absent aren't reported.
 - A catalog is rejected if an object requires itself or is stacked on itself, even through others,

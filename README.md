@@ -178,6 +178,10 @@ Sizes are in cells. (0, 0) is the north-west corner, x grows eastward and y sout
 | `Options` | An optional argument: the `seed`, the number of `attempts` at the whole room, the `effort` for each group, and the `max_cells` that a room may have. |
 | `Kept` | An optional list, given last. Each has an `object`, the `x` and `y` of its north-west cell, its `facing` (south by default) and maybe a `host`. |
 
+To get as many of an optional companion as fit, ask for plenty. A host that's alone in a roomy room,
+with one wish, never gets fewer by asking for more. That needn't be the densest packing there is. And
+if those companions have optional ones too, the best plan is the one with the most objects in all.
+
 A door in the face of a solid *leads through* if, straight behind it, there's floor again along its
 whole width, after no more rows than the door is wide. From that row on, a strip as wide as the door
 and as deep as the walking width stays clear, as far as it's floor. Anything there, kept or new, is
@@ -299,7 +303,7 @@ not to fit. In roomy rooms, it's tested with a table that has one member bound t
 through another, and listed first or last. With other groups, the search may give up even in an empty room.
 
 Also only tested, on random rooms: kept objects' required companions come before anchors, anchors
-come before optional companions, another attempt never makes the plan worse, what fits on a tray
+come before optional companions, a lone host never gets fewer by asking for more, another attempt never makes the plan worse, what fits on a tray
 isn't blamed for a missing tray, memory stays in proportion to the cells, `draw` shows each object
 on its cells, and `explain` names each companion's own host. Neatness and the rest of `explain` are
 tested by examples, and so is that wild coordinates cause no crash. That the search ends, and

@@ -5,11 +5,11 @@
 // needn't be tried again, and the order in which a group's members are added doesn't matter.
 // Only that search says that a group doesn't fit. Skimming is a shortcut to one that does.
 
-part accounts, recounts, reseating, supplying, takings, wholeness
+part accounts, filling, recounts, reseating, supplying, takings, wholeness
 
 import random { Rng }
 import ./catalogs { Catalog, Companion, Object, named }
-import ./geometry { Rect }
+import ./geometry { Direction, Rect, Side }
 import ./layouts {
   Layout, Placement, Position, Refusal, Rule, follows_rule, has_footprint, is_all_invited,
   is_invited, is_left_of, is_one_more, looks_back, survivors, wishes_of,
@@ -50,7 +50,14 @@ internal fn Wish.of_companion(
     object: catalog.get(companion.object),
     rule: :companion(host, companion),
     count,
-    positions: relations.companion_positions(layout, catalog, host, companion, edit rng),
+    positions: relations.companion_positions(
+      layout,
+      catalog,
+      host,
+      companion,
+      companion.count,
+      edit rng,
+    ),
   }
 }
 

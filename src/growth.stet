@@ -160,7 +160,8 @@ fn grow(
   prove are_anchors_tried(names_in(steps), layout.placements, unmet)
 
   // The placements are their own queue, so near companions come before the companions' own.
-  var host = 0
+  // They have their own luck, so that how many were asked for has no effect on later attempts.
+  var host = 0, luck = random.new(rng.next())
   while host < layout.placements.size {
     invariant are_groups_whole(layout.objects, layout.placements)
     invariant host <= layout.placements.size and has_grown(start.placements, layout.placements)
@@ -185,8 +186,8 @@ fn grow(
 
       // Only kept objects can have met an optional wish before its turn.
       count = groups.lacking(start.placements, host, wishes, entry)
-      wish = Wish.of_companion(layout, catalog, host, companion, count, edit rng)
-      if grant(edit layout, catalog, wish, effort, edit rng) is some(rest) { unmet.push(rest) }
+      left_over = groups.fill(edit layout, catalog, host, companion, count, effort, edit luck)
+      if left_over is some(rest) { unmet.push(rest) }
       proof ask_next(layout.objects, before, layout.placements, host, entry)
     }
 

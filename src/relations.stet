@@ -1,7 +1,7 @@
 // Where a companion may stand, given where its host does.
 
 import random { Rng }
-import ./catalogs { Catalog, Companion, Object }
+import ./catalogs { Catalog, Companion, Object, Relation }
 import ./geometry { Direction, Edge, Rect, Side }
 import ./layouts {
   Layout, Position, follows_rule, has_clear_view, has_footprint, is_across, is_by_host, lines_up,
@@ -9,12 +9,14 @@ import ./layouts {
 }
 import ./spots
 
-// Every position in the companion's relation to the host, with the neatest first.
+// Every position in the companion's relation to the host, with the neatest first. That's judged as
+// if the wish were for `spread` of them.
 internal fn companion_positions(
   layout: Layout,
   catalog: Catalog,
   host_index: Size,
   companion: Companion,
+  spread: Size,
   edit rng: Rng,
 ) -> List<Position> {
   spec wanted = catalog.get(companion.object)
@@ -38,9 +40,14 @@ internal fn companion_positions(
   bounds = layout.room.bounds()
   var ranked = match companion.relation {
     :beside => beside(host, object, gaps, bounds)
-    :facing => turned_toward(host, [:front], object, gaps, bounds, companion.count)
-    :around => turned_toward(host, Side.all, object, gaps, bounds, companion.count)
-    :on_top => on_top(host, host_index, object, count_on_top(catalog.get(placement.object)))
+    :facing => turned_toward(host, [:front], object, gaps, bounds, spread)
+    :around => turned_toward(host, Side.all, object, gaps, bounds, spread)
+    :on_top => on_top(
+      host,
+      host_index,
+      object,
+      count_on_top(catalog.get(placement.object), companion, spread),
+    )
   }
 
   prove every (_, it) in ranked {
@@ -181,9 +188,20 @@ fn on_top(host: Position, host_index: Size, object: Object, count: Int) -> List<
   ranked
 }
 
-// No row has more slots than the host is wide.
-fn count_on_top(host: Object) -> Int {
-  host.companions.filter(it => it.relation is :on_top).sum(it => min(it.count, host.width))
+// How many things share the top, if there are `spread` for this wish. No row has more slots than
+// the host is wide.
+fn count_on_top(host: Object, wish: Companion, spread: Size) -> Int {
+  all = host.companions.filter(it => it.relation is :on_top).sum(it => min(it.count, host.width))
+  all - min(wish.count, host.width) + min(spread, host.width)
+}
+
+// Companions are spread in the same way for any count from this one up.
+internal fn most_slots(host: Object, relation: Relation) -> Size {
+  match relation {
+    :beside => 0
+    :facing | :on_top => host.width
+    :around => 2 * (host.width + host.depth)
+  }
 }
 
 // Every area of the given size that lines up with the edge across one of the gaps. With each is how

@@ -69,7 +69,7 @@ internal fn packed(positions: [Position], edit rng: Rng) -> List<Position> {
 }
 
 // It's lower, the farther the area has gone that way.
-fn lag(area: Rect, toward: Direction) -> Int {
+internal fn lag(area: Rect, toward: Direction) -> Int {
   line = area.edge(toward).line
   if toward is :north | :west { line } else { -line }
 }
