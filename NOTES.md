@@ -73,6 +73,9 @@
   it has `attempts` tries before the call fails, and those don't count against the anchors' attempts.
   After the first, it also lets them make way for each other one at a time, so they may be pushed
   together and listed in any order.
+- There are no more attempts once no arrangement could meet any of the unmet wishes. That's known if
+  a member of the group has no place even with just the kept objects there, or if a host asks for
+  more than its sides or its top could take.
 - The best plan has the earliest anchors, and then the most objects. It needn't have placed its
   anchors in the order given.
 - When something is taken out, each unmet wish is searched for again, by itself and with the plan's

@@ -10,12 +10,14 @@ import ./keeping { Kept, KeptError, are_as_kept }
 import ./layouts { Layout }
 import ./plans { Plan, Unmet }
 import ./rooms { Room, RoomError }
+import ./relations
 import ./spots { Taste }
+import ./surveys { Survey }
 
 pub data Options {
   // The same input and options give the same plan.
   seed: Int = 0,
-  // How many times the room may be furnished from scratch, while some wish is still unmet. If the
+  // How many times the room may be furnished from scratch, while an unmet wish might be met. If the
   // search gives up on the kept objects' companions, it has as many tries at those first.
   attempts: Attempts = 24,
   // How many setbacks the search for one group may have before it gives up. A setback is a position
@@ -69,8 +71,12 @@ pub fn arrange(
   in_order = anchors.map(name => Step { anchor: name, taste: :roomy })
   prove names_in(in_order) == anchors
   var best = grow(supplied, catalog, in_order, options.effort, edit rng)
+  if best.unmet.is_empty() or options.attempts == 1 { return best }
+
+  var survey = Survey(bare, catalog, [])
   for attempt in 1..options.attempts {
-    if best.unmet.is_empty() { break }
+    hopes = hopes_of(best, bare, catalog, edit survey)
+    if hopes.is_empty() { break }
 
     // Every other attempt is for the most wanted anchor that's missing, so later ones stay behind
     // it.
@@ -95,6 +101,28 @@ pub fn arrange(
   }
 
   best
+}
+
+// The plan's unmet wishes, without those that no arrangement around the kept objects could meet.
+fn hopes_of(plan: Plan, bare: Layout, catalog: Catalog, edit survey: Survey) -> List<Unmet> {
+  var hopes = List<Unmet>()
+  for it in plan.unmet {
+    if it.rule is :companion(index, wish) {
+      host = plan.placements()[index]
+      most = relations.most_that_fit(catalog.get(host.object), catalog.get(it.object), wish)
+      if plan.placements().count(other => other.rule == it.rule) >= most { continue }
+
+      // A survey only knows the floor.
+      if wish.relation is :on_top or host.surface is not none {
+        hopes.push(it)
+        continue
+      }
+    }
+
+    if survey.has_place(bare, catalog, it.object) { hopes.push(it) }
+  }
+
+  hopes
 }
 
 // Tries to find the kept objects' required companions until it's clear whether they fit, or there

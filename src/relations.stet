@@ -195,6 +195,26 @@ fn count_on_top(host: Object, wish: Companion, spread: Size) -> Int {
   all - min(wish.count, host.width) + min(spread, host.width)
 }
 
+// A host can't have more than this many for a wish, even with nothing else in the way.
+internal fn most_that_fit(host: Object, object: Object, wish: Companion) -> Int {
+  match wish.relation {
+    :beside => 2 * most_along(host.depth, object.depth, object.width, wish.slack)
+    :facing => most_along(host.width, object.width, object.depth, wish.slack)
+    :around => 2 * most_along(host.width, object.width, object.depth, wish.slack)
+      + 2 * most_along(host.depth, object.width, object.depth, wish.slack)
+    :on_top => {
+      (short, long) = (min(object.width, object.depth), max(object.width, object.depth))
+      if long > max(host.width, host.depth) { return 0 }
+      min((host.width / short) * (host.depth / short), (host.width * host.depth) / (short * long))
+    }
+  }
+}
+
+// One that's longer than the side takes a whole row. Slack may leave space for more rows.
+fn most_along(side: Int, length: Int, depth: Int, slack: Int) -> Int {
+  max(1, side / length) * (1 + slack / depth)
+}
+
 // Companions are spread in the same way for any count from this one up.
 internal fn most_slots(host: Object, relation: Relation) -> Size {
   match relation {

@@ -5,19 +5,20 @@
 import ./catalogs { Catalog, Companion, Object }
 import ./geometry { Direction, Edge, Rect, Side }
 import ./layouts { Layout, Position }
+import ./relations
 import ./spots
 import ./walkways { Walkways }
 
 // It holds for the layout that it was made from, and whatever is added to that.
 internal type Survey {
   walkways: Walkways,
-  // It's none for an object that isn't bound.
+  // It's none for an object that isn't bound. One that has no place at all counts as bound.
   footholds: Map<Text, Footholds?>,
 }
 
 // Where on the floor a bound object might stand. For each facing, there's a mark for each cell that
-// could be its north-west one, row by row.
-type Footholds { marks: List<List<Bool>>, count: Size }
+// could be its north-west one, row by row. There need be no marks if the `count` is 0.
+type Footholds { marks: List<List<Bool>> = [], count: Size = 0 }
 
 // Surveys the layout for the named objects, and all that they require.
 internal fn Survey.new(layout: Layout, catalog: Catalog, names: [Text]) -> Survey {
@@ -30,13 +31,19 @@ internal fn Survey.new(layout: Layout, catalog: Catalog, names: [Text]) -> Surve
 // Whether the object might be added there, with all that it requires.
 internal fn Survey.allows(self, layout: Layout, object: Object, position: Position) -> Bool {
   if position.surface is none and @footholds.get(object.name) is some(some(it)) {
-    if not layout.room.bounds().contains(position.area) { return false }
+    if it.count == 0 or not layout.room.bounds().contains(position.area) { return false }
     if not it.marks[Int(position.facing)][position.area.y * layout.room.width + position.area.x] {
       return false
     }
   }
 
   layout.might_take(object, position, @walkways)
+}
+
+// Whether there's anywhere on the floor that the object might be added, with all that it requires.
+internal fn Survey.has_place(edit self, layout: Layout, catalog: Catalog, name: Str) -> Bool {
+  @add(layout, catalog, catalog.get(name))
+  @foothold_count(name) != 0
 }
 
 // How many positions an object might have on the floor, if it's bound.
@@ -50,13 +57,25 @@ fn Survey.add(edit self, layout: Layout, catalog: Catalog, object: Object) {
 
   var bonds = List<Companion>()
   for wish in object.companions {
-    if not wish.is_required or wish.count == 0 or wish.relation is :on_top { continue }
-    @add(layout, catalog, catalog.get(wish.object))
+    if not wish.is_required or wish.count == 0 { continue }
+    member = catalog.get(wish.object)
+    if wish.count > relations.most_that_fit(object, member, wish) {
+      @footholds[object.name] = Footholds {}
+      return
+    }
+
+    if wish.relation is :on_top { continue }
+    @add(layout, catalog, member)
     if @foothold_count(wish.object) is not none { bonds.push(wish) }
   }
 
   if bonds.is_empty() and object.spot is :anywhere | :in_the_open {
-    @footholds[object.name] = none
+    @footholds[object.name] = if @might_stand_anywhere(layout, object) {
+      none
+    } else {
+      Footholds {}
+    }
+
     return
   }
 
@@ -81,12 +100,26 @@ fn Survey.marks_for(
 
   for cell, edit mark in marks {
     position = position_at(room.bounds(), object, facing, cell)
-    mark = mark
-      and spots.is_spot(room, position, object.spot)
-      and layout.might_take(object, position, @walkways)
+    mark = mark and @might_stand(layout, object, position)
   }
 
   marks
+}
+
+fn Survey.might_stand_anywhere(self, layout: Layout, object: Object) -> Bool {
+  for cell in 0..layout.room.width * layout.room.depth {
+    for facing in Direction.all {
+      position = position_at(layout.room.bounds(), object, facing, cell)
+      if @might_stand(layout, object, position) { return true }
+    }
+  }
+
+  false
+}
+
+fn Survey.might_stand(self, layout: Layout, object: Object, position: Position) -> Bool {
+  spots.is_spot(layout.room, position, object.spot)
+    and layout.might_take(object, position, @walkways)
 }
 
 // For a host at each cell, how many of a bound member's footholds are in the wish's relation to it.
@@ -101,6 +134,8 @@ fn Survey.count_places(
 ) -> List<Int> {
   some(some(footholds)) = @footholds.get(member.name) else panic("the member is bound")
   var counts = List.filled(bounds.width * bounds.depth, 0)
+  if footholds.count == 0 { return counts }
+
   for (member_facing, side) in sides_toward_host(wish, facing) {
     for cell, mark in footholds.marks[Int(member_facing)] {
       if not mark { continue }
