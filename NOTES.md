@@ -24,6 +24,7 @@
     sense, and one that keeps all of it is always accepted.
 11. Taking something out never moves, turns or adds an object, and the plan that I started from stays
     as it was.
+12. The same input and options give the same plan, however fast the machine.
 
 ## Other rules that a user would notice
 - Kept objects come first, and then all of their required companions. Each anchor is placed together
@@ -76,6 +77,7 @@
 - There are no more attempts once no arrangement could meet any of the unmet wishes. That's known if
   a member of the group has no place even with just the kept objects there, or if a host asks for
   more than its sides or its top could take.
+- A room's size never costs it an attempt for an anchor, but only those for optional companions.
 - The best plan has the earliest anchors, and then the most objects. It needn't have placed its
   anchors in the order given.
 - When something is taken out, each unmet wish is searched for again, by itself and with the plan's

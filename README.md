@@ -191,8 +191,8 @@ closet does. Routes never pass through a door, so the floor behind one needs ano
 anything there can have an access side.
 
 Kept objects get their required companions first. Anchors are placed next, each with its required
-companions, and then optional companions grow outward. If a wish is unmet, it tries again with all
-that isn't kept, and returns the best plan. When nothing is kept, `arrange` fails, with a `RoomError`
+companions, and then optional companions grow outward. If a wish is unmet that might be met, it tries
+again with all that isn't kept, and returns the best plan. When nothing is kept, `arrange` fails, with a `RoomError`
 or a `CatalogError`, only if the input makes no sense or the room has too many cells.
 
 ## What you get back
@@ -208,11 +208,22 @@ or a `CatalogError`, only if the input makes no sense or the room has too many c
 - `plan.draw()` and `plan.explain()` are the text above.
 
 A room of 30 by 20 cells takes a few milliseconds. 100 tables with 600 chairs on 200 by 200 cells
-take about 10 seconds, and an overfull hall can take longer, so lower `attempts` there. Memory is
-about 500 bytes a cell, so make a cell 5 to 25 cm, and not a millimeter. By default, `max_cells`
+take about 10 seconds. Memory is about 500 bytes a cell, so make a cell 5 to 25 cm, and not a millimeter. By default, `max_cells`
 refuses a room of over 4,000,000 cells, which would take over 2 GB. Taking something out is quick,
 apart from a search for each unmet wish, which in a room of that size takes about half a second for
 an anchor, or longer if it's a hard one.
+
+What an unmet wish adds to that time depends on the wish:
+- One that plainly could never be met causes no more attempts, such as a window bench with no window,
+  something that's too large, or more chairs than a table has sides for.
+- Any other missing anchor is first tried in the empty room, with a few rivals for its spot. While
+  that fails, as for two benches at one window, each attempt costs just that search, and placing the
+  kept objects' companions again. Once it succeeds, the room gets all of its `attempts`, however
+  large it is. So an overfull hall can still take minutes. Lower `attempts` there.
+- Optional companions get all 24 attempts while the room's cells times its objects come to at most
+  6 million, which covers a cafe of eight laid tables at 5 cm. A room of twice that gets 6, and from
+  five times, just one. So they seldom add more than 20 seconds, and a large room may get a few less
+  of them. 25 tables with plates at 5 cm take about 4 seconds. Any `attempts` over 24 are all made.
 
 The default options serve fine grids too. When stepping back a cell at a time gets nowhere, the
 search makes quick tries all over the room, with a group's members at their neatest and then pushed

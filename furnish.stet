@@ -61,7 +61,7 @@ pub fn arrange(
   anchors: [Text],
   options: Options = Options {},
   kept: [Kept] = [],
-) -> Plan fails RoomError | CatalogError | KeptError | CompanionError {
+) -> Plan fails RoomError | CatalogError | KeptError | CompanionError uses nothing {
   // `Plan.placements` makes the promises that don't depend on the catalog.
   claim if succeeds {
     placements = result.placements()

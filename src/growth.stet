@@ -1,5 +1,7 @@
 // The order in which wishes are tried, and the choice among several tries at the whole room.
 
+part retrying
+
 import random { Rng }
 import ./catalogs { Catalog, CatalogError, Object }
 import ./groups {
@@ -9,17 +11,18 @@ import ./groups {
 import ./keeping { Kept, KeptError, are_as_kept }
 import ./layouts { Layout }
 import ./plans { Plan, Unmet }
-import ./rooms { Room, RoomError }
 import ./relations
+import ./rooms { Room, RoomError }
 import ./spots { Taste }
 import ./surveys { Survey }
 
 pub data Options {
   // The same input and options give the same plan.
   seed: Int = 0,
-  // How many times the room may be furnished from scratch, while an unmet wish might be met. If the
-  // search gives up on the kept objects' companions, it has as many tries at those first.
-  attempts: Attempts = 24,
+  // How many times the room may be furnished from scratch, while an unmet wish might be met. A
+  // large room spends fewer of the first 24 on optional companions. If the search gives up on the
+  // kept objects' companions, it has as many tries at those first.
+  attempts: Attempts = default_attempts,
   // How many setbacks the search for one group may have before it gives up. A setback is a position
   // that would cut a walkway, or a member that's taken away to try it elsewhere. Quick tries all
   // over the room may have up to about five eighths as many besides. Each kept object's companions
@@ -32,6 +35,8 @@ pub data Options {
 }
 
 pub type Attempts = Int where it >= 1
+
+const default_attempts = 24
 
 // Roomy plans look best, so the first attempts try only those.
 const roomy_attempts = 8
@@ -68,34 +73,36 @@ pub fn arrange(
 
   var rng = random.new(options.seed)
   supplied = supply_first(bare, catalog, options, edit rng)
-  in_order = anchors.map(name => Step { anchor: name, taste: :roomy })
+  in_order = List.filled_by(anchors.size, rank => Step { anchor: anchors[rank], rank })
   prove names_in(in_order) == anchors
   var best = grow(supplied, catalog, in_order, options.effort, edit rng)
   if best.unmet.is_empty() or options.attempts == 1 { return best }
 
-  var survey = Survey(bare, catalog, [])
+  var survey = Survey(bare, catalog, anchors), promising = Set<Size>()
   for attempt in 1..options.attempts {
+    invariant is_all_accounted_for(objects, anchors, best.placements(), best.unmet)
+
     hopes = hopes_of(best, bare, catalog, edit survey)
     if hopes.is_empty() { break }
 
-    // Every other attempt is for the most wanted anchor that's missing, so later ones stay behind
-    // it.
-    var steps = copy in_order
-    if attempt % 2 == 1 and has_anchors(best, anchors).find(false) is some(missing) {
-      rng.shuffle(edit steps[..missing + 1])
-    } else {
-      rng.shuffle(edit steps)
-    }
+    is_for_companions = hopes.any(it => it.rule is not :anchor(_)) and is_affordable(best, attempt)
+    has_anchor = has_anchors(best, anchors)
+    missing = first_missing(anchors, has_anchor, hopes)
+    if not is_for_companions and missing.is_empty() { continue }
 
-    prove is_permutation(steps, in_order)
-    spec shuffled = names_in(steps)
-    prove every name: Text { shuffled.count_of(name) == anchors.count_of(name) }
-    if attempt >= roomy_attempts {
-      for edit step in steps { step.taste = Taste.all[rng.below(Taste.all.size)] }
-    }
+    var steps = varied(in_order, attempt, has_anchor, edit rng)
 
     // The kept objects' companions may have been in the way, so they're placed afresh too.
     start = groups.supply(bare, catalog, options.effort, edit rng) catch _ { copy supplied }
+
+    // An anchor is only worth whole attempts once it has been placed in a rehearsal.
+    if not is_for_companions and not missing.any(rank => promising.has(rank)) {
+      leads = missing.map(rank => leaders_for(rank, steps, has_anchor, survey))
+      found = rehearse(start, catalog, edit steps, leads, options.effort, edit rng) else continue
+      promising.add(missing[found])
+    }
+
+    prove every name: Text { names_in(steps).count_of(name) == anchors.count_of(name) }
     plan = grow(start, catalog, steps, options.effort, edit rng)
     if merit(plan, anchors) > merit(best, anchors) { best = plan }
   }
@@ -103,26 +110,28 @@ pub fn arrange(
   best
 }
 
-// The plan's unmet wishes, without those that no arrangement around the kept objects could meet.
-fn hopes_of(plan: Plan, bare: Layout, catalog: Catalog, edit survey: Survey) -> List<Unmet> {
-  var hopes = List<Unmet>()
-  for it in plan.unmet {
-    if it.rule is :companion(index, wish) {
-      host = plan.placements()[index]
-      most = relations.most_that_fit(catalog.get(host.object), catalog.get(it.object), wish)
-      if plan.placements().count(other => other.rule == it.rule) >= most { continue }
-
-      // A survey only knows the floor.
-      if wish.relation is :on_top or host.surface is not none {
-        hopes.push(it)
-        continue
-      }
-    }
-
-    if survey.has_place(bare, catalog, it.object) { hopes.push(it) }
+// The steps of a later attempt. Every other one is for the most wanted anchor that's missing, so
+// later ones stay behind it.
+fn varied(in_order: [Step], attempt: Size, has_anchor: [Bool], edit rng: Rng) -> List<Step> {
+  claim every name: Text {
+    names_in(result).count_of(name) == names_in(in_order).count_of(name)
   }
 
-  hopes
+  var steps = copy in_order
+  if attempt % 2 == 1 and has_anchor.find(false) is some(missing) {
+    rng.shuffle(edit steps[..missing + 1])
+  } else {
+    rng.shuffle(edit steps)
+  }
+
+  prove is_permutation(steps, in_order)
+  spec shuffled = names_in(steps)
+  prove every name: Text { shuffled.count_of(name) == names_in(in_order).count_of(name) }
+  if attempt >= roomy_attempts {
+    for edit step in steps { step.taste = Taste.all[rng.below(Taste.all.size)] }
+  }
+
+  steps
 }
 
 // Tries to find the kept objects' required companions until it's clear whether they fit, or there
@@ -146,7 +155,16 @@ fn supply_first(bare: Layout, catalog: Catalog, options: Options, edit rng: Rng)
   }
 }
 
-data Step { anchor: Text, taste: Taste }
+// `rank` is the anchor's position in the caller's list.
+data Step { anchor: Text, rank: Size, taste: Taste = :roomy }
+
+fn Step.wish(self, layout: Layout, catalog: Catalog, edit rng: Rng) -> Wish {
+  from catalog
+
+  object = catalog.get(@anchor)
+  positions = spots.anchor_positions(layout, object, @taste, edit rng)
+  Wish { object, rule: :anchor(object.spot), count: 1, positions }
+}
 
 spec fn names_in(steps: [Step]) -> [Text] { steps.map(it => it.anchor) }
 
@@ -179,9 +197,7 @@ fn grow(
       continue
     }
 
-    object = catalog.get(step.anchor)
-    positions = spots.anchor_positions(layout, object, step.taste, edit rng)
-    wish = Wish { object, rule: :anchor(object.spot), count: 1, positions }
+    wish = step.wish(layout, catalog, edit rng)
     if grant(edit layout, catalog, wish, effort, edit rng) is some(rest) { unmet.push(rest) }
   }
 

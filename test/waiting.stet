@@ -1,6 +1,6 @@
-// Furnishes two large rooms with wishes that can't be met, which mustn't take much longer for it.
+// Furnishes large rooms with wishes that can't be met, which mustn't take much longer for it.
 
-import furnish { Companion, Door, Object, Options, Plan, Room }
+import furnish { Companion, Door, Object, Options, Plan, Room, Window }
 
 const chairs = Companion { object: "chair", relation: :around, count: 6, is_required: true }
 
@@ -42,6 +42,23 @@ fn is_hall_quick() -> Bool {
     and time <= usual * 2
 }
 
+// Either bench would fit by itself. All 24 attempts would take four times as long as is allowed.
+fn is_one_window_quick() -> Bool {
+  hall = Room {
+    width: 120,
+    depth: 120,
+    doors: [Door { wall: :south, offset: 57, width: 6 }],
+    windows: [Window { wall: :north, offset: 57, width: 6 }],
+    walking_width: 2,
+  }
+
+  catalog = catalog_with([chairs], 1)
+  anchors = List.filled(36, Text("table")) + ["bench"]
+  (_, usual) = timed(hall, catalog, anchors, Options {})
+  (plan, time) = timed(hall, catalog, anchors + ["bench"], Options {})
+  (count(plan, "table"), count(plan, "bench")) == (36, 1) and time <= usual * 6
+}
+
 // The chairs keep a person from some of the plates. It may take a fifth as long as all 24 attempts.
 fn is_restaurant_quick() -> Bool {
   restaurant = Room {
@@ -62,5 +79,5 @@ fn is_restaurant_quick() -> Bool {
 }
 
 fn main() -> u8 {
-  if [is_hall_quick(), is_restaurant_quick()].all(it => it) { 0 } else { 1 }
+  if [is_hall_quick(), is_one_window_quick(), is_restaurant_quick()].all(it => it) { 0 } else { 1 }
 }

@@ -28,3 +28,11 @@ test "an earlier anchor is never given up for later ones" (seed: Int) {
   plan = arrange(corridor, catalog, ["counter", "shelf", "bench"], Options { seed })
   expect names(plan) == ["counter"] and plan.unmet.size == 2
 }
+
+test "an anchor that's hopeless doesn't cost the others their attempts" {
+  stage = Object { name: "stage", width: 13, depth: 13 }
+  anchors: List<Text> = ["shelf", "bench"]
+  wanted = each(anchors + ["stage"], [Text("stage")][..] + anchors)
+  plan = arrange(corridor, catalog + [stage], wanted, Options { seed: each(0..5) })
+  expect names(plan) == anchors.sorted()
+}
