@@ -46,8 +46,8 @@ fn main() {
 
 ```text
 ##########========##########
-## . .BBC↓AAAAAAAADDE↓ . .##
-## . .BBB↓AAAAAAAADDD↓ . .##
+## . .DDE↓AAAAAAAAC↓BB . .##
+## . .DDD↓AAAAAAAABBB↓ . .##
 ## . . . .AAAAAAAA . . . .##
 ## . . . .AAAAAAAA . . . .##
 ## . . . .AAAAAAAA . . . .##
@@ -57,10 +57,10 @@ fn main() {
 ## / / / . . . . . . . . .##
 ##      ####################
 A  bed under a window, at (4, 0), facing south
-B  nightstand beside bed A, at (2, 0), facing south
-C  lamp on top of nightstand B, at (3, 0), facing south
-D  nightstand beside bed A, at (8, 0), facing south
-E  lamp on top of nightstand D, at (9, 0), facing south
+B  nightstand beside bed A, at (8, 0), facing south
+C  lamp on top of nightstand B, at (8, 0), facing south
+D  nightstand beside bed A, at (2, 0), facing south
+E  lamp on top of nightstand D, at (3, 0), facing south
 Unmet: 1 × piano anywhere: an access side or a door would be cut off from the entrance
 ```
 
@@ -77,8 +77,8 @@ To add a bookcase to that room without moving anything, keep the plan:
 
 ```text
 ##########========##########
-## . .BBC↓AAAAAAAADDE↓ . .##
-## . .BBB↓AAAAAAAADDD↓ . .##
+## . .DDE↓AAAAAAAAC↓BB . .##
+## . .DDD↓AAAAAAAABBB↓ . .##
 ## . . . .AAAAAAAA . . . .##
 ## . . . .AAAAAAAA . . . .##
 ## . . . .AAAAAAAA . . .FF##
@@ -88,10 +88,10 @@ To add a bookcase to that room without moving anything, keep the plan:
 ## / / / . . . . . . . . .##
 ##      ####################
 A  bed by itself, kept at (4, 0), facing south
-B  nightstand beside bed A, kept at (2, 0), facing south
-C  lamp on top of nightstand B, kept at (3, 0), facing south
-D  nightstand beside bed A, kept at (8, 0), facing south
-E  lamp on top of nightstand D, kept at (9, 0), facing south
+B  nightstand beside bed A, kept at (8, 0), facing south
+C  lamp on top of nightstand B, kept at (8, 0), facing south
+D  nightstand beside bed A, kept at (2, 0), facing south
+E  lamp on top of nightstand D, kept at (3, 0), facing south
 F  bookcase against a wall, at (11, 4), facing west
 ```
 
@@ -124,7 +124,7 @@ kept object in your list, counted from 0, and its name.
   met which `refusal`. Unless `gave_up` is set, there's no way to place them all together.
 
 ## Taking something out
-To get rid of placement 1 in the first plan, the nightstand on the left:
+To get rid of placement 1 in the first plan, the nightstand on the right:
 
 ```stet
   barer = plan.take_out(1)
@@ -133,8 +133,8 @@ To get rid of placement 1 in the first plan, the nightstand on the left:
 
 ```text
 ##########========##########
-## . . . .AAAAAAAABBC↓ . .##
-## . . . .AAAAAAAABBB↓ . .##
+## . .BBC↓AAAAAAAA . . . .##
+## . .BBB↓AAAAAAAA . . . .##
 ## . . . .AAAAAAAA . . . .##
 ## . . . .AAAAAAAA . . . .##
 ## . . . .AAAAAAAA . . . .##
@@ -144,8 +144,8 @@ To get rid of placement 1 in the first plan, the nightstand on the left:
 ## / / / . . . . . . . . .##
 ##      ####################
 A  bed under a window, at (4, 0), facing south
-B  nightstand beside bed A, at (8, 0), facing south
-C  lamp on top of nightstand B, at (9, 0), facing south
+B  nightstand beside bed A, at (2, 0), facing south
+C  lamp on top of nightstand B, at (3, 0), facing south
 Unmet: 1 × piano anywhere: an access side or a door would be cut off from the entrance
 Taken out: 1 × nightstand beside bed A
 ```
@@ -223,7 +223,8 @@ What an unmet wish adds to that time depends on the wish:
 - Optional companions get all 24 attempts while the room's cells times its objects come to at most
   6 million, which covers a cafe of eight laid tables at 5 cm. A room of twice that gets 6, and from
   five times, just one. So they seldom add more than 20 seconds, and a large room may get a few less
-  of them. 25 tables with plates at 5 cm take about 4 seconds. Any `attempts` over 24 are all made.
+  of them. 25 tables with plates at 5 cm take about 4 seconds. A room's size doesn't limit the
+  `attempts` that you add to those 24.
 
 The default options serve fine grids too. When stepping back a cell at a time gets nowhere, the
 search makes quick tries all over the room, with a group's members at their neatest and then pushed
