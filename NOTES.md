@@ -1,15 +1,14 @@
 # Notes
 
 ## Open questions
-- What should taking out a required companion do, such as a nightstand's lamp? Taking out just that
-  would break rule 4, so it's refused, and the error names the host. The other way to keep the rule
-  is to take the host out too, but that removes something that I didn't ask to lose.
+None.
 
 ## Rules that must always hold
 1. Two objects on the same surface never overlap, and none hangs over its surface's edge.
 2. Nothing stands where a door swings, or in the clear floor behind a door that leads through.
 3. From the entrance, I can walk to every door and every access side, at the walking width.
-4. An object is never there without all of its required companions.
+4. An object is never there without all of its required companions. So taking one out is refused, and
+   the error names its own host, even one that's required too.
 5. Each object really stands as the rule that's given for it says. A kept one is never credited with
    a spot.
 6. Every wish is either met or reported, as unmet or as taken out. It's only said not to fit if it

@@ -165,7 +165,8 @@ Taken out: 1 × bed under a window
 `take_out` has two ways to fail, and each gives the `index` that you asked for.
 - `NoSuchPlacement` is for one that isn't there.
 - `RequiredByHost` is for a required companion, such as a lamp here, since its host is never without
-  it. It names that `host` and its `host_index`, which you can take out instead.
+  it. It names its own `host` and `host_index`. That host may be required too, so follow the errors
+  up until you come to one that can go.
 
 ## What you give it
 Sizes are in cells. (0, 0) is the north-west corner, x grows eastward and y southward.

@@ -106,6 +106,14 @@ test "a required companion can't be taken from its host, whether or not it's kep
   panic("the lamp was taken out")
 }
 
+test "the error names a required companion's own host, even one that's required too" {
+  bed = Object { ..catalog[0], companions: [Companion { ..nightstands, is_required: true }] }
+  plan = arrange(bedroom, [bed][..] + catalog[1..], ["bed"])
+  expect plan.take_out(3) fails RequiredByHost { object: "lamp", host_index: 1, .. }
+  expect plan.take_out(1) fails RequiredByHost { object: "nightstand", host_index: 0, .. }
+  expect plan.take_out(0).placements().is_empty()
+}
+
 test "furnishing again brings back what a host lacks" (seed: Int) {
   plan = arrange(bedroom, catalog, [], Options { seed }, six_kept(seed).take_out(1).keep_all())
   expect plan.placements().map(it => it.is_kept) == [true, true, true, true, false, false]
