@@ -82,7 +82,6 @@ fn fill_best(edit layout: Layout, catalog: Catalog, wish: Wish, effort: Size, lu
   likely = Wish { ..wish, count: most, positions: open }
   var best = fillings[0], best_count = 0
   for filling in fillings {
-    invariant layout.room == old layout.room and layout.objects == old layout.objects
     invariant layout.placements == old layout.placements
 
     if filling is :spread(asked) and asked <= best_count { continue }

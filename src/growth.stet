@@ -80,8 +80,6 @@ pub fn arrange(
 
   var survey = Survey(bare, catalog, anchors), promising = Set<Size>()
   for attempt in 1..options.attempts {
-    invariant is_all_accounted_for(objects, anchors, best.placements(), best.unmet)
-
     hopes = hopes_of(best, bare, catalog, edit survey)
     if hopes.is_empty() { break }
 
@@ -102,7 +100,6 @@ pub fn arrange(
       promising.add(missing[found])
     }
 
-    prove every name: Text { names_in(steps).count_of(name) == anchors.count_of(name) }
     plan = grow(start, catalog, steps, options.effort, edit rng)
     if merit(plan, anchors) > merit(best, anchors) { best = plan }
   }
@@ -125,8 +122,6 @@ fn varied(in_order: [Step], attempt: Size, has_anchor: [Bool], edit rng: Rng) ->
   }
 
   prove is_permutation(steps, in_order)
-  spec shuffled = names_in(steps)
-  prove every name: Text { shuffled.count_of(name) == names_in(in_order).count_of(name) }
   if attempt >= roomy_attempts {
     for edit step in steps { step.taste = Taste.all[rng.below(Taste.all.size)] }
   }

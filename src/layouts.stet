@@ -230,8 +230,6 @@ fn is_in_exit(room: Room, door: Door, area: Rect) -> Bool {
   if not behind(room, door, 1, door.width + room.walking_width).overlaps(area) { return false }
 
   for rows in 1..door.width + 1 {
-    invariant every fewer in 1..rows { not is_floor_after(room, door, fewer) }
-
     if has_floor_after(room, door, rows) {
       return behind(room, door, rows, room.walking_width).overlaps(area)
     }

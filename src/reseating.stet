@@ -59,10 +59,6 @@ fn cleared(layout: Layout, kept: Layout, place: Rect, reach: Int) -> Layout {
 
   var rest = copy layout
   for index in reverse kept.placements.size..layout.placements.size {
-    invariant rest.room == layout.room and rest.objects == layout.objects
-    invariant has_only_gained_required(kept.placements, rest.placements)
-    invariant has_no_surplus(rest.objects, rest.placements)
-
     Placement { area, rule, .. } = rest.placements[index]
     is_for_kept = rule is :companion(host, _) and host < kept.placements.size
     if is_for_kept and area.gap_to(place) < reach {

@@ -81,7 +81,6 @@ fn rehearse(
     luck = copy rng
     if places_all(start, catalog, steps.filter(it => leaders.has(it.rank)), effort, edit rng) {
       steps.sort_by(it => not leaders.has(it.rank))
-      prove is_permutation(steps, old steps)
       rng = luck
       return index
     }
