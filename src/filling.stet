@@ -69,7 +69,7 @@ fn fill_best(edit layout: Layout, catalog: Catalog, wish: Wish, effort: Size, lu
   :companion(host, companion) = wish.rule else panic("the wish is a companion's")
   walkways = layout.walkways()
   open = wish.positions.filter(it => layout.might_take(wish.object, it, walkways))
-  most = most_apart(open.map(it => it.area), wish.count)
+  most = most_apart(open, wish.count)
   if most == 0 { return 0 }
 
   placement = layout.placements[host]
@@ -94,7 +94,8 @@ fn fill_best(edit layout: Layout, catalog: Catalog, wish: Wish, effort: Size, lu
   fill_in_order(edit layout, catalog, likely, wish.count, best, effort, luck)
 }
 
-// Places as many as it can in that order, and returns how many.
+// Places as many as it can in that order, and returns how many. The wish's positions are in their
+// neatest order for all that the host `lacked`.
 fn fill_in_order(
   edit layout: Layout,
   catalog: Catalog,
@@ -115,6 +116,7 @@ fn fill_in_order(
   :companion(host, companion) = wish.rule else panic("the wish is a companion's")
   var rng = copy luck, ordered = copy wish
   match filling {
+    :spread(asked) if asked == lacked => {}  // They come in that order.
     :spread(asked) => {
       // Those that were kept have their share of the spread.
       spread = asked + companion.count - lacked
@@ -131,11 +133,14 @@ fn fill_in_order(
   wish.count - (grant(edit layout, catalog, ordered, effort, edit rng)?.count else 0)
 }
 
-// At most how many of the areas could be taken without overlapping, up to a limit. It pins cells
-// until each area has a pin, and no two that are taken can share one.
-fn most_apart(areas: [Rect], limit: Size) -> Size {
+// At most how many of the positions could be taken without overlapping, up to a limit. It pins
+// cells until each position has a pin, and no two that are taken can share one.
+fn most_apart(positions: [Position], limit: Size) -> Size {
   claim result <= limit
 
+  if skimming.holds(positions, limit) { return limit }
+
+  areas = positions.map(it => it.area)
   var pins = List<Rect>()
   for area in areas.sorted_by(it => (it.y + it.depth, it.x + it.width, it.width)) {
     if pins.size == limit { break }

@@ -103,7 +103,7 @@ internal fn cost_of_shortlist(room: Room, position_count: Size) -> Int {
 }
 
 // Whether taking each position that's still free comes to that many.
-fn holds(positions: [Position], count: Size) -> Bool {
+internal fn holds(positions: [Position], count: Size) -> Bool {
   var taken = List<Rect>()
   for position in positions {
     if taken.size == count { break }

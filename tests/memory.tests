@@ -61,3 +61,13 @@ test "no shape of room, and no size or gap, takes more memory for each cell" (se
     expect count_placed(room, [host, any_object(edit rng, room, "guest")]) <= 2
   }
 }
+
+test "trying other orders on a top as large as the room takes little memory" {
+  wish = Companion { object: "crate", relation: :on_top, count: each(2, 1_000) }
+  catalog = [
+    Object { name: "stage", width: 40, depth: 39, companions: [wish] },
+    Object { name: "crate", width: 3, depth: 3 },
+  ]
+
+  expect count_placed(empty_room(40, 40), catalog) == 1 + min(wish.count, 13 * 13)
+}
