@@ -114,12 +114,13 @@ fn fill_in_order(
   claim has_gained(old layout.placements, layout.placements, wish.object.name, wish.rule, result)
 
   :companion(host, companion) = wish.rule else panic("the wish is a companion's")
-  var rng = copy luck, ordered = copy wish
+  var ordered = copy wish
   match filling {
     :spread(asked) if asked == lacked => {}  // They come in that order.
     :spread(asked) => {
       // Those that were kept have their share of the spread.
       spread = asked + companion.count - lacked
+      var rng = copy luck
       neat = relations.companion_positions(layout, catalog, host, companion, spread, edit rng)
       is_open = Set.of(wish.positions)
       ordered.positions = neat.filter(it => is_open.has(it))
@@ -130,6 +131,7 @@ fn fill_in_order(
     })
   }
 
+  var rng = copy luck
   wish.count - (grant(edit layout, catalog, ordered, effort, edit rng)?.count else 0)
 }
 

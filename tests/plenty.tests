@@ -86,3 +86,21 @@ test "a host that's alone with one wish never gets fewer by asking for more" (se
 
   expect placed.is_sorted()
 }
+
+test "nor does one whose companions require their own" {
+  set_time_limit(120s)
+  cup = Companion { object: "cup", relation: :beside, is_required: true }
+  options = Options { seed: 332, attempts: 1 }
+  placed = List.filled_by(15, count => {
+    plates = Companion { object: "plate", relation: :on_top, count }
+    catalog = [
+      Object { name: "table", width: 14, depth: 10, spot: :in_corner, companions: [plates] },
+      Object { name: "plate", width: 4, depth: 3, companions: [cup] },
+      Object { name: "cup", width: 2, depth: 2 },
+    ]
+
+    arrange(empty_room(26, 22, 2), catalog, ["table"], options).placements().size
+  })
+
+  expect placed.is_sorted()
+}
