@@ -1,7 +1,9 @@
 # Notes
 
 ## Open questions
-None.
+- Should a host's own companions outweigh theirs, when attempts are compared? Today the plan with the
+  most objects wins. So if optional companions compete for space with their own optional ones, a lone
+  host can, rarely, get fewer by asking for more.
 
 ## Rules that must always hold
 1. Two objects on the same surface never overlap, and none hangs over its surface's edge.

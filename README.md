@@ -180,21 +180,23 @@ Sizes are in cells. (0, 0) is the north-west corner, x grows eastward and y sout
 | `Kept` | An optional list, given last. Each has an `object`, the `x` and `y` of its north-west cell, its `facing` (south by default) and maybe a `host`. |
 
 To get as many of an optional companion as fit, ask for plenty. A host that's alone in a roomy room,
-with one wish, never gets fewer by asking for more. That needn't be the densest packing there is. And
-if those companions have optional ones too, the best plan is the one with the most objects in all.
+with one wish, never gets fewer by asking for more. That needn't be the densest packing there is. One
+exception is companions that compete for space with optional ones of their own: the best attempt is
+the one with the most objects in all, which may have fewer of them.
 
 A door in the face of a solid *leads through* if, straight behind it, there's floor again along its
 whole width, after no more rows than the door is wide. From that row on, a strip as wide as the door
 and as deep as the walking width stays clear, as far as it's floor. Anything there, kept or new, is
 refused as `blocks_door`. That's a guess, since a room doesn't say where its doors go: a door in a
-thicker wall, or with a solid partly behind it, keeps nothing clear there, and the door of a shallow
-closet does. Routes never pass through a door, so the floor behind one needs another way in before
-anything there can have an access side.
+thicker wall keeps nothing clear behind it, a row that's only partly floor counts as wall, and a
+door in a thin solid always counts as leading through. Routes never pass through a door, so the
+floor behind one needs another way in before anything there can have an access side.
 
 Kept objects get their required companions first. Anchors are placed next, each with its required
-companions, and then optional companions grow outward. If a wish is unmet that might be met, it tries
-again with all that isn't kept, and returns the best plan. When nothing is kept, `arrange` fails, with a `RoomError`
-or a `CatalogError`, only if the input makes no sense or the room has too many cells.
+companions, and then optional companions grow outward. If a wish is unmet that might be met, it
+tries again with all that isn't kept, and returns the best plan. When nothing is kept, `arrange`
+fails, with a `RoomError` or a `CatalogError`, only if the input makes no sense or the room has too
+many cells.
 
 ## What you get back
 - `plan.placements()` has each object's `area`, `facing`, `surface` (none for the floor) and `rule`,
@@ -209,10 +211,10 @@ or a `CatalogError`, only if the input makes no sense or the room has too many c
 - `plan.draw()` and `plan.explain()` are the text above.
 
 A room of 30 by 20 cells takes a few milliseconds. 100 tables with 600 chairs on 200 by 200 cells
-take about 10 seconds. Memory is about 500 bytes a cell, so make a cell 5 to 25 cm, and not a millimeter. By default, `max_cells`
-refuses a room of over 4,000,000 cells, which would take over 2 GB. Taking something out is quick,
-apart from a search for each unmet wish, which in a room of that size takes about half a second for
-an anchor, or longer if it's a hard one.
+take about 10 seconds. Memory is about 500 bytes a cell, so make a cell 5 to 25 cm, and not a
+millimeter. By default, `max_cells` refuses a room of over 4,000,000 cells, which would take over 2
+GB. Taking something out is quick, apart from a search for each unmet wish, which in a room of that
+size takes about half a second for an anchor, or longer if it's a hard one.
 
 What an unmet wish adds to that time depends on the wish:
 - One that plainly could never be met causes no more attempts, such as a window bench with no window,
@@ -223,7 +225,7 @@ What an unmet wish adds to that time depends on the wish:
   large it is. So an overfull hall can still take minutes. Lower `attempts` there.
 - Optional companions get all 24 attempts while the room's cells times its objects come to at most
   6 million, which covers a cafe of eight laid tables at 5 cm. A room of twice that gets 6, and from
-  five times, just one. So they seldom add more than 20 seconds, and a large room may get a few less
+  five times, just one. So they seldom add more than 20 seconds, and a large room may get fewer
   of them. 25 tables with plates at 5 cm take about 4 seconds. A room's size doesn't limit the
   `attempts` that you add to those 24.
 
@@ -243,10 +245,10 @@ The search can still give up on what fits, and does so more often on a fine grid
   were furnished in full at 25 cm, 10 lacked an anchor at 5 cm, and 2 did with a cell to spare. More
   `attempts` or another `seed` may find it.
 - Kept tables in tight rows pass places on to each other until all have their chairs. 16 tables with
-  room for at most four chairs to spare take about 0.2 seconds, or 2 at 5 cm. With none to spare, or
-  many more tables, the call may still fail with `gave_up`, and more `effort` helps. If the chairs
-  don't fit, it usually can't show that. Giving up on 25 tables takes about 7 seconds, or over a
-  minute at 5 cm, so lower `attempts` there.
+  96 chairs and 125 cm between them take about 0.2 seconds, or 2 at 5 cm. If there's no place to
+  spare, the call may still fail with `gave_up`, and more `effort` helps. If the chairs don't fit,
+  it usually can't show that. Giving up on 25 tables takes about 7 seconds, or over a minute at 5
+  cm, so lower `attempts` there.
 
 Showing that a group doesn't fit also takes more `effort` on a fine grid, so expect `gave_up` there
 for many that don't.
@@ -312,12 +314,14 @@ rooms of up to 12 by 12 cells, against the cell-by-cell model in tests/model.tes
 
 Nothing proves that the search finds a group which fits. On fine grids, it's tested with one tight
 table, bar or shelf in an empty room, as an anchor and kept: the group is found, and is never said
-not to fit. In roomy rooms, it's tested with a table that has one member bound to a spot, directly or
-through another, and listed first or last. With other groups, the search may give up even in an empty room.
+not to fit. In roomy rooms, it's tested with a table that has one member bound to a spot, directly
+or through another, and listed first or last. With other groups, the search may give up even in an
+empty room.
 
 Also only tested, on random rooms: kept objects' required companions come before anchors, anchors
-come before optional companions, a lone host never gets fewer by asking for more, another attempt never makes the plan worse, what fits on a tray
-isn't blamed for a missing tray, memory stays in proportion to the cells, `draw` shows each object
-on its cells, and `explain` names each companion's own host. Neatness and the rest of `explain` are
-tested by examples, and so is that wild coordinates cause no crash. That the search ends, and
-doesn't panic, is only tested.
+come before optional companions, a lone host never gets fewer by asking for more, another attempt
+never makes the plan worse, what fits on a tray isn't blamed for a missing tray, memory stays in
+proportion to the cells, `draw` shows each object on its cells, and `explain` names each companion's
+own host. Kept tables in tight rows and the time that unmet wishes take are tested by scripts.
+Neatness and the rest of `explain` are tested by examples, and so is that wild coordinates cause no
+crash. That the search ends, and doesn't panic, is only tested.

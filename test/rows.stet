@@ -1,4 +1,4 @@
-// Keeps 16 tables in rows so tight that at most 100 chairs fit, and asks for their 96.
+// Keeps 16 tables in rows so tight that their 96 chairs only just fit.
 
 import furnish { Companion, CompanionError, Door, Kept, Object, Options, Room }
 
