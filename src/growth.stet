@@ -78,7 +78,7 @@ pub fn arrange(
   var best = grow(supplied, catalog, in_order, options.effort, edit rng)
   if best.unmet.is_empty() or options.attempts == 1 { return best }
 
-  var survey = Survey(bare, catalog, anchors), promising = Set<Size>()
+  var survey = Survey(bare, catalog, []), promising = Set<Size>(), has_skipped = false
   for attempt in 1..options.attempts {
     hopes = hopes_of(best, bare, catalog, edit survey)
     if hopes.is_empty() { break }
@@ -95,9 +95,17 @@ pub fn arrange(
 
     // An anchor is only worth whole attempts once it has been placed in a rehearsal.
     if not is_for_companions and not missing.any(rank => promising.has(rank)) {
+      for name in anchors { survey.add(bare, catalog, catalog.get(name)) }
       leads = missing.map(rank => leaders_for(rank, steps, has_anchor, survey))
-      found = rehearse(start, catalog, edit steps, leads, options.effort, edit rng) else continue
+      var led = copy steps
+      found = rehearse(start, catalog, edit led, leads, options.effort, edit rng) else {
+        has_skipped = true
+        continue
+      }
+
+      // If that took luck, the attempt goes on from it. Otherwise the usual order does better.
       promising.add(missing[found])
+      if has_skipped { steps = led }
     }
 
     plan = grow(start, catalog, steps, options.effort, edit rng)

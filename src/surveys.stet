@@ -51,8 +51,9 @@ internal fn Survey.foothold_count(self, name: Str) -> Size? {
   if @footholds.get(name) is some(some(it)) { it.count } else { none }
 }
 
+// Surveys the layout for one more object, and all that it requires.
 // allow(may-not-terminate): no object of a catalog requires itself, even through others.
-fn Survey.add(edit self, layout: Layout, catalog: Catalog, object: Object) {
+internal fn Survey.add(edit self, layout: Layout, catalog: Catalog, object: Object) {
   if @footholds.has(object.name) { return }
 
   var bonds = List<Companion>()
