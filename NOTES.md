@@ -1,10 +1,5 @@
 # Notes
 
-## Open questions
-- Should a host's own companions outweigh theirs, when attempts are compared? Today the plan with the
-  most objects wins. So if optional companions compete for space with their own optional ones, a lone
-  host can, rarely, get fewer by asking for more.
-
 ## Rules that must always hold
 1. Two objects on the same surface never overlap, and none hangs over its surface's edge.
 2. Nothing stands where a door swings, or in the clear floor behind a door that leads through.
