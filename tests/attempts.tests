@@ -36,3 +36,22 @@ test "an anchor that's hopeless doesn't cost the others their attempts" {
   plan = arrange(corridor, catalog + [stage], wanted, Options { seed: each(0..5) })
   expect names(plan) == anchors.sorted()
 }
+
+test "of two anchors that compete for one window, the earlier one gets it" {
+  room = Room {
+    width: 20,
+    depth: 20,
+    doors: [Door { wall: :south, offset: 0, width: 3 }],
+    windows: [Window { wall: :north, offset: 7, width: 6 }],
+    walking_width: 2,
+  }
+
+  rivals = [
+    Object { name: "desk", width: 6, depth: 3, spot: :under_window },
+    Object { name: "bench", width: 6, depth: 2, spot: :under_window },
+  ]
+
+  plan = arrange(room, rivals, ["desk", "bench"], Options { seed: each(0..10) })
+  expect names(plan) == ["desk"]
+  expect plan.unmet.map(it => (it.object, it.refusal, it.gave_up)) == [("bench", :overlaps, false)]
+}

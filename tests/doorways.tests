@@ -1,6 +1,6 @@
 // A door in a partition leads through, so the floor behind it stays clear too.
 
-import furnish { Door, Kept, KeptError, KeptReason, Object, Options, Rect, Room, arrange }
+import furnish { Door, Kept, KeptError, KeptReason, Object, Options, Rect, Room, Window, arrange }
 import random { Rng }
 import ./draws { valid_room }
 import ./model { kept_fault }
@@ -21,8 +21,9 @@ fn divided(width: Int, thickness: Int) -> Room {
   }
 }
 
-fn refusal_at(room: Room, x: Int, y: Int) -> KeptReason? {
-  _ = arrange(room, [box], [], kept: [Kept { object: "box", x, y }]) catch KeptError(error) {
+fn refusal_at(room: Room, x: Int, y: Int, seed: Int = 0) -> KeptReason? {
+  kept = [Kept { object: "box", x, y }]
+  _ = arrange(room, [box], [], Options { seed }, kept) catch KeptError(error) {
     return error.reason
   }
 
@@ -64,6 +65,30 @@ test "a door leads through a wall that's no thicker than the door is wide" {
 test "so does a door to floor that no route reaches" {
   room = divided(16, 1)
   expect refusal_at(room, 2, 2) == blocked and refusal_at(room, 2, 1) is none
+}
+
+test "a row behind a door that's only partly floor counts as wall" {
+  partitioned = divided(11, 1)
+  pillar = Rect { x: 3, y: 3, width: 1, depth: 1 }
+  room = Room { ..partitioned, solids: partitioned.solids + [pillar] }
+  seed = each(0..10)
+  expect refusal_at(room, 2, 1, seed) == blocked
+  expect refusal_at(room, 2, 3, seed) is none and refusal_at(room, 2, 0, seed) is none
+}
+
+test "doors may overlap each other and a window, which then has no place under it" {
+  room = Room {
+    width: 12,
+    depth: 9,
+    doors: [Door { wall: :south, offset: 0, width: 3 }, Door { wall: :south, offset: 1, width: 3 }],
+    windows: [Window { wall: :south, offset: 0, width: 4 }],
+    walking_width: 2,
+  }
+
+  shelf = Object { name: "shelf", width: 2, depth: 1, spot: :under_window }
+  plan = arrange(room, [shelf], ["shelf"], Options { seed: each(0..10) })
+  expect plan.unmet.map(it => (it.object, it.refusal, it.gave_up))
+    == [("shelf", :blocks_door, false)]
 }
 
 fn room_with_inner_door(edit rng: Rng) -> Room {

@@ -1,6 +1,6 @@
 // Asking for plenty of an optional companion means "as many as fit".
 
-import furnish { Companion, Door, Object, Options, Relation, Room, Side, Spot, arrange }
+import furnish { Companion, Door, Host, Kept, Object, Options, Relation, Room, Side, Spot, arrange }
 import random
 import ./draws { pick }
 
@@ -22,20 +22,62 @@ fn count_placed(room: Room, host: Object, guest: Object, options: Options) -> In
   placed
 }
 
+// A table that wishes for optional chairs, and the chair.
+fn dining_set(count: Size, cell: Int = 1) -> List<Object> {
+  [
+    Object {
+      name: "table",
+      width: 6 * cell,
+      depth: 4 * cell,
+      spot: :in_the_open,
+      companions: [Companion { object: "chair", relation: :around, count }],
+    },
+    Object { name: "chair", width: 2 * cell, depth: 2 * cell, access: [:back] },
+  ]
+}
+
 test "a table gets the ten chairs that fit, however many it asks for" {
   set_time_limit(120s)
   cell = each(1, 5)
-  dining_table = Object {
-    name: "table",
-    width: 6 * cell,
-    depth: 4 * cell,
-    spot: :in_the_open,
-    companions: [Companion { object: "chair", relation: :around, count: each(10, 11, 12, 20) }],
-  }
-
-  chair = Object { name: "chair", width: 2 * cell, depth: 2 * cell, access: [:back] }
+  catalog = dining_set(each(10, 11, 12, 20), cell)
   options = Options { seed: each(0..8) }
-  expect count_placed(empty_room(20, 20, cell), dining_table, chair, options) == 10
+  expect count_placed(empty_room(20, 20, cell), catalog[0], catalog[1], options) == 10
+}
+
+test "a table fills the places that its kept chair leaves" {
+  catalog = dining_set(20)
+  host = Host { index: 0, wish: catalog[0].companions[0] }
+  kept = [
+    Kept { object: "table", x: 7, y: 8 },
+    Kept { object: "chair", x: 8, y: 12, facing: :north, host },
+  ]
+
+  plan = arrange(empty_room(20, 20, 1), catalog, [], Options { seed: each(0..10) }, kept)
+  expect plan.placements().count(it => it.object == "chair") == 9
+  expect plan.keep_all()[..2] == kept
+  expect plan.unmet.map(it => (it.object, it.count, it.refusal)) == [("chair", 11, :overlaps)]
+}
+
+test "chairs that never fitted and chairs that were taken out are reported apart" {
+  full = arrange(empty_room(20, 20, 1), dining_set(12), ["table"], Options { seed: each(0..10) })
+  expect full.placements().size == 1 + 10
+
+  plan = full.take_out(1).take_out(1)
+  expect plan.placements().map(it => it.object) == [Text("table")] + List.filled(8, Text("chair"))
+  expect plan.unmet.map(it => (it.object, it.count, it.fits_now)) == [("chair", 2, true)]
+  expect plan.taken_out.map(it => (it.object, it.count)) == [("chair", 2)]
+}
+
+test "a shelf that lists a wish twice gets all that fit, and reports the rest once" {
+  boxes = Companion { object: "box", relation: :on_top, count: 3 }
+  catalog = [
+    Object { name: "shelf", width: 5, depth: 1, spot: :against_wall, companions: [boxes, boxes] },
+    Object { name: "box", width: 1, depth: 1 },
+  ]
+
+  plan = arrange(empty_room(20, 20, 1), catalog, ["shelf"], Options { seed: each(0..10) })
+  expect plan.placements().count(it => it.object == "box") == 5
+  expect plan.unmet.map(it => (it.object, it.count, it.refusal)) == [("box", 1, :overlaps)]
 }
 
 test "a shelf gets the twenty boxes that fit, however many it asks for" {
