@@ -17,6 +17,7 @@ import ./layouts {
 import ./plans { Plan, TakenOut, Unmet }
 import ./relations
 import ./skimming { QuickTry }
+import ./spots { Taste }
 import ./surveys { Survey }
 
 // `count` of an object, wanted by a rule, at any of the positions. The best position is first.
@@ -30,6 +31,21 @@ internal spec fn Wish.suits(self, layout: Layout) -> Bool {
       has_footprint(@object, it)
         and follows_rule(layout.room, layout.placements, @object, it, @rule, is_kept: false)
     }
+}
+
+// A wish for one of the named object, as an anchor.
+internal fn Wish.of_anchor(
+  layout: Layout,
+  catalog: Catalog,
+  name: Str,
+  taste: Taste,
+  edit rng: Rng,
+) -> Wish {
+  from catalog
+
+  object = catalog.get(name)
+  positions = spots.anchor_positions(layout, object, taste, edit rng)
+  Wish { object, rule: :anchor(object.spot), count: 1, positions }
 }
 
 internal fn Wish.of_companion(

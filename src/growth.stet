@@ -161,14 +161,6 @@ fn supply_first(bare: Layout, catalog: Catalog, options: Options, edit rng: Rng)
 // `rank` is the anchor's position in the caller's list.
 data Step { anchor: Text, rank: Size, taste: Taste = :roomy }
 
-fn Step.wish(self, layout: Layout, catalog: Catalog, edit rng: Rng) -> Wish {
-  from catalog
-
-  object = catalog.get(@anchor)
-  positions = spots.anchor_positions(layout, object, @taste, edit rng)
-  Wish { object, rule: :anchor(object.spot), count: 1, positions }
-}
-
 spec fn names_in(steps: [Step]) -> [Text] { steps.map(it => it.anchor) }
 
 // One attempt. It places the anchors' groups, and then the optional companions' groups.
@@ -200,7 +192,7 @@ fn grow(
       continue
     }
 
-    wish = step.wish(layout, catalog, edit rng)
+    wish = Wish.of_anchor(layout, catalog, step.anchor, step.taste, edit rng)
     if grant(edit layout, catalog, wish, effort, edit rng) is some(rest) { unmet.push(rest) }
   }
 
@@ -243,48 +235,6 @@ fn grow(
 
   proof groups.ask_all(layout.objects, start.placements, layout.placements, unmet)
   Plan(layout, catalog, effort, unmet)
-}
-
-// What's true of the unmet wishes after something has been taken out, which may have made room for
-// them. Each is tried by itself, in a copy of the layout.
-internal fn reconsider(
-  layout: Layout,
-  catalog: Catalog,
-  unmet: [Unmet],
-  effort: Size,
-) -> List<Unmet> {
-  proved require catalog.is_from(layout.objects)
-    and are_groups_whole(layout.objects, layout.placements)
-  proved require every it in unmet { is_optional(layout.objects, layout.placements, it.rule) }
-  claim groups.are_same_wishes(unmet, result)
-
-  var trial = copy layout, rng = random.new(0), judged = List<Unmet>()
-  for it in unmet {
-    invariant trial.objects == layout.objects and trial.placements == layout.placements
-
-    // The room has only emptied since it was found to fit.
-    if it.fits_now {
-      judged.push(it)
-      continue
-    }
-
-    wish = if it.rule is :companion(host, companion) {
-      Wish.of_companion(trial, catalog, host, companion, 1, edit rng)
-    } else {
-      object = catalog.get(it.object)
-      positions = spots.anchor_positions(trial, object, :roomy, edit rng)
-      Wish { object, rule: :anchor(object.spot), count: 1, positions }
-    }
-
-    judged.push(match grant(edit trial, catalog, wish, effort, edit rng) {
-      some(Unmet { misfit, refusal, gave_up, .. }) => Unmet { ..it, misfit, refusal, gave_up }
-      none => Unmet { ..it, gave_up: false, fits_now: true }
-    })
-
-    trial.keep_first(layout.placements.size)
-  }
-
-  judged
 }
 
 // Which of the anchors a plan has, and then how many objects. So an earlier anchor outweighs all

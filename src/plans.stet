@@ -1,8 +1,8 @@
 // A furnished room, and the wishes that aren't met.
 
+import random
 import ./catalogs { Catalog, Object }
-import ./groups { are_companions_counted, are_groups_whole, is_optional }
-import ./growth
+import ./groups { Wish, are_companions_counted, are_groups_whole, grant, is_optional }
 import ./keeping { Kept, NoSuchPlacement }
 import ./layouts { Layout, Placement, Refusal, Rule, are_inverse, is_same_rule, survivors }
 import ./pictures
@@ -127,7 +127,7 @@ pub fn Plan.take_out(self, index: Int) -> Plan fails NoSuchPlacement | RequiredB
   prove groups.is_taken_once_more(@taken_out, @layout.placements[index], old_indexes, taken_out)
   proof groups.stay_counted(self, index, layout, unmet, taken_out)
 
-  judged = growth.reconsider(layout, @catalog, unmet, @effort)
+  judged = reconsider(layout, @catalog, unmet, @effort)
   proof groups.count_the_same(unmet, judged)
   Plan { layout, catalog: @catalog, effort: @effort, unmet: judged, taken_out }
 }
@@ -140,6 +140,41 @@ pub fn Plan.draw(self) -> Text { pictures.draw(self) }
 // Has a line for each placement, with the rule behind it, and then one for each wish that's unmet
 // or taken out. Kept ones are marked. Placements are named A to z, then A2 to z2, and so on.
 pub fn Plan.explain(self) -> Text { pictures.explain(self) }
+
+// What's true of the unmet wishes after something has been taken out, which may have made room for
+// them. Each is tried by itself, in a copy of the layout.
+fn reconsider(layout: Layout, catalog: Catalog, unmet: [Unmet], effort: Size) -> List<Unmet> {
+  proved require catalog.is_from(layout.objects)
+    and are_groups_whole(layout.objects, layout.placements)
+  proved require every it in unmet { is_optional(layout.objects, layout.placements, it.rule) }
+  claim groups.are_same_wishes(unmet, result)
+
+  var trial = copy layout, rng = random.new(0), judged = List<Unmet>()
+  for it in unmet {
+    invariant trial.objects == layout.objects and trial.placements == layout.placements
+
+    // The room has only emptied since it was found to fit.
+    if it.fits_now {
+      judged.push(it)
+      continue
+    }
+
+    wish = if it.rule is :companion(host, companion) {
+      Wish.of_companion(trial, catalog, host, companion, 1, edit rng)
+    } else {
+      Wish.of_anchor(trial, catalog, it.object, :roomy, edit rng)
+    }
+
+    judged.push(match grant(edit trial, catalog, wish, effort, edit rng) {
+      some(Unmet { misfit, refusal, gave_up, .. }) => Unmet { ..it, misfit, refusal, gave_up }
+      none => Unmet { ..it, gave_up: false, fits_now: true }
+    })
+
+    trial.keep_first(layout.placements.size)
+  }
+
+  judged
+}
 
 // Counts an object toward the wish that it had met, if it met one.
 fn with_one_more(take taken_out: List<TakenOut>, object: Str, rule: Rule) -> List<TakenOut> {

@@ -95,7 +95,7 @@ fn places_all(start: Layout, catalog: Catalog, steps: [Step], effort: Size, edit
 
   var layout = copy start
   for step in steps {
-    wish = step.wish(layout, catalog, edit rng)
+    wish = Wish.of_anchor(layout, catalog, step.anchor, step.taste, edit rng)
     if grant(edit layout, catalog, wish, effort, edit rng) is not none { return false }
   }
 
