@@ -3,10 +3,10 @@
 
 pub module
 
+import ./src/arranging
 import ./src/catalogs
 import ./src/geometry
 import ./src/groups
-import ./src/growth
 import ./src/keeping
 import ./src/layouts
 import ./src/plans
@@ -40,8 +40,8 @@ pub type Placement = layouts.Placement
 pub type Rule = layouts.Rule
 pub type Refusal = layouts.Refusal
 
-pub type Options = growth.Options
-pub type Attempts = growth.Attempts
+pub type Options = arranging.Options
+pub type Attempts = arranging.Attempts
 pub type Plan = plans.Plan
 pub type Unmet = plans.Unmet
 pub type TakenOut = plans.TakenOut
@@ -76,5 +76,5 @@ pub fn arrange(
       and result.taken_out.is_empty()
   }
 
-  growth.arrange(room, catalog, anchors, options, kept)
+  arranging.arrange(room, catalog, anchors, options, kept)
 }

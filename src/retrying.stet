@@ -1,7 +1,7 @@
 // Whether another attempt at the whole room is worth its time. That's judged by counting, and never
 // by a clock, so the plan doesn't depend on the machine.
 
-part of growth
+part of attempts
 
 // An attempt takes time in proportion to the room's cells times its objects. This is a little more
 // than a cafe of eight laid tables has, with cells of 5 cm.
