@@ -1,6 +1,6 @@
 // Furnishes a room several times, and chooses the best plan.
 
-part retrying
+part rehearsing, retrying
 
 import random { Rng }
 import ./arranging { Options, default_attempts }
@@ -46,34 +46,23 @@ internal fn best_plan(
   var best = grow(supplied, catalog, in_order, options.effort, edit rng)
   if best.unmet.is_empty() or options.attempts == 1 { return best }
 
-  var survey = Survey(bare, catalog, []), promising = Set<Size>(), has_skipped = false
+  var outlook = Outlook(bare, catalog, anchors), rehearsals = Rehearsals {}
   for attempt in 1..options.attempts {
-    hopes = hopes_of(best, bare, catalog, edit survey)
-    if hopes.is_empty() { break }
+    verdict = outlook.judge(attempt, best, rehearsals)
+    if verdict is :stop { break }
+    if verdict is :skip { continue }
 
-    is_for_companions = hopes.any(it => it.rule is not :anchor(_)) and is_affordable(best, attempt)
-    has_anchor = has_anchors(best, anchors)
-    missing = first_missing(anchors, has_anchor, hopes)
-    if not is_for_companions and missing.is_empty() { continue }
-
-    var steps = varied(in_order, attempt, has_anchor, edit rng)
+    var steps = varied(in_order, attempt, has_anchors(best, anchors), edit rng)
 
     // The kept objects' companions may have been in the way, so they're placed afresh too.
     start = groups.supply(bare, catalog, options.effort, edit rng) catch _ { copy supplied }
 
-    // An anchor is only worth whole attempts once it has been placed in a rehearsal.
-    if not is_for_companions and not missing.any(rank => promising.has(rank)) {
-      for name in anchors { survey.add(bare, catalog, catalog.get(name)) }
-      leads = missing.map(rank => leaders_for(rank, steps, has_anchor, survey))
-      var led = copy steps
-      found = rehearse(start, catalog, edit led, leads, options.effort, edit rng) else {
-        has_skipped = true
-        continue
-      }
+    if verdict is :rehearse_first(casts) {
+      opening = rehearsals.run(start, catalog, steps, casts, options.effort, edit rng) else continue
 
-      // If that took luck, the attempt goes on from it. Otherwise the usual order does better.
-      promising.add(missing[found])
-      if has_skipped { steps = led }
+      // The attempt goes on from the rehearsal, with the same luck and with any leaders first.
+      steps.sort_by(it => not opening.leaders.has(it.rank))
+      rng = copy opening.luck
     }
 
     plan = grow(start, catalog, steps, options.effort, edit rng)

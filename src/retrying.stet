@@ -3,6 +3,62 @@
 
 part of attempts
 
+// What becomes of a later attempt.
+type Verdict =
+  | stop  // No arrangement could meet any of the unmet wishes.
+  | skip  // Only optional companions might be gained, and the room is too large for this attempt.
+  | make
+  | rehearse_first(List<Cast>)  // It's only made if one of the casts can be placed by itself.
+
+// What the attempts could still achieve. `bare` is the room with just the kept objects, and the
+// survey of it grows as it's needed.
+type Outlook { bare: read Layout, catalog: read Catalog, anchors: [Text], survey: Survey }
+
+fn Outlook.new(bare: Layout, catalog: Catalog, anchors: [Text]) -> Outlook {
+  from bare, catalog, anchors
+
+  Outlook { bare, catalog, anchors, survey: Survey(bare, catalog, []) }
+}
+
+// Says what to do about an attempt, given the best plan so far. The first rule that applies wins.
+fn Outlook.judge(edit self, attempt: Size, best: Plan, rehearsals: Rehearsals) -> Verdict {
+  hopes = @find_hopes(best)
+  if hopes.is_empty() { return :stop }
+  if hopes.any(it => it.rule is not :anchor(_)) and is_affordable(best, attempt) { return :make }
+
+  has_anchor = has_anchors(best, @anchors)
+  missing = first_missing(@anchors, has_anchor, hopes)
+  if missing.is_empty() { return :skip }
+
+  // An anchor is only worth whole attempts once it has been placed in a rehearsal.
+  if missing.any(rank => rehearsals.passed.has(rank)) { return :make }
+
+  for name in @anchors { @survey.add(@bare, @catalog, @catalog.get(name)) }
+  :rehearse_first(missing.map(rank => cast_for(rank, @anchors, has_anchor, @survey)))
+}
+
+// The plan's unmet wishes, without those that no arrangement around the kept objects could meet.
+fn Outlook.find_hopes(edit self, plan: Plan) -> List<Unmet> {
+  var hopes = List<Unmet>()
+  for it in plan.unmet {
+    if it.rule is :companion(index, wish) {
+      host = plan.placements()[index]
+      most = relations.most_that_fit(@catalog.get(host.object), @catalog.get(it.object), wish)
+      if plan.placements().count(other => other.rule == it.rule) >= most { continue }
+
+      // A survey only knows the floor.
+      if wish.relation is :on_top or host.surface is not none {
+        hopes.push(it)
+        continue
+      }
+    }
+
+    if @survey.has_place(@bare, @catalog, it.object) { hopes.push(it) }
+  }
+
+  hopes
+}
+
 // An attempt takes time in proportion to the room's cells times its objects. This is a little more
 // than a cafe of eight laid tables has, with cells of 5 cm.
 const everyday_size = 6_000_000
@@ -15,28 +71,6 @@ fn is_affordable(plan: Plan, attempt: Size) -> Bool {
   attempt >= default_attempts or F64(attempt) * ratio * ratio < F64(default_attempts)
 }
 
-// The plan's unmet wishes, without those that no arrangement around the kept objects could meet.
-fn hopes_of(plan: Plan, bare: Layout, catalog: Catalog, edit survey: Survey) -> List<Unmet> {
-  var hopes = List<Unmet>()
-  for it in plan.unmet {
-    if it.rule is :companion(index, wish) {
-      host = plan.placements()[index]
-      most = relations.most_that_fit(catalog.get(host.object), catalog.get(it.object), wish)
-      if plan.placements().count(other => other.rule == it.rule) >= most { continue }
-
-      // A survey only knows the floor.
-      if wish.relation is :on_top or host.surface is not none {
-        hopes.push(it)
-        continue
-      }
-    }
-
-    if survey.has_place(bare, catalog, it.object) { hopes.push(it) }
-  }
-
-  hopes
-}
-
 // For each anchor that's hoped for, the rank of the first of its name that the plan lacks.
 fn first_missing(anchors: [Text], has_anchor: [Bool], hopes: [Unmet]) -> List<Size> {
   var ranks = List<Size>()
@@ -46,58 +80,4 @@ fn first_missing(anchors: [Text], has_anchor: [Bool], hopes: [Unmet]) -> List<Si
   }
 
   ranks
-}
-
-// The ranks of a missing anchor and of its likeliest rivals: those that are more wanted, and have
-// the fewest footholds. A plan can't gain it unless they all fit together. There are at most a
-// quarter as many rivals as anchors, so trying them takes much less than an attempt.
-fn leaders_for(missing: Size, steps: [Step], has_anchor: [Bool], survey: Survey) -> List<Size> {
-  rivals = steps.filter_map(step => {
-    footholds = try survey.foothold_count(step.anchor)
-    if step.rank < missing and has_anchor[step.rank] { (footholds, step.rank) } else { none }
-  })
-
-  rivals.sorted().first_items(steps.size / 4).map(((_, rank)) => rank) + [missing]
-}
-
-// Tries each list of leaders by itself, and returns the first whose anchors are all placed. It
-// moves those to the front of the steps, and leaves `rng` so that an attempt places them in the
-// same way.
-fn rehearse(
-  start: Layout,
-  catalog: Catalog,
-  edit steps: List<Step>,
-  leads: [List<Size>],
-  effort: Size,
-  edit rng: Rng,
-) -> Size? {
-  proved require catalog.is_from(start.objects)
-    and are_groups_whole(start.objects, start.placements)
-  claim every name: Text {
-    names_in(steps).count_of(name) == names_in(old steps).count_of(name)
-  }
-
-  for index, leaders in leads {
-    luck = copy rng
-    if places_all(start, catalog, steps.filter(it => leaders.has(it.rank)), effort, edit rng) {
-      steps.sort_by(it => not leaders.has(it.rank))
-      rng = luck
-      return index
-    }
-  }
-
-  none
-}
-
-fn places_all(start: Layout, catalog: Catalog, steps: [Step], effort: Size, edit rng: Rng) -> Bool {
-  proved require catalog.is_from(start.objects)
-    and are_groups_whole(start.objects, start.placements)
-
-  var layout = copy start
-  for step in steps {
-    wish = Wish.of_anchor(layout, catalog, step.anchor, step.taste, edit rng)
-    if grant(edit layout, catalog, wish, effort, edit rng) is not none { return false }
-  }
-
-  true
 }
