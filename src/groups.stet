@@ -109,8 +109,7 @@ internal fn grant(
 
   // An undecided try may be of a group that fits, so its miss is forgotten once a group is placed.
   // `nearest_certain` leaves those tries out.
-  no_miss = Miss { object: wish.object.name }
-  var nearest = no_miss, nearest_certain = no_miss
+  var nearest: Miss? = none, nearest_certain: Miss? = none
   while left > 0 and effort_left >= 0 and waiting.pop_front() is some(position) {
     invariant has_gained(
       old layout.placements,
@@ -121,13 +120,8 @@ internal fn grant(
     )
     invariant every it in waiting { wish.positions.has(it) }
 
-    var search = Search {
-      start: layout.placements.size,
-      allowance: min(allowance_for(turn), effort_left),
-      nearest: no_miss,
-    }
-
-    outcome = search.grow(edit layout, catalog, wish, position, edit rng)
+    var search = Search.for_group(layout, min(allowance_for(turn), effort_left))
+    outcome = search.try_group(edit layout, catalog, wish, position, edit rng)
     if outcome is not :whole {
       effort_left -= search.setbacks
       nearest = nearer(nearest, search.nearest)
@@ -152,12 +146,14 @@ internal fn grant(
   }
 
   if left == 0 { return none }
+
+  // If nothing was refused, the object had no position left to try.
   Unmet {
     object: wish.object.name,
     count: left,
     rule: wish.rule,
-    misfit: nearest.object,
-    refusal: nearest.refusal,
+    misfit: nearest?.object else wish.object.name,
+    refusal: nearest?.refusal else :no_space,
     gave_up: not waiting.is_empty(),
   }
 }
@@ -192,14 +188,9 @@ fn skim(
     var effort_left = skimming.share_of(effort, is_neat)
     for position in positions {
       if effort_left <= 0 { break }
-      var search = Search {
-        start: layout.placements.size,
-        allowance: effort_left,
-        nearest: Miss { object: wish.object.name },
-      }
-
+      var search = Search.for_group(layout, effort_left)
       quick = QuickTry { survey, is_neat }
-      outcome = search.grow(edit layout, catalog, wish, position, edit rng, quick)
+      outcome = search.try_group(edit layout, catalog, wish, position, edit rng, quick)
       if outcome is :whole { return position }
       effort_left -= search.setbacks
     }
@@ -210,32 +201,32 @@ fn skim(
 
 // A member that was refused, when `placed` others of its group were in place. Its `owner` is the
 // placement from before the search that it's wanted for, directly or through other members.
-data Miss { object: Text, placed: Int = 0, refusal: Refusal = :no_space, owner: Size? = none }
+data Miss { object: Text, placed: Int, refusal: Refusal, owner: Size? }
 
-fn nearer(take first: Miss, take second: Miss) -> Miss {
-  if (second.placed, Int(second.refusal)) > (first.placed, Int(first.refusal)) {
-    second
-  } else {
-    first
-  }
+// It's higher for a try that came closer.
+fn Miss.closeness(self) -> (Int, Int) { (@placed, Int(@refusal)) }
+
+// The first wins a tie.
+fn nearer(take first: Miss?, take second: Miss?) -> Miss? {
+  if first is some(a) and second is some(b) and b.closeness() > a.closeness() { return second }
+  first else second
 }
 
 type Outcome = whole | impossible | undecided
 
-// The search for a group, whose members are the placements from `start` on. It finds the required
-// companions of the earlier placements in `hosts`, and then those of its members. A setback is
-// costly work that came to nothing: a position that would have cut a walkway, or a step back.
-type Search {
-  hosts: List<Size> = [],
-  start: Size,
-  allowance: Int,
-  setbacks: Int = 0,
-  nearest: Miss,
+// A search for required companions, which it finds in the order of `turns`. Its members are the
+// placements from `turns.start` on. A setback is costly work that came to nothing: a position that
+// would have cut a walkway, or a step back.
+type Search { turns: Turns, allowance: Int, setbacks: Int = 0, nearest: Miss? = none }
+
+// A search for a new group, whose first member is the next to be placed.
+fn Search.for_group(layout: Layout, allowance: Int) -> Search {
+  Search { turns: Turns { start: layout.placements.size }, allowance }
 }
 
-// Whose companions a search finds in some turn.
-fn host_at(hosts: [Size], start: Size, turn: Size) -> Size {
-  if turn < hosts.size { hosts[turn] } else { start + (turn - hosts.size) }
+// A search for all that some placements lack.
+fn Search.for_hosts(layout: Layout, hosts: [Size], allowance: Int) -> Search {
+  Search { turns: Turns { hosts, start: layout.placements.size }, allowance }
 }
 
 // The positions that have been chosen for a required companion, and the next to try. They only go
@@ -245,7 +236,7 @@ type Choice { turn: Size, wish: Wish, start: Size, chosen: List<Size> = [], next
 
 // Tries a group with its first member at one position. Leaves the layout as it was, unless the
 // group is whole.
-fn Search.grow(
+fn Search.try_group(
   edit self,
   edit layout: Layout,
   catalog: Catalog,
@@ -255,7 +246,7 @@ fn Search.grow(
   quick: QuickTry? = none,
 ) -> Outcome {
   proved require catalog.is_from(layout.objects) and wish.suits(layout)
-  proved require wish.positions.has(position) and @start == layout.placements.size
+  proved require wish.positions.has(position) and @turns.start == layout.placements.size
   proved require are_groups_whole(layout.objects, layout.placements) and not is_required(wish.rule)
   claim layout.room == old layout.room and layout.objects == old layout.objects
   claim if result is not :whole { layout.placements == old layout.placements }
@@ -285,14 +276,14 @@ fn Search.complete(
   quick: QuickTry? = none,
 ) -> Outcome {
   spec founded = old layout.placements
-  proved require catalog.is_from(layout.objects) and @start <= layout.placements.size
+  proved require catalog.is_from(layout.objects) and @turns.start <= layout.placements.size
   proved require has_no_surplus(layout.objects, layout.placements)
   claim layout.room == old layout.room and layout.objects == old layout.objects
-  claim if result is not :whole { layout.placements == founded[..old @start] }
+  claim if result is not :whole { layout.placements == founded[..old @turns.start] }
   claim if result is :whole {
     has_only_gained_required(founded, layout.placements)
       and has_no_surplus(layout.objects, layout.placements)
-      and every host in old @start..layout.placements.size {
+      and every host in old @turns.start..layout.placements.size {
         is_supplied(layout.objects, layout.placements, host)
       }
   }
@@ -300,15 +291,13 @@ fn Search.complete(
   var choices = List<Choice>()
   while @setbacks <= @allowance {
     invariant layout.room == old layout.room and layout.objects == old layout.objects
-    invariant @start == old @start and @hosts == old @hosts
+    invariant @turns == old @turns
     invariant has_only_gained_required(founded, layout.placements)
     invariant has_no_surplus(layout.objects, layout.placements)
 
     // Each choice remembers a state in which the turns before its own were done. Stepping back only
     // withdraws what was placed after that.
-    invariant every it in choices {
-      founded.size <= it.start and it.is_sound(layout, @hosts, @start)
-    }
+    invariant every it in choices { founded.size <= it.start and it.is_sound(layout, @turns) }
 
     invariant every j, later in choices {
       every i in 0..j { choices[i].start + choices[i].chosen.size <= later.start }
@@ -319,7 +308,7 @@ fn Search.complete(
 
     if choices.last() is not some(last) or last.chosen.size == last.wish.count {
       from = choices.last()?.turn else 0
-      var need = next_need(layout, catalog, @hosts, @start, from) else return :whole
+      var need = next_need(layout, catalog, @turns, from) else return :whole
       if quick is some(it) { need = tightest_need(layout, catalog, it.survey, need) }
       Need { turn, host, companion, count } = need
       var members = Wish.of_companion(layout, catalog, host, companion, count, edit rng)
@@ -342,18 +331,18 @@ fn Search.complete(
 
       choice.next += 1
     } else if quick is not none {
-      @setbacks += layout.placements.size - @start
+      @setbacks += layout.placements.size - @turns.start
       break
     } else {
       @note_dead_end(layout, choice)
       @setbacks += 1
       proof withdraw_any(layout.objects, layout.placements)
-      layout.keep_first(undo_last(edit choices) else @start)
+      layout.keep_first(undo_last(edit choices) else @turns.start)
       if choices.is_empty() { return :impossible }
     }
   }
 
-  layout.keep_first(@start)
+  layout.keep_first(@turns.start)
   :undecided
 }
 
@@ -361,8 +350,7 @@ fn Search.try_member(edit self, edit layout: Layout, wish: Wish, position: Posit
   proved require wish.suits(layout) and wish.positions.has(position)
   claim layout.room == old layout.room
     and layout.objects == old layout.objects
-    and @start == old @start
-    and @hosts == old @hosts
+    and @turns == old @turns
   claim if result {
     is_one_more(
       old layout.placements,
@@ -382,7 +370,7 @@ fn Search.try_member(edit self, edit layout: Layout, wish: Wish, position: Posit
 }
 
 fn Search.note_miss(edit self, layout: Layout, wish: Wish, refusal: Refusal) {
-  placed = layout.placements.size - @start
+  placed = layout.placements.size - @turns.start
   owner = @owner_of(layout, wish.rule)
   @nearest = nearer(@nearest, Miss { object: wish.object.name, placed, refusal, owner })
 }
@@ -390,7 +378,7 @@ fn Search.note_miss(edit self, layout: Layout, wish: Wish, refusal: Refusal) {
 fn Search.owner_of(self, layout: Layout, rule: Rule) -> Size? {
   var next = rule
   while next is :companion(host, _) {
-    if host < @start { return host }
+    if host < @turns.start { return host }
     next = layout.placements[host].rule
   }
 
@@ -402,10 +390,10 @@ fn Search.owner_of(self, layout: Layout, rule: Rule) -> Size? {
 fn Search.note_dead_end(edit self, layout: Layout, choice: Choice) {
   wish = choice.wish
   @note_miss(layout, wish, :no_space)
-  if @nearest.placed > layout.placements.size - @start { return }
+  if @nearest is some(it) and it.placed > layout.placements.size - @turns.start { return }
 
   for index, position in wish.positions[..choice.chosen.last() else 0] {
-    if @nearest.refusal == layout.last_refusal(wish.object, position) { return }
+    if @nearest?.refusal == layout.last_refusal(wish.object, position) { return }
     if choice.chosen.has(index) { continue }
     if layout.refusal(wish.object, position, wish.rule) is some(refusal) {
       @note_miss(layout, wish, refusal)
@@ -413,25 +401,35 @@ fn Search.note_dead_end(edit self, layout: Layout, choice: Choice) {
   }
 }
 
+// The order in which placements get their required companions: first the `hosts`, and then every
+// placement from `start` on.
+data Turns { hosts: List<Size> = [], start: Size }
+
+const every_placement = Turns { start: 0 }
+
+fn Turns.host_at(self, turn: Size) -> Size {
+  if turn < @hosts.size { @hosts[turn] } else { @start + (turn - @hosts.size) }
+}
+
 // A host lacks `count` of a required companion.
 data Need { turn: Size, host: Size, companion: Companion, count: Size }
 
 // The first required companion that's lacking, in the turn `from` or a later one.
-fn next_need(layout: Layout, catalog: Catalog, hosts: [Size], start: Size, from: Size) -> Need? {
+fn next_need(layout: Layout, catalog: Catalog, turns: Turns, from: Size) -> Need? {
   spec objects = layout.objects
   spec placements = layout.placements
-  proved require catalog.is_from(objects) and start <= placements.size
-  proved require is_supplied_up_to(objects, placements, hosts, start, from)
+  proved require catalog.is_from(objects) and turns.start <= placements.size
+  proved require is_supplied_up_to(objects, placements, turns, from)
   claim match result {
-    none => every host in start..placements.size { is_supplied(objects, placements, host) }
-    some(it) => is_supplied_up_to(objects, placements, hosts, start, it.turn)
-      and it.is_open(objects, placements)
+    none => every host in turns.start..placements.size { is_supplied(objects, placements, host) }
+    some(it) =>
+      is_supplied_up_to(objects, placements, turns, it.turn) and it.is_open(objects, placements)
   }
 
-  for turn in from..hosts.size + (layout.placements.size - start) {
-    invariant is_supplied_up_to(objects, placements, hosts, start, turn)
+  for turn in from..turns.hosts.size + (layout.placements.size - turns.start) {
+    invariant is_supplied_up_to(objects, placements, turns, turn)
 
-    host = host_at(hosts, start, turn)
+    host = turns.host_at(turn)
     wishes = catalog.get(layout.placements[host].object).companions
     for entry, companion in wishes {
       invariant every wish: Companion {

@@ -15,13 +15,20 @@ internal fn reseat(kept: Layout, catalog: Catalog, effort: Size, edit rng: Rng) 
   claim if result is some(it) { is_supplied_from(kept, it) }
 
   survey = Survey(kept, catalog, kept.placements.map(it => it.object))
-  var layout = copy kept, hosts = List.filled_by(kept.placements.size, index => Size(index))
-  for host in hosts {
+  var layout = copy kept
+
+  // The kept objects have the first turns, in an order that each move shuffles.
+  var turns = Turns {
+    ..every_placement,
+    hosts: List.filled_by(kept.placements.size, index => index),
+  }
+
+  for host in turns.hosts {
     seat(edit layout, catalog, survey, host, :neat, effort, edit rng)
   }
 
   var effort_left = effort
-  while next_need(layout, catalog, hosts, 0, 0) is some(need) {
+  while next_need(layout, catalog, turns, from: 0) is some(need) {
     invariant layout.room == kept.room and layout.objects == kept.objects
     invariant has_only_gained_required(kept.placements, layout.placements)
     invariant has_no_surplus(layout.objects, layout.placements)
@@ -34,8 +41,8 @@ internal fn reseat(kept: Layout, catalog: Catalog, effort: Size, edit rng: Rng) 
 
     var trial = cleared(layout, kept, place, reach)
     seat(edit trial, catalog, survey, need.host, :nearest_to(place), effort, edit rng)
-    rng.shuffle(edit hosts)
-    for host in hosts {
+    rng.shuffle(edit turns.hosts)
+    for host in turns.hosts {
       seat(edit trial, catalog, survey, host, :packed, effort, edit rng)
     }
 
@@ -112,7 +119,7 @@ fn seat(
 
       if lacking(layout.placements, host, wishes, entry) == 0 { break }
       if not survey.allows(layout, wish.object, position) { continue }
-      var search = Search.for_hosts(layout, [], effort)
+      var search = Search.for_group(layout, effort)
       spec before = layout.placements
       if not search.try_member(edit layout, wish, position) { continue }
       proof add_member(layout.objects, before, layout.placements, before.size)

@@ -43,13 +43,13 @@ internal fn supply(kept: Layout, catalog: Catalog, effort: Size, edit rng: Rng) 
   claim if succeeds { is_supplied_from(kept, result) }
 
   var layout = copy kept, done = List<Supplied>(), rivals = List<List<Size>>(), from: Size = 0
-  while next_need(layout, catalog, [], 0, from) is some(need) {
+  while next_need(layout, catalog, every_placement, from) is some(need) {
     invariant has_only_gained_required(kept.placements, layout.placements)
     invariant every it in done { it.start >= kept.placements.size }
 
     // So the groups are whole when nothing is lacking from `from` on.
     invariant has_no_surplus(layout.objects, layout.placements)
-    invariant is_supplied_up_to(layout.objects, layout.placements, [], 0, from)
+    invariant is_supplied_up_to(layout.objects, layout.placements, every_placement, from)
 
     hosts = copy (rivals.first_where(it => it.has(need.host)) else [need.host])
     start = layout.placements.size
@@ -149,7 +149,7 @@ fn supply_together(
   }
 
   if outcome is :whole { return none }
-  Miss { object: misfit, refusal, owner, .. } = search.nearest
+  Miss { object: misfit, refusal, owner, .. } = search.nearest else panic("something was refused")
   index = owner else panic("every member is there for one of the hosts")
   object = layout.placements[index].object
   CompanionError { index, object, misfit, refusal, gave_up: outcome is :undecided }
@@ -187,9 +187,4 @@ fn skim_around(
   }
 
   false
-}
-
-fn Search.for_hosts(layout: Layout, hosts: [Size], allowance: Int) -> Search {
-  no_miss = Miss { object: "", placed: -1 }  // Any real miss is nearer.
-  Search { hosts, start: layout.placements.size, allowance, nearest: no_miss }
 }

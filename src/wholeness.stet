@@ -55,12 +55,12 @@ spec fn is_supplied(objects: [Object], placements: [Placement], host: Int) -> Bo
 spec fn is_supplied_up_to(
   objects: [Object],
   placements: [Placement],
-  hosts: [Size],
-  start: Int,
+  turns: Turns,
   turn: Int,
 ) -> Bool {
-  start + turn - hosts.size <= placements.size
-    and every host in start..start + turn - hosts.size { is_supplied(objects, placements, host) }
+  end = turns.start + turn - turns.hosts.size
+  end <= placements.size
+    and every host in turns.start..end { is_supplied(objects, placements, host) }
 }
 
 // All that has changed is that objects were added, none of which is marked as kept.
@@ -92,13 +92,13 @@ spec fn Need.is_open(self, objects: [Object], placements: [Placement]) -> Bool {
 }
 
 // The choice is for what a host lacked, and the placements after that are its members.
-spec fn Choice.is_sound(self, layout: Layout, hosts: [Size], group_start: Size) -> Bool {
+spec fn Choice.is_sound(self, layout: Layout, turns: Turns) -> Bool {
   objects = layout.objects
   placements = layout.placements
   end = @start + @chosen.size
   end <= placements.size
     and @chosen.size <= @wish.count
-    and is_supplied_up_to(objects, placements[..@start], hosts, group_start, @turn)
+    and is_supplied_up_to(objects, placements[..@start], turns, @turn)
     and @wish.rule is :companion(host, wish)
     and host < @start
     and wish.is_required
@@ -137,8 +137,8 @@ proof fn withdraw_any(objects: [Object], placements: [Placement]) {
 }
 
 proof fn stay_supplied(objects: [Object], before: [Placement], after: [Placement], turn: Int) {
-  require before.is_prefix_of(after), is_supplied_up_to(objects, before, [], 0, turn)
-  claim is_supplied_up_to(objects, after, [], 0, turn)
+  require before.is_prefix_of(after), is_supplied_up_to(objects, before, every_placement, turn)
+  claim is_supplied_up_to(objects, after, every_placement, turn)
 }
 
 // Adding required companions leaves the optional ones as they were.
