@@ -154,37 +154,3 @@ fn supply_together(
   object = layout.placements[index].object
   CompanionError { index, object, misfit, refusal, gave_up: outcome is :undecided }
 }
-
-// Makes quick tries until one places all that the hosts lack. They can't move, so the tries differ
-// in which host goes first and in the corners that members are pushed into. Even with endless
-// effort, there are no more tries than cells, much as for an anchor.
-fn skim_around(
-  edit layout: Layout,
-  catalog: Catalog,
-  hosts: [Size],
-  effort: Size,
-  edit rng: Rng,
-) -> Bool {
-  proved require catalog.is_from(layout.objects)
-    and has_no_surplus(layout.objects, layout.placements)
-  claim layout.room == old layout.room and layout.objects == old layout.objects
-  claim has_only_gained_required(old layout.placements, layout.placements)
-  claim has_no_surplus(layout.objects, layout.placements)
-  claim result or layout.placements == old layout.placements
-
-  survey = Survey(layout, catalog, hosts.map(it => layout.placements[it].object))
-  var order = copy hosts
-  for is_neat in [true, false] {
-    var effort_left = skimming.share_of(effort, is_neat)
-    for _ in 0..layout.room.width * layout.room.depth {
-      if effort_left <= 0 { break }
-      var search = Search.for_hosts(layout, order, effort_left)
-      quick = QuickTry { survey, is_neat }
-      if search.complete(edit layout, catalog, edit rng, quick) is :whole { return true }
-      effort_left -= max(1, search.setbacks)
-      rng.shuffle(edit order)
-    }
-  }
-
-  false
-}
