@@ -30,8 +30,12 @@ fn skim(
       if effort_left <= 0 { break }
       var search = Search.for_group(layout, effort_left)
       quick = QuickTry { survey, is_neat }
-      outcome = search.try_group(edit layout, catalog, wish, position, edit rng, quick)
-      if outcome is :whole { return position }
+      if search.try_member(edit layout, wish, position)
+          and search.complete_quickly(edit layout, catalog, quick, edit rng) {
+        proof gain_group(old layout.placements, layout.placements, wish.object.name, wish.rule)
+        return position
+      }
+
       effort_left -= search.setbacks
     }
   }
@@ -64,13 +68,94 @@ fn skim_around(
       if effort_left <= 0 { break }
       var search = Search.for_hosts(layout, order, effort_left)
       quick = QuickTry { survey, is_neat }
-      if search.complete(edit layout, catalog, edit rng, quick) is :whole { return true }
+      if search.complete_quickly(edit layout, catalog, quick, edit rng) { return true }
       effort_left -= max(1, search.setbacks)
       rng.shuffle(edit order)
     }
   }
 
   false
+}
+
+// Adds every required companion that the hosts and the members lack. At the first dead end, or when
+// the allowance runs out, it withdraws all the members instead and returns false.
+fn Search.complete_quickly(
+  edit self,
+  edit layout: Layout,
+  catalog: Catalog,
+  quick: QuickTry,
+  edit rng: Rng,
+) -> Bool {
+  spec founded = old layout.placements
+  proved require catalog.is_from(layout.objects) and @turns.start <= layout.placements.size
+  proved require has_no_surplus(layout.objects, layout.placements)
+  claim layout.room == old layout.room and layout.objects == old layout.objects
+  claim if not result { layout.placements == founded[..old @turns.start] }
+  claim if result {
+    has_only_gained_required(founded, layout.placements)
+      and has_no_surplus(layout.objects, layout.placements)
+      and every host in old @turns.start..layout.placements.size {
+        is_supplied(layout.objects, layout.placements, host)
+      }
+  }
+
+  var turn: Size = 0
+  while @setbacks <= @allowance {
+    invariant layout.room == old layout.room and layout.objects == old layout.objects
+    invariant @turns == old @turns
+    invariant has_only_gained_required(founded, layout.placements)
+    invariant has_no_surplus(layout.objects, layout.placements)
+    invariant is_supplied_up_to(layout.objects, layout.placements, @turns, turn)
+
+    first = next_need(layout, catalog, @turns, turn) else return true
+    need = tightest_need(layout, catalog, quick.survey, first)
+    turn = need.turn
+    if not @meet_quickly(edit layout, catalog, need, quick, edit rng) {
+      @setbacks += layout.placements.size - @turns.start
+      break
+    }
+  }
+
+  layout.keep_first(@turns.start)
+  false
+}
+
+// Places members at the first positions of a shortlist that take them, and returns whether that
+// met the need.
+fn Search.meet_quickly(
+  edit self,
+  edit layout: Layout,
+  catalog: Catalog,
+  need: Need,
+  quick: QuickTry,
+  edit rng: Rng,
+) -> Bool {
+  spec start = old layout.placements.size
+  proved require catalog.is_from(layout.objects) and need.is_open(layout.objects, layout.placements)
+  proved require has_no_surplus(layout.objects, layout.placements)
+  claim layout.room == old layout.room and layout.objects == old layout.objects
+  claim @turns == old @turns
+  claim has_only_gained_required(old layout.placements, layout.placements)
+  claim has_no_surplus(layout.objects, layout.placements)
+
+  wish = Wish.of_companion(layout, catalog, need.host, need.companion, need.count, edit rng)
+  @setbacks += skimming.cost_of_shortlist(layout.room, wish.positions.size)
+  var placed = 0
+  for position in quick.shortlist(layout, wish.object, wish.positions, need.count, edit rng) {
+    invariant layout.room == old layout.room and layout.objects == old layout.objects
+    invariant @turns == old @turns and layout.placements.size == start + placed
+    invariant has_only_gained_required(old layout.placements, layout.placements)
+    invariant has_no_surplus(layout.objects, layout.placements) and wish.suits(layout)
+
+    if placed >= need.count or @setbacks > @allowance { break }
+    spec before = layout.placements
+    if @try_member(edit layout, wish, position) {
+      proof add_member(layout.objects, before, layout.placements, start)
+      placed += 1
+    }
+  }
+
+  placed == need.count
 }
 
 // Of all that the same host lacks, the companion with the fewest footholds, so that the others

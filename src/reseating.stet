@@ -123,7 +123,8 @@ fn seat(
       spec before = layout.placements
       if not search.try_member(edit layout, wish, position) { continue }
       proof add_member(layout.objects, before, layout.placements, before.size)
-      _ = search.complete(edit layout, catalog, edit rng, QuickTry { survey, is_neat: false })
+      quick = QuickTry { survey, is_neat: false }
+      _ = search.complete_quickly(edit layout, catalog, quick, edit rng)
     }
   }
 }

@@ -48,7 +48,6 @@ fn Search.try_group(
   wish: Wish,
   position: Position,
   edit rng: Rng,
-  quick: QuickTry? = none,
 ) -> Outcome {
   proved require catalog.is_from(layout.objects) and wish.suits(layout)
   proved require wish.positions.has(position) and @turns.start == layout.placements.size
@@ -63,7 +62,7 @@ fn Search.try_group(
 
   if not @try_member(edit layout, wish, position) { return :impossible }
 
-  outcome = @complete(edit layout, catalog, edit rng, quick)
+  outcome = @complete(edit layout, catalog, edit rng)
   proof if outcome is :whole {
     gain_group(old layout.placements, layout.placements, wish.object.name, wish.rule)
   }
@@ -72,14 +71,8 @@ fn Search.try_group(
 }
 
 // Adds every required companion that the hosts and the members lack, or else withdraws all the
-// members. A quick try ends at its first dead end.
-fn Search.complete(
-  edit self,
-  edit layout: Layout,
-  catalog: Catalog,
-  edit rng: Rng,
-  quick: QuickTry? = none,
-) -> Outcome {
+// members.
+fn Search.complete(edit self, edit layout: Layout, catalog: Catalog, edit rng: Rng) -> Outcome {
   spec founded = old layout.placements
   proved require catalog.is_from(layout.objects) and @turns.start <= layout.placements.size
   proved require has_no_surplus(layout.objects, layout.placements)
@@ -113,16 +106,9 @@ fn Search.complete(
 
     if choices.last() is not some(last) or last.chosen.size == last.wish.count {
       from = choices.last()?.turn else 0
-      var need = next_need(layout, catalog, @turns, from) else return :whole
-      if quick is some(it) { need = tightest_need(layout, catalog, it.survey, need) }
-      Need { turn, host, companion, count } = need
-      var members = Wish.of_companion(layout, catalog, host, companion, count, edit rng)
-      if quick is some(it) {
-        @setbacks += skimming.cost_of_shortlist(layout.room, members.positions.size)
-        members.positions =
-          it.shortlist(layout, members.object, members.positions, members.count, edit rng)
-      }
-
+      Need { turn, host, companion, count } =
+        next_need(layout, catalog, @turns, from) else return :whole
+      members = Wish.of_companion(layout, catalog, host, companion, count, edit rng)
       choices.push(Choice { turn, wish: members, start: layout.placements.size })
     }
 
@@ -135,9 +121,6 @@ fn Search.complete(
       }
 
       choice.next += 1
-    } else if quick is not none {
-      @setbacks += layout.placements.size - @turns.start
-      break
     } else {
       @note_dead_end(layout, choice)
       @setbacks += 1
