@@ -141,7 +141,7 @@ internal fn grant(
       // Skimming leaves every position waiting, except one where it places a group.
       if has_skimmed or effort - effort_left <= head_start or waiting.is_empty() { continue }
       has_skimmed = true
-      taken = skim(edit layout, catalog, wish, skim_effort, edit rng) else continue
+      taken = skim_for_group(edit layout, catalog, wish, skim_effort, edit rng) else continue
       waiting.retain(it => it != taken)
     }
 

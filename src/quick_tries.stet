@@ -3,9 +3,32 @@
 
 part of groups
 
-// Makes quick tries all over the room until one places a group, and returns its position. The neat
-// tries come first.
+// A quick try places all that's wanted, or else nothing, at a cost in setbacks.
+type Tried = placed | failed(Int)
+
+// Makes up to `count` neat tries and then as many packed ones, while each kind's share of the
+// effort lasts. `make_try` is given the try's number and its allowance. Returns the number of the
+// first that's placed.
 fn skim(
+  survey: Survey,
+  count: Size,
+  effort: Size,
+  make_try: fn(Size, QuickTry, Int) -> Tried,
+) -> Size? {
+  for is_neat in [true, false] {
+    var effort_left: Int = if is_neat { effort / 8 } else { effort / 2 }
+    for number in 0..count {
+      if effort_left <= 0 { break }
+      :failed(cost) = make_try(number, QuickTry { survey, is_neat }, effort_left) else return number
+      effort_left -= cost
+    }
+  }
+
+  none
+}
+
+// Makes quick tries all over the room until one places a group, and returns its position.
+fn skim_for_group(
   edit layout: Layout,
   catalog: Catalog,
   wish: Wish,
@@ -24,29 +47,27 @@ fn skim(
 
   survey = Survey(layout, catalog, [wish.object.name])
   positions = skimming.spread_out(layout, survey, wish.object, wish.positions, effort / 2)
-  for is_neat in [true, false] {
-    var effort_left = skimming.share_of(effort, is_neat)
-    for position in positions {
-      if effort_left <= 0 { break }
-      var search = Search.for_group(layout, effort_left)
-      quick = QuickTry { survey, is_neat }
-      if search.try_member(edit layout, wish, position)
-          and search.complete_quickly(edit layout, catalog, quick, edit rng) {
-        proof gain_group(old layout.placements, layout.placements, wish.object.name, wish.rule)
-        return position
-      }
+  found = try skim(survey, positions.size, effort, (number, quick, allowance) => {
+    invariant layout.room == old layout.room and layout.objects == old layout.objects
+    invariant layout.placements == old layout.placements
 
-      effort_left -= search.setbacks
-    }
-  }
+    var search = Search.for_group(layout, allowance)
+    is_whole = search.try_member(edit layout, wish, positions[number])
+      and search.complete_quickly(edit layout, catalog, quick, edit rng)
+    if not is_whole { return :failed(search.setbacks) }
 
-  none
+    proof stay_whole(layout.objects, old layout.placements, layout.placements)
+    proof gain_group(old layout.placements, layout.placements, wish.object.name, wish.rule)
+    :placed
+  })
+
+  positions[found]
 }
 
 // Makes quick tries until one places all that the hosts lack. They can't move, so the tries differ
 // in which host goes first and in the corners that members are pushed into. Even with endless
 // effort, there are no more tries than cells, much as for an anchor.
-fn skim_around(
+fn skim_for_hosts(
   edit layout: Layout,
   catalog: Catalog,
   hosts: [Size],
@@ -62,19 +83,15 @@ fn skim_around(
 
   survey = Survey(layout, catalog, hosts.map(it => layout.placements[it].object))
   var order = copy hosts
-  for is_neat in [true, false] {
-    var effort_left = skimming.share_of(effort, is_neat)
-    for _ in 0..layout.room.width * layout.room.depth {
-      if effort_left <= 0 { break }
-      var search = Search.for_hosts(layout, order, effort_left)
-      quick = QuickTry { survey, is_neat }
-      if search.complete_quickly(edit layout, catalog, quick, edit rng) { return true }
-      effort_left -= max(1, search.setbacks)
-      rng.shuffle(edit order)
-    }
-  }
+  found = skim(survey, layout.room.width * layout.room.depth, effort, (_, quick, allowance) => {
+    var search = Search.for_hosts(layout, order, allowance)
+    if search.complete_quickly(edit layout, catalog, quick, edit rng) { return :placed }
 
-  false
+    rng.shuffle(edit order)
+    :failed(max(1, search.setbacks))
+  })
+
+  found is not none
 }
 
 // Adds every required companion that the hosts and the members lack. At the first dead end, or when

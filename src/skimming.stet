@@ -22,11 +22,6 @@ internal fn schedule(room: Room, object: Object, effort: Size) -> (Size, Size) {
   if grain(room, object) > 1 { (min(100, effort), effort) } else { (effort, effort / 4) }
 }
 
-// How much of skimming's effort goes to the neat tries, or to the packed ones.
-internal fn share_of(effort: Size, is_neat: Bool) -> Int {
-  if is_neat { effort / 8 } else { effort / 2 }
-}
-
 // Up to `limit` positions for a group's first member. The best in each square of the grain's size
 // comes first, then the second best in each, and so on.
 internal fn spread_out(

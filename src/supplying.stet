@@ -143,7 +143,7 @@ fn supply_together(
   var search = Search.for_hosts(layout, hosts, head_start)
   var outcome = search.complete(edit layout, catalog, edit rng)
   if outcome is :undecided {
-    if skim_around(edit layout, catalog, hosts, skim_effort, edit rng) { return none }
+    if skim_for_hosts(edit layout, catalog, hosts, skim_effort, edit rng) { return none }
     search.allowance = effort
     outcome = search.complete(edit layout, catalog, edit rng)
   }

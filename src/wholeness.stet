@@ -136,6 +136,14 @@ proof fn withdraw_any(objects: [Object], placements: [Placement]) {
   }
 }
 
+// Whole groups stay so when members are added that lack nothing themselves.
+proof fn stay_whole(objects: [Object], before: [Placement], after: [Placement]) {
+  require are_groups_whole(objects, before), before.is_prefix_of(after)
+  require has_no_surplus(objects, after)
+  require every host in before.size..after.size { is_supplied(objects, after, host) }
+  claim are_groups_whole(objects, after)
+}
+
 proof fn stay_supplied(objects: [Object], before: [Placement], after: [Placement], turn: Int) {
   require before.is_prefix_of(after), is_supplied_up_to(objects, before, every_placement, turn)
   claim is_supplied_up_to(objects, after, every_placement, turn)
