@@ -5,18 +5,32 @@
 
 part of groups
 
-// How companions are put in order: spread evenly as if there were so many, or pushed together with
-// those that face some way first.
-type Filling = spread(Size) | pushed(Direction)
+// How companions are put in order: spread evenly as if just so many were wanted, or pushed together
+// with those that face some way first.
+type Order = spread_for(Size) | pushed(Direction)
 
-// Places as many as it can of the `count` that a host lacks of an optional companion, and returns
-// what's left over.
+// What all the orders for a host's optional companion have in common.
+type Filling {
+  host: Size,
+  companion: Companion,
+  object: read Object,
+  // How many of the companion's `count` the host has already, since they were kept.
+  kept_count: Size,
+  // The positions that might take one, in their neatest order for the companion's whole `count`.
+  positions: List<Position>,
+  // No order can place more than this, since no more are wanted or could stand apart.
+  ceiling: Size,
+  luck: Rng,
+}
+
+// Places as many as it can of the `wanted` ones that a host lacks of an optional companion, and
+// returns what's left over.
 internal fn fill(
   edit layout: Layout,
   catalog: Catalog,
   host: Size,
   companion: Companion,
-  count: Size,
+  wanted: Size,
   effort: Size,
   edit rng: Rng,
 ) -> Unmet? {
@@ -36,103 +50,118 @@ internal fn fill(
     layout.placements,
     companion.object,
     rule,
-    count - (result?.count else 0),
+    wanted - (result?.count else 0),
   )
 
   luck = copy rng
-  var wish = Wish.of_companion(layout, catalog, host, companion, count, edit rng)
-  if count > 1 {
-    start = layout.placements.size
-    wish.count -= fill_best(edit layout, catalog, wish, effort, luck)
-    if wish.count == 0 { return none }
+  wish = Wish.of_companion(layout, catalog, host, companion, wanted, edit rng)
+  if wanted <= 1 { return grant(edit layout, catalog, wish, effort, edit rng) }
 
-    // The rest are tried at every position that's left, to say why they don't fit.
-    members = layout.placements[start..].filter(it => it.rule == wish.rule)
-    taken = Set.of(members.map(it => (it.area, it.facing)))
-    wish.positions.retain(it => not taken.has((it.area, it.facing)))
-  }
+  walkways = layout.walkways()
+  positions = wish.positions.filter(it => layout.might_take(wish.object, it, walkways))
+  ceiling = most_apart(positions, wanted)
+  kept_count = companion.count - wanted
+  filling = Filling { host, companion, object: wish.object, kept_count, positions, ceiling, luck }
 
-  grant(edit layout, catalog, wish, effort, edit rng)
+  start = layout.placements.size
+  placed = filling.place_in_best_order(edit layout, catalog, effort)
+  if placed == wanted { return none }
+
+  // The rest are tried at every position that's left, to say why they don't fit.
+  members = layout.placements[start..].filter(it => it.rule == wish.rule)
+  taken = Set.of(members.map(it => (it.area, it.facing)))
+  var rest = Wish { ..wish, count: wanted - placed }
+  rest.positions.retain(it => not taken.has((it.area, it.facing)))
+  grant(edit layout, catalog, rest, effort, edit rng)
 }
 
-// Places the wish's companions in the order that takes the most, and returns how many. The neatest
-// order wins a tie.
-fn fill_best(edit layout: Layout, catalog: Catalog, wish: Wish, effort: Size, luck: Rng) -> Size {
-  proved require catalog.is_from(layout.objects) and wish.suits(layout)
-  proved require are_groups_whole(layout.objects, layout.placements) and not is_required(wish.rule)
+// Places the companions in the order that takes the most, and returns how many. The neatest order
+// wins a tie.
+fn Filling.place_in_best_order(self, edit layout: Layout, catalog: Catalog, effort: Size) -> Size {
+  proved require catalog.is_from(layout.objects) and @suits(layout)
+  proved require are_groups_whole(layout.objects, layout.placements)
   claim layout.room == old layout.room and layout.objects == old layout.objects
   claim has_grown(old layout.placements, layout.placements)
   claim are_groups_whole(layout.objects, layout.placements)
-  claim result <= wish.count
-  claim has_gained(old layout.placements, layout.placements, wish.object.name, wish.rule, result)
+  claim result <= @ceiling
+  claim has_gained(old layout.placements, layout.placements, @object.name, @rule(), result)
 
-  :companion(host, companion) = wish.rule else panic("the wish is a companion's")
-  walkways = layout.walkways()
-  open = wish.positions.filter(it => layout.might_take(wish.object, it, walkways))
-  most = most_apart(open, wish.count)
-  if most == 0 { return 0 }
-
-  placement = layout.placements[host]
-  slots = relations.most_slots(catalog.get(placement.object), companion.relation)
-  fillings = [Filling.spread(most)][..]
-    + List.filled_by(min(most - 1, slots), fewer => Filling.spread(fewer + 1)).reversed()
-    + Side.all.map(side => Filling.pushed(placement.facing.toward(side)))
+  if @ceiling == 0 { return 0 }
 
   start = layout.placements.size
-  likely = Wish { ..wish, count: most, positions: open }
-  var best = fillings[0], best_count = 0
-  for filling in fillings {
+  orders = @orders(layout, catalog)
+  var best = orders[0], best_placed = 0
+  for order in orders {
     invariant layout.placements == old layout.placements
 
-    if filling is :spread(asked) and asked <= best_count { continue }
-    placed = fill_in_order(edit layout, catalog, likely, wish.count, filling, effort, luck)
-    if placed == most or placed == 0 { return placed }
-    if placed > best_count { (best, best_count) = (filling, placed) }
+    if order is :spread_for(number) and number <= best_placed { continue }
+    placed = @place_in(order, edit layout, catalog, effort)
+    if placed == @ceiling or placed == 0 { return placed }
+    if placed > best_placed { (best, best_placed) = (order, placed) }
     layout.keep_first(start)
   }
 
-  fill_in_order(edit layout, catalog, likely, wish.count, best, effort, luck)
+  @place_in(best, edit layout, catalog, effort)
 }
 
-// Places as many as it can in that order, and returns how many. The wish's positions are in their
-// neatest order for all that the host `lacked`.
-fn fill_in_order(
+// The orders that are worth a try, with the neatest first.
+fn Filling.orders(self, layout: Layout, catalog: Catalog) -> List<Order> {
+  host = layout.placements[@host]
+  slots = relations.most_slots(catalog.get(host.object), @companion.relation)
+  [Order.spread_for(@ceiling)][..]
+    + List.filled_by(min(@ceiling - 1, slots), index => Order.spread_for(index + 1)).reversed()
+    + Side.all.map(side => Order.pushed(host.facing.toward(side)))
+}
+
+// Places as many as it can in that order, and returns how many.
+fn Filling.place_in(
+  self,
+  order: Order,
   edit layout: Layout,
   catalog: Catalog,
-  wish: Wish,
-  lacked: Size,
-  filling: Filling,
   effort: Size,
-  luck: Rng,
 ) -> Size {
-  proved require catalog.is_from(layout.objects) and wish.suits(layout)
-  proved require are_groups_whole(layout.objects, layout.placements) and not is_required(wish.rule)
+  proved require catalog.is_from(layout.objects) and @suits(layout)
+  proved require are_groups_whole(layout.objects, layout.placements)
   claim layout.room == old layout.room and layout.objects == old layout.objects
   claim has_grown(old layout.placements, layout.placements)
   claim are_groups_whole(layout.objects, layout.placements)
-  claim result <= wish.count
-  claim has_gained(old layout.placements, layout.placements, wish.object.name, wish.rule, result)
+  claim result <= @ceiling
+  claim has_gained(old layout.placements, layout.placements, @object.name, @rule(), result)
 
-  :companion(host, companion) = wish.rule else panic("the wish is a companion's")
-  var ordered = copy wish
-  match filling {
-    :spread(asked) if asked == lacked => {}  // They come in that order.
-    :spread(asked) => {
+  positions = @positions_in(order, layout, catalog)
+  wish = Wish { object: @object, rule: @rule(), count: @ceiling, positions }
+  var rng = copy @luck
+  @ceiling - (grant(edit layout, catalog, wish, effort, edit rng)?.count else 0)
+}
+
+fn Filling.positions_in(self, order: Order, layout: Layout, catalog: Catalog) -> List<Position> {
+  claim every it in result { @positions.has(it) }
+
+  match order {
+    :spread_for(number) => {
       // Those that were kept have their share of the spread.
-      spread = asked + companion.count - lacked
-      var rng = copy luck
-      neat = relations.companion_positions(layout, catalog, host, companion, spread, edit rng)
-      is_open = Set.of(wish.positions)
-      ordered.positions = neat.filter(it => is_open.has(it))
+      total = @kept_count + number
+      if total == @companion.count { return @positions }
+
+      var rng = copy @luck
+      neat = relations.companion_positions(layout, catalog, @host, @companion, total, edit rng)
+      is_open = Set.of(@positions)
+      neat.filter(it => is_open.has(it))
     }
-    :pushed(first) => ordered.positions.sort_by(it => {
+    :pushed(first) => @positions.sorted_by(it => {
       turns = (Int(it.facing) - Int(first)).floor_mod(4)
       (turns, skimming.lag(it.area, it.facing), skimming.lag(it.area, it.facing.toward(:left)))
     })
   }
+}
 
-  var rng = copy luck
-  wish.count - (grant(edit layout, catalog, ordered, effort, edit rng)?.count else 0)
+fn Filling.rule(self) -> Rule { :companion(@host, @companion) }
+
+// Whether the layout may be asked to place an optional companion at any of the positions.
+spec fn Filling.suits(self, layout: Layout) -> Bool {
+  wish = Wish { object: @object, rule: @rule(), count: @ceiling, positions: @positions }
+  wish.suits(layout) and not @companion.is_required
 }
 
 // At most how many of the positions could be taken without overlapping, up to a limit. It pins

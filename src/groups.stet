@@ -26,7 +26,8 @@ import ./skimming { QuickTry }
 import ./spots { Taste }
 import ./surveys { Survey }
 
-// `count` of an object, wanted by a rule, at any of the positions. The best position is first.
+// `count` of an object that are to be placed for a rule, at any of the positions. The best position
+// is first.
 internal data Wish { object: read Object, rule: Rule, count: Size, positions: List<Position> }
 
 // Whether the layout may be asked to place the object at any of the positions.

@@ -76,8 +76,8 @@ internal fn grow(
       if companion.is_required { continue }
 
       // Only kept objects can have met an optional wish before its turn.
-      count = groups.lacking(start.placements, host, wishes, entry)
-      left_over = groups.fill(edit layout, catalog, host, companion, count, effort, edit luck)
+      wanted = groups.lacking(start.placements, host, wishes, entry)
+      left_over = groups.fill(edit layout, catalog, host, companion, wanted, effort, edit luck)
       if left_over is some(rest) { unmet.push(rest) }
       proof ask_next(layout.objects, before, layout.placements, host, entry)
     }
