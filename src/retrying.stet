@@ -33,7 +33,7 @@ fn Outlook.judge(edit self, attempt: Size, best: Plan, rehearsals: Rehearsals) -
   // An anchor is only worth whole attempts once it has been placed in a rehearsal.
   if missing.any(rank => rehearsals.passed.has(rank)) { return :make }
 
-  for name in @anchors { @survey.add(@bare, @catalog, @catalog.get(name)) }
+  for name in @anchors { @survey.add(@bare, @catalog, name) }
   :rehearse_first(missing.map(rank => cast_for(rank, @anchors, has_anchor, @survey)))
 }
 
@@ -53,7 +53,8 @@ fn Outlook.find_hopes(edit self, plan: Plan) -> List<Unmet> {
       }
     }
 
-    if @survey.has_place(@bare, @catalog, it.object) { hopes.push(it) }
+    @survey.add(@bare, @catalog, it.object)
+    if not @survey.rules_out(it.object) { hopes.push(it) }
   }
 
   hopes

@@ -12,76 +12,89 @@ import ./walkways { Walkways }
 // It holds for the layout that it was made from, and whatever is added to that.
 internal type Survey {
   walkways: Walkways,
-  // It's none for an object that isn't bound. One that has no place at all counts as bound.
-  footholds: Map<Text, Footholds?>,
+  // An object that hasn't been surveyed has no entry.
+  findings: Map<Text, Finding>,
 }
 
-// Where on the floor a bound object might stand. For each facing, there's a mark for each cell that
-// could be its north-west one, row by row. There need be no marks if the `count` is 0.
-type Footholds { marks: List<List<Bool>> = [], count: Size = 0 }
+// Where on the floor an object might stand, with all that it requires.
+type Finding =
+  | unbound  // Somewhere, and no spot ties it down
+  | bound(Footholds)
+  | nowhere
+
+// For each facing, there's a mark for each cell that could be the object's north-west one, row by
+// row. `count` says how many are set.
+type Footholds { marks: List<List<Bool>>, count: Size } where count > 0
 
 // Surveys the layout for the named objects, and all that they require.
 internal fn Survey.new(layout: Layout, catalog: Catalog, names: [Text]) -> Survey {
-  var survey = Survey { walkways: layout.walkways(), footholds: Map() }
-  for name in names { survey.add(layout, catalog, catalog.get(name)) }
+  var survey = Survey { walkways: layout.walkways(), findings: Map() }
+  for name in names { survey.add(layout, catalog, name) }
 
   survey
 }
 
 // Whether the object might be added there, with all that it requires.
 internal fn Survey.allows(self, layout: Layout, object: Object, position: Position) -> Bool {
-  if position.surface is none and @footholds.get(object.name) is some(some(it)) {
-    if it.count == 0 or not layout.room.bounds().contains(position.area) { return false }
-    if not it.marks[Int(position.facing)][position.area.y * layout.room.width + position.area.x] {
-      return false
+  if position.surface is none and @findings.get(object.name) is some(finding) {
+    match finding {
+      :unbound => {}
+      :bound(footholds) => if not footholds.has(layout.room.bounds(), position) { return false }
+      :nowhere => return false
     }
   }
 
   layout.might_take(object, position, @walkways)
 }
 
-// Whether there's anywhere on the floor that the object might be added, with all that it requires.
-internal fn Survey.has_place(edit self, layout: Layout, catalog: Catalog, name: Str) -> Bool {
-  @add(layout, catalog, catalog.get(name))
-  @foothold_count(name) != 0
+fn Footholds.has(self, bounds: Rect, position: Position) -> Bool {
+  Position { area, facing, .. } = position
+  bounds.contains(area) and @marks[Int(facing)][area.y * bounds.width + area.x]
 }
 
-// How many positions an object might have on the floor, if it's bound.
+// Whether the object has been surveyed, and can't be added anywhere on the floor.
+internal fn Survey.rules_out(self, name: Str) -> Bool { @findings.get(name) is some(:nowhere) }
+
+// How tightly an object is tied down, as the number of positions that it might have on the floor.
+// It's none if the survey knows of nothing that ties it down.
 internal fn Survey.foothold_count(self, name: Str) -> Size? {
-  if @footholds.get(name) is some(some(it)) { it.count } else { none }
+  match try @findings.get(name) {
+    :unbound => none
+    :bound(footholds) => footholds.count
+    :nowhere => 0
+  }
 }
 
 // Surveys the layout for one more object, and all that it requires.
-// allow(may-not-terminate): no object of a catalog requires itself, even through others.
-internal fn Survey.add(edit self, layout: Layout, catalog: Catalog, object: Object) {
-  if @footholds.has(object.name) { return }
+internal fn Survey.add(edit self, layout: Layout, catalog: Catalog, name: Str) {
+  if @findings.has(name) { return }
 
+  finding = @examine(layout, catalog, catalog.get(name))
+  @findings[name] = finding
+}
+
+// Works out where an object might stand, and adds the members that it needs for that.
+// allow(may-not-terminate): no object of a catalog requires itself, even through others.
+fn Survey.examine(edit self, layout: Layout, catalog: Catalog, object: Object) -> Finding {
   var bonds = List<Companion>()
   for wish in object.companions {
     if not wish.is_required or wish.count == 0 { continue }
-    member = catalog.get(wish.object)
-    if wish.count > relations.most_that_fit(object, member, wish) {
-      @footholds[object.name] = Footholds {}
-      return
+    if wish.count > relations.most_that_fit(object, catalog.get(wish.object), wish) {
+      return :nowhere
     }
 
     if wish.relation is :on_top { continue }
-    @add(layout, catalog, member)
-    if @foothold_count(wish.object) is not none { bonds.push(wish) }
+    @add(layout, catalog, wish.object)
+    if @findings.get(wish.object) is some(:bound(_) | :nowhere) { bonds.push(wish) }
   }
 
   if bonds.is_empty() and object.spot is :anywhere | :in_the_open {
-    @footholds[object.name] = if @might_stand_anywhere(layout, object) {
-      none
-    } else {
-      Footholds {}
-    }
-
-    return
+    return if @might_stand_somewhere(layout, object) { :unbound } else { :nowhere }
   }
 
   marks = Direction.all.map(facing => @marks_for(layout, catalog, object, facing, bonds))
-  @footholds[object.name] = Footholds { marks, count: marks.sum(it => it.count(mark => mark)) }
+  count = marks.sum(it => it.count(mark => mark))
+  if count == 0 { :nowhere } else { :bound(Footholds { marks, count }) }
 }
 
 fn Survey.marks_for(
@@ -107,7 +120,7 @@ fn Survey.marks_for(
   marks
 }
 
-fn Survey.might_stand_anywhere(self, layout: Layout, object: Object) -> Bool {
+fn Survey.might_stand_somewhere(self, layout: Layout, object: Object) -> Bool {
   for cell in 0..layout.room.width * layout.room.depth {
     for facing in Direction.all {
       position = position_at(layout.room.bounds(), object, facing, cell)
@@ -133,9 +146,9 @@ fn Survey.count_places(
   wish: Companion,
   member: Object,
 ) -> List<Int> {
-  some(some(footholds)) = @footholds.get(member.name) else panic("the member is bound")
   var counts = List.filled(bounds.width * bounds.depth, 0)
-  if footholds.count == 0 { return counts }
+  if @rules_out(member.name) { return counts }
+  some(:bound(footholds)) = @findings.get(member.name) else panic("the member is bound")
 
   for (member_facing, side) in sides_toward_host(wish, facing) {
     for cell, mark in footholds.marks[Int(member_facing)] {
