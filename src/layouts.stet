@@ -128,8 +128,7 @@ fn Layout.nearby_refusal(self, object: Object, position: Position, rule: Rule) -
   Position { area, surface, .. } = position
   if not @is_on_surface(area, surface) { return :no_space }
   if @is_taken(area, surface) { return :overlaps }
-  if @room.doors.any(door => @room.swing(door).overlaps(area)) { return :blocks_door }
-  if @room.doors.any(door => is_in_exit(@room, door, area)) { return :blocks_door }
+  if @room.doors.any(door => @room.blocks_door(area, door)) { return :blocks_door }
   if object.is_tall and @is_at_window(area) { return :blocks_window }
 
   placement = @placement_of(object, position, rule)
@@ -219,54 +218,6 @@ fn Layout.is_on_surface(self, area: Rect, surface: Size?) -> Bool {
 
 fn Layout.is_taken(self, area: Rect, surface: Size?) -> Bool {
   @placements.any(other => other.surface == surface and other.area.overlaps(area))
-}
-
-// Whether the area is where a person comes out behind the door. A door leads through to the first
-// row that's all floor, if the wall is no thicker than the door is wide.
-fn is_in_exit(room: Room, door: Door, area: Rect) -> Bool {
-  claim result or is_out_of_exit(room, door, area)
-
-  // Most areas are nowhere near it.
-  if not behind(room, door, 1, door.width + room.walking_width).overlaps(area) { return false }
-
-  for rows in 1..door.width + 1 {
-    if has_floor_after(room, door, rows) {
-      return behind(room, door, rows, room.walking_width).overlaps(area)
-    }
-  }
-
-  false
-}
-
-fn has_floor_after(room: Room, door: Door, rows: Length) -> Bool {
-  claim result == is_floor_after(room, door, rows)
-
-  row = behind(room, door, rows, 1)
-
-  // If a cell isn't floor, then one of these isn't.
-  prove covers(row, row.x, row.y) and covers(row, row.x + row.width - 1, row.y + row.depth - 1)
-  prove if is_floor_after(room, door, rows) {
-    is_floor(room, row.x, row.y)
-      and is_floor(room, row.x + row.width - 1, row.y + row.depth - 1)
-      and every solid in room.solids {
-        not solid.overlaps(row) or is_floor(room, max(solid.x, row.x), max(solid.y, row.y))
-      }
-  }
-
-  room.has_floor(row)
-}
-
-// The cells straight behind a door, in the `depth` rows that come after the first few.
-fn behind(room: Room, door: Door, rows: Length, depth: Int) -> Rect {
-  require depth > 0
-  claim result.width > 0 and result.depth > 0
-  claim every x: Int {
-    every y: Int {
-      covers(result, x, y) == is_behind(room, door, rows, depth, x, y)
-    }
-  }
-
-  room.doorway(door).reversed().advanced(rows).strip(depth)
 }
 
 fn Layout.is_at_window(self, area: Rect) -> Bool {

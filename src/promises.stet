@@ -3,7 +3,7 @@
 
 part of layouts
 
-spec fn covers(area: Rect, x: Int, y: Int) -> Bool {
+internal spec fn covers(area: Rect, x: Int, y: Int) -> Bool {
   area.x <= x < area.x + area.width and area.y <= y < area.y + area.depth
 }
 
@@ -115,7 +115,7 @@ internal spec fn is_all_supported(room: Room, placements: [Placement]) -> Bool {
   }
 }
 
-spec fn is_floor(room: Room, x: Int, y: Int) -> Bool {
+internal spec fn is_floor(room: Room, x: Int, y: Int) -> Bool {
   0 <= x < room.width
     and 0 <= y < room.depth
     and every solid in room.solids { not covers(solid, x, y) }
@@ -142,11 +142,11 @@ spec fn is_swept(room: Room, door: Door, x: Int, y: Int) -> Bool {
 // to the depth of the walking width.
 internal spec fn doors_are_clear_behind(room: Room, placements: [Placement]) -> Bool {
   every it in placements {
-    every door in room.doors { is_out_of_exit(room, door, it.area) }
+    every door in room.doors { is_out_of_strip_behind(room, door, it.area) }
   }
 }
 
-spec fn is_out_of_exit(room: Room, door: Door, area: Rect) -> Bool {
+internal spec fn is_out_of_strip_behind(room: Room, door: Door, area: Rect) -> Bool {
   every rows in 1..=door.width {
     if is_floor_after(room, door, rows)
         and every fewer in 1..rows { not is_floor_after(room, door, fewer) } {
@@ -160,7 +160,7 @@ spec fn is_out_of_exit(room: Room, door: Door, area: Rect) -> Bool {
 }
 
 // Whether there's floor along the door's whole width, after that many rows behind it.
-spec fn is_floor_after(room: Room, door: Door, rows: Int) -> Bool {
+internal spec fn is_floor_after(room: Room, door: Door, rows: Int) -> Bool {
   every x: Int {
     every y: Int {
       if is_behind(room, door, rows, 1, x, y) { is_floor(room, x, y) }
@@ -169,7 +169,7 @@ spec fn is_floor_after(room: Room, door: Door, rows: Int) -> Bool {
 }
 
 // Whether a cell is straight behind the door, in the `depth` rows that come after the first few.
-spec fn is_behind(room: Room, door: Door, rows: Int, depth: Int, x: Int, y: Int) -> Bool {
+internal spec fn is_behind(room: Room, door: Door, rows: Int, depth: Int, x: Int, y: Int) -> Bool {
   (along_wall, from_wall) = seen_from(room, door.wall, x, y)
   0 <= along_wall - door.offset < door.width and rows < door.inset - from_wall <= rows + depth
 }

@@ -1,6 +1,7 @@
-// The empty room: its floor, doors and windows.
+// The empty room: its floor, its doors and the floor that they keep clear, and its windows.
 
 import ./geometry { Direction, Distance, Edge, Length, Rect }
+import ./layouts { covers, is_behind, is_floor, is_floor_after, is_out_of_strip_behind }
 
 pub data Room {
   width: Length,
@@ -16,6 +17,10 @@ pub data Room {
 
 // `offset` counts from the room's west wall or its north wall. For a door in the face of a solid,
 // `inset` says how far that face is from the outer wall. A sliding door doesn't open inward.
+//
+// Nothing may stand in a door's swing. A door in a solid leads through if there's floor again
+// behind it, along its whole width, after no more rows than it's wide. It then keeps a strip clear
+// there too, as wide as the door and as deep as the walking width.
 pub data Door {
   wall: Direction,
   offset: Distance,
@@ -73,9 +78,64 @@ fn Room.opening(self, wall: Direction, start: Distance, length: Length, inset: D
   }
 }
 
-// The floor that a door needs. It's a whole square, so it serves a hinge on either side.
+// The floor that a door needs in front of it. It's a whole square, so it serves a hinge on either
+// side.
 pub fn Room.swing(self, door: Door) -> Rect {
   @doorway(door).strip(if door.opens_inward { door.width } else { 1 })
+}
+
+// Whether the area takes any of the floor that a door keeps clear, on either side of it.
+internal fn Room.blocks_door(self, area: Rect, door: Door) -> Bool {
+  @swing(door).overlaps(area) or @is_in_strip_behind(door, area)
+}
+
+// Whether the area is where a person comes out behind the door. A door leads through to the first
+// row that's all floor, if the wall is no thicker than the door is wide.
+fn Room.is_in_strip_behind(self, door: Door, area: Rect) -> Bool {
+  claim result or is_out_of_strip_behind(self, door, area)
+
+  // Most areas are nowhere near it.
+  if not @rows_behind(door, 1, door.width + @walking_width).overlaps(area) { return false }
+
+  for thickness in 1..door.width + 1 {
+    if @has_floor_after(door, thickness) {
+      return @rows_behind(door, thickness, @walking_width).overlaps(area)
+    }
+  }
+
+  false
+}
+
+// Whether there's floor along the door's whole width, behind a wall of that thickness.
+fn Room.has_floor_after(self, door: Door, thickness: Length) -> Bool {
+  claim result == is_floor_after(self, door, thickness)
+
+  row = @rows_behind(door, thickness, 1)
+
+  // If a cell isn't floor, then one of these isn't.
+  prove covers(row, row.x, row.y) and covers(row, row.x + row.width - 1, row.y + row.depth - 1)
+  prove if is_floor_after(self, door, thickness) {
+    is_floor(self, row.x, row.y)
+      and is_floor(self, row.x + row.width - 1, row.y + row.depth - 1)
+      and every solid in @solids {
+        not solid.overlaps(row) or is_floor(self, max(solid.x, row.x), max(solid.y, row.y))
+      }
+  }
+
+  @has_floor(row)
+}
+
+// The cells straight behind a door, in the `depth` rows that come after a wall of that thickness.
+fn Room.rows_behind(self, door: Door, thickness: Length, depth: Int) -> Rect {
+  require depth > 0
+  claim result.width > 0 and result.depth > 0
+  claim every x: Int {
+    every y: Int {
+      covers(result, x, y) == is_behind(self, door, thickness, depth, x, y)
+    }
+  }
+
+  @doorway(door).reversed().advanced(thickness).strip(depth)
 }
 
 // Whether every cell of the area is floor.
