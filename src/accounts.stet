@@ -11,12 +11,8 @@ pub spec fn is_all_accounted_for(
   placements: [Placement],
   unmet: [Unmet],
 ) -> Bool {
-  are_anchors_tried(anchors, placements, unmet) and every host: Size {
-    every wish: Companion {
-      granted(placements, host, wish) + missing(unmet, host, wish)
-        == asked(wishes_of(objects, placements, host), wish)
-    }
-  }
+  are_anchors_tried(anchors, placements, unmet)
+    and are_companions_counted(objects, placements, unmet, [])
 }
 
 internal spec fn are_anchors_tried(
@@ -29,20 +25,53 @@ internal spec fn are_anchors_tried(
   }
 }
 
+// Each companion of an object that's there is placed, unmet or taken out, as often as that object
+// asks for it.
+internal spec fn are_companions_counted(
+  objects: [Object],
+  placements: [Placement],
+  unmet: [Unmet],
+  taken_out: [TakenOut],
+) -> Bool {
+  every host: Size {
+    every wish: Companion {
+      granted(placements, host, wish) + missing(unmet, host, wish) + taken(taken_out, host, wish)
+        == asked(wishes_of(objects, placements, host), wish)
+    }
+  }
+}
+
+// Whether an object that has this rule counts as an anchor of that name.
+spec fn is_anchor(object: Str, rule: Rule, name: Str) -> Bool {
+  object == name and rule is :anchor(_)
+}
+
 spec fn anchors_placed(placements: [Placement], name: Str) -> Int {
-  placements.count(it => it.object == name and it.rule is :anchor(_))
+  placements.count(it => is_anchor(it.object, it.rule, name))
 }
 
 spec fn anchors_missing(unmet: [Unmet], name: Str) -> Int {
-  unmet.sum(it => if it.object == name and it.rule is :anchor(_) { it.count } else { 0 })
+  unmet.sum(it => if is_anchor(it.object, it.rule, name) { it.count } else { 0 })
+}
+
+spec fn anchors_taken(taken_out: [TakenOut], name: Str) -> Int {
+  taken_out.sum(it => if is_anchor(it.object, it.rule, name) { it.count } else { 0 })
 }
 
 spec fn missing(unmet: [Unmet], host: Int, wish: Companion) -> Int {
-  unmet.sum(it => if it.object == wish.object and is_for(it.rule, host, wish) {
-    it.count
-  } else {
-    0
-  })
+  unmet.sum(it => if meets(it.object, it.rule, host, wish) { it.count } else { 0 })
+}
+
+spec fn taken(taken_out: [TakenOut], host: Int, wish: Companion) -> Int {
+  taken_out.sum(it => if meets(it.object, it.rule, host, wish) { it.count } else { 0 })
+}
+
+// Whether a wish with this rule may be reported as unmet. An anchor's may, and so may a companion's
+// if its host is there and lists it as optional.
+internal spec fn may_go_unmet(objects: [Object], placements: [Placement], rule: Rule) -> Bool {
+  if rule is :companion(host, wish) {
+    not wish.is_required and wishes_of(objects, placements, host).has(wish)
+  }
 }
 
 // There's no anchor yet, and no object has more of a companion than it asks for.
@@ -108,15 +137,13 @@ internal spec fn has_gained(
   opaque
   (every other: Text {
     anchors_placed(after, other)
-      == anchors_placed(before, other)
-        + if other == name and rule is :anchor(_) { count } else { 0 }
+      == anchors_placed(before, other) + if is_anchor(name, rule, other) { count } else { 0 }
   })
     and every host: Size {
       every wish: Companion {
         if not wish.is_required {
           granted(after, host, wish)
-            == granted(before, host, wish)
-              + if wish.object == name and is_for(rule, host, wish) { count } else { 0 }
+            == granted(before, host, wish) + if meets(name, rule, host, wish) { count } else { 0 }
         }
       }
     }
@@ -160,12 +187,5 @@ internal proof fn ask_all(
   require is_fit_to_start(objects, start), start.is_prefix_of(placements)
   require are_groups_whole(objects, placements)
   require is_tried_up_to(objects, start, placements, unmet, placements.size, 0)
-  claim every host: Size {
-    every wish: Companion {
-      granted(placements, host, wish) + missing(unmet, host, wish)
-        == asked(wishes_of(objects, placements, host), wish)
-    }
-  }
-
   claim are_companions_counted(objects, placements, unmet, [])
 }

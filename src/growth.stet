@@ -4,7 +4,7 @@ import random { Rng }
 import ./catalogs { Catalog }
 import ./groups {
   Wish, are_anchors_tried, ask_next, are_groups_whole, grant, has_grown, is_fit_to_start,
-  is_all_accounted_for, is_optional, is_tried_up_to,
+  is_all_accounted_for, may_go_unmet, is_tried_up_to,
 }
 import ./layouts { Layout }
 import ./plans { Plan, Unmet }
@@ -56,7 +56,7 @@ internal fn grow(
   while host < layout.placements.size {
     invariant are_groups_whole(layout.objects, layout.placements)
     invariant host <= layout.placements.size and has_grown(start.placements, layout.placements)
-    invariant every it in unmet { is_optional(layout.objects, layout.placements, it.rule) }
+    invariant every it in unmet { may_go_unmet(layout.objects, layout.placements, it.rule) }
     invariant is_tried_up_to(layout.objects, start.placements, layout.placements, unmet, host, 0)
     invariant are_anchors_tried(names_in(steps), layout.placements, unmet)
 
@@ -64,7 +64,7 @@ internal fn grow(
     wishes = catalog.get(layout.placements[host].object).companions
     for entry, companion in wishes {
       invariant earlier.is_prefix_of(layout.placements)
-      invariant every it in unmet { is_optional(layout.objects, layout.placements, it.rule) }
+      invariant every it in unmet { may_go_unmet(layout.objects, layout.placements, it.rule) }
       invariant are_groups_whole(layout.objects, layout.placements)
       invariant is_tried_up_to(
         layout.objects, start.placements, layout.placements, unmet, host, entry,

@@ -2,7 +2,7 @@
 
 import random
 import ./catalogs { Catalog, Object }
-import ./groups { Wish, are_companions_counted, are_groups_whole, grant, is_optional }
+import ./groups { Wish, are_companions_counted, are_groups_whole, grant, may_go_unmet }
 import ./keeping { Kept, NoSuchPlacement }
 import ./layouts { Layout, Placement, Refusal, Rule, are_inverse, is_same_rule, survivors }
 import ./pictures
@@ -19,7 +19,7 @@ pub type Plan {
   claim @catalog.is_from(@layout.objects)
   claim are_groups_whole(@layout.objects, @layout.placements)
   claim are_companions_counted(@layout.objects, @layout.placements, @unmet, @taken_out)
-  claim every it in @unmet { is_optional(@layout.objects, @layout.placements, it.rule) }
+  claim every it in @unmet { may_go_unmet(@layout.objects, @layout.placements, it.rule) }
 
 // `count` of an object were wanted by a rule, and aren't there.
 pub data Unmet {
@@ -60,7 +60,7 @@ internal fn Plan.new(
   proved require catalog.is_from(layout.objects)
     and are_groups_whole(layout.objects, layout.placements)
   proved require are_companions_counted(layout.objects, layout.placements, unmet, [])
-  proved require every it in unmet { is_optional(layout.objects, layout.placements, it.rule) }
+  proved require every it in unmet { may_go_unmet(layout.objects, layout.placements, it.rule) }
 
   Plan { layout, catalog, effort, unmet, taken_out: [] }
 }
@@ -146,7 +146,7 @@ pub fn Plan.explain(self) -> Text { pictures.explain(self) }
 fn reconsider(layout: Layout, catalog: Catalog, unmet: [Unmet], effort: Size) -> List<Unmet> {
   proved require catalog.is_from(layout.objects)
     and are_groups_whole(layout.objects, layout.placements)
-  proved require every it in unmet { is_optional(layout.objects, layout.placements, it.rule) }
+  proved require every it in unmet { may_go_unmet(layout.objects, layout.placements, it.rule) }
   claim groups.are_same_wishes(unmet, result)
 
   var trial = copy layout, rng = random.new(0), judged = List<Unmet>()

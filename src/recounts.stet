@@ -3,13 +3,6 @@
 
 part of groups
 
-// If the rule is a companion's, then its host is there and lists that wish as optional.
-internal spec fn is_optional(objects: [Object], placements: [Placement], rule: Rule) -> Bool {
-  if rule is :companion(host, wish) {
-    not wish.is_required and wishes_of(objects, placements, host).has(wish)
-  }
-}
-
 // The object has been counted toward its rule's wish, and nothing else has changed.
 internal spec fn has_one_more(
   before: [TakenOut],
@@ -18,13 +11,11 @@ internal spec fn has_one_more(
   after: [TakenOut],
 ) -> Bool {
   (every name: Text {
-    anchors_taken(after, name)
-      == anchors_taken(before, name) + Int(object == name and rule is :anchor(_))
+    anchors_taken(after, name) == anchors_taken(before, name) + Int(is_anchor(object, rule, name))
   })
     and every host: Int {
       every wish: Companion {
-        taken(after, host, wish)
-          == taken(before, host, wish) + Int(object == wish.object and is_for(rule, host, wish))
+        taken(after, host, wish) == taken(before, host, wish) + Int(meets(object, rule, host, wish))
       }
     }
 }
@@ -89,10 +80,11 @@ proof fn keep_companions(
   require is_left_of(before, index, after), looks_back(before), index < before.size
   require host < after.size, 0 <= count <= before.size
 
+  spec it = before[index]
   spec left = survivors(before, index, count)
   claim left.size <= after.size
   claim granted(after[..left.size], host, wish)
-      + Int(index < count and meets(before[index], old_indexes[host], wish))
+      + Int(index < count and meets(it.object, it.rule, old_indexes[host], wish))
     == granted(before[..count], old_indexes[host], wish)
 
   decreases count
@@ -104,10 +96,11 @@ proof fn keep_companions(
 proof fn keep_anchors(before: [Placement], index: Size, after: [Placement], name: Str, count: Int) {
   require is_left_of(before, index, after), index < before.size, 0 <= count <= before.size
 
+  spec it = before[index]
   spec left = survivors(before, index, count)
   claim left.size <= after.size
   claim anchors_placed(after[..left.size], name)
-      + Int(index < count and is_anchor(before[index], name))
+      + Int(index < count and is_anchor(it.object, it.rule, name))
     == anchors_placed(before[..count], name)
 
   decreases count
@@ -125,14 +118,15 @@ proof fn lose_one(before: [Placement], index: Size, after: [Placement]) {
 
   spec it = before[index]
   claim every name: Text {
-    anchors_placed(after, name) + Int(is_anchor(it, name)) == anchors_placed(before, name)
+    anchors_placed(after, name) + Int(is_anchor(it.object, it.rule, name))
+      == anchors_placed(before, name)
   } by {
     keep_anchors(before, index, after, name, before.size)
   }
 
   claim every host in 0..after.size {
     every wish: Companion {
-      granted(after, host, wish) + Int(meets(it, old_indexes[host], wish))
+      granted(after, host, wish) + Int(meets(it.object, it.rule, old_indexes[host], wish))
         == granted(before, old_indexes[host], wish)
     }
   } by {
@@ -160,10 +154,11 @@ internal proof fn stay_counted(
   require are_still_missing(plan.unmet, old_indexes, unmet)
   require is_taken_once_more(plan.taken_out, before[index], old_indexes, taken_out)
 
+  spec it = before[index]
   claim are_groups_whole(after.objects, after.placements)
   claim are_companions_counted(after.objects, after.placements, unmet, taken_out)
   claim every name: Text {
-    anchors_placed(after.placements, name) + Int(is_anchor(before[index], name))
+    anchors_placed(after.placements, name) + Int(is_anchor(it.object, it.rule, name))
       == anchors_placed(before, name)
   }
 

@@ -16,11 +16,15 @@ pub spec fn are_groups_whole(objects: [Object], placements: [Placement]) -> Bool
 
 // How many of the wished-for object are there for that wish of that host.
 internal spec fn granted(placements: [Placement], host: Int, wish: Companion) -> Int {
-  placements.count(it => it.object == wish.object and is_for(it.rule, host, wish))
+  placements.count(it => meets(it.object, it.rule, host, wish))
 }
 
-spec fn is_for(rule: Rule, host: Int, wish: Companion) -> Bool {
-  rule is :companion(own_host, own_wish) and own_host == host and own_wish == wish
+// Whether an object that has this rule counts toward that wish of that host.
+spec fn meets(object: Str, rule: Rule, host: Int, wish: Companion) -> Bool {
+  object == wish.object
+    and rule is :companion(own_host, own_wish)
+    and own_host == host
+    and own_wish == wish
 }
 
 // An object may list the same wish several times.
