@@ -2,16 +2,9 @@
 // Only the search that steps back says that a group doesn't fit. Quick tries are a shortcut to one
 // that does.
 
-part accounts
-part filling
-part needs
-part quick_tries
+part filling, needs, quick_tries, reseating, searching, supplying
+part promises/accounts, promises/takings, promises/wholeness
 part recounts
-part reseating
-part searching
-part supplying
-part takings
-part wholeness
 
 import random { Rng }
 import ./catalogs { Catalog, Companion, Object, named }

@@ -1,7 +1,7 @@
 // Lists of objects that stay where they're put: whether one makes sense, and how to get one from a
 // plan.
 
-part staying
+part promises/staying
 
 import ./catalogs { Catalog, Companion }
 import ./geometry { Direction, Rect }

@@ -1,7 +1,7 @@
 // A room and what stands in it. `Layout.place` is the only way in, so whatever the search proposes,
 // it can't make objects overlap or block a door or a walkway.
 
-part leaving, promises, standing
+part promises/leaving, promises/placing, promises/standing
 
 import ./catalogs { Companion, Object, Spot, named }
 import ./geometry { Direction, Distance, Edge, Length, Rect, Side }

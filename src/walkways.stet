@@ -1,7 +1,7 @@
 // Where a person can walk. A person is a square as wide as the walking width, who moves one cell at
 // a time and never diagonally. Their position is the square's north-west cell.
 
-part walking
+part promises/walking
 
 import ./geometry { Edge, Length, Rect }
 
