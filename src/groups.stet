@@ -4,7 +4,7 @@
 
 part filling, needs, quick_tries, reseating, searching, supplying
 part promises/accounts, promises/takings, promises/wholeness
-part recounts
+part lemmas/growth, lemmas/reseating, lemmas/searching, lemmas/taking_out
 
 import random { Rng }
 import ./catalogs { Catalog, Companion, Object, named }

@@ -2,6 +2,7 @@
 // it can't make objects overlap or block a door or a walkway.
 
 part promises/leaving, promises/placing, promises/standing
+part lemmas/layouts
 
 import ./catalogs { Companion, Object, Spot, named }
 import ./geometry { Direction, Distance, Edge, Length, Rect, Side }

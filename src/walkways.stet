@@ -2,6 +2,7 @@
 // a time and never diagonally. Their position is the square's north-west cell.
 
 part promises/walking
+part lemmas/walkways
 
 import ./geometry { Edge, Length, Rect }
 

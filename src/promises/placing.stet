@@ -1,5 +1,5 @@
-// What every layout promises. This is only for proofs, and is never compiled. It calls none of the
-// package's code, so that a slip there can't change what's promised.
+// What every layout promises: that objects are as listed, and leave each other, the doors, the
+// windows and the walkways clear.
 
 part of layouts
 
@@ -327,19 +327,4 @@ internal spec fn pointing(facing: Direction, side: Side) -> Direction {
 
 spec fn obstacles_in(room: Room, placements: [Placement]) -> [Rect] {
   room.solids + placements.filter(it => it.surface is none).map(it => it.area)
-}
-
-// Whether all that has changed is that the object was added, for the rule.
-internal spec fn is_one_more(
-  before: [Placement],
-  after: [Placement],
-  name: Str,
-  rule: Rule,
-  is_kept: Bool,
-) -> Bool {
-  after.last() is some(new)
-    and after == before + [new]
-    and new.object == name
-    and new.rule == rule
-    and new.is_kept == is_kept
 }

@@ -1,5 +1,4 @@
-// What it means for an object to stand as its rule says. This is only for proofs, and is never
-// compiled. Like the other promises, it calls none of the package's code.
+// What it means for an object to stand as its rule says.
 
 part of layouts
 

@@ -1,5 +1,4 @@
-// What it means for kept objects to stay where they're put. This is only for proofs, and is never
-// compiled. Like the other promises, it calls none of the package's code.
+// What it means for kept objects to stay where they're put.
 
 part of keeping
 

@@ -1,5 +1,4 @@
-// What it means for the accounts to be right when something is taken out. This is only for proofs,
-// and is never compiled.
+// What it means for the accounts to be right when something is taken out.
 
 part of groups
 
