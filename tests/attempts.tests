@@ -1,4 +1,5 @@
-import furnish { Door, Object, Options, Plan, Room, Window, arrange }
+import furnish { Door, Object, Options, Room, Window, arrange }
+import ./helpers { empty_room, names }
 
 // Only the north wall is long enough for two shelves, and no other wall takes even one.
 const corridor = Room {
@@ -15,13 +16,11 @@ const catalog: List<Object> = [
   Object { name: "counter", width: 12, depth: 1, spot: :against_wall },
 ]
 
-fn names(plan: Plan) -> List<Text> { plan.placements().map(it => it.object).sorted() }
-
 test "a later attempt finds what the first one spoiled" {
   anchors: List<Text> = ["shelf", each("shelf", "bench")]
   seed = each(0..5)
   expect names(arrange(corridor, catalog, anchors, Options { seed, attempts: 1 })) == ["shelf"]
-  expect names(arrange(corridor, catalog, anchors, Options { seed })) == anchors.sorted()
+  expect names(arrange(corridor, catalog, anchors, Options { seed })).sorted() == anchors.sorted()
 }
 
 test "an earlier anchor is never given up for later ones" (seed: Int) {
@@ -34,18 +33,11 @@ test "an anchor that's hopeless doesn't cost the others their attempts" {
   anchors: List<Text> = ["shelf", "bench"]
   wanted = each(anchors + ["stage"], [Text("stage")][..] + anchors)
   plan = arrange(corridor, catalog + [stage], wanted, Options { seed: each(0..5) })
-  expect names(plan) == anchors.sorted()
+  expect names(plan).sorted() == anchors.sorted()
 }
 
 test "of two anchors that compete for one window, the earlier one gets it" {
-  room = Room {
-    width: 20,
-    depth: 20,
-    doors: [Door { wall: :south, offset: 0, width: 3 }],
-    windows: [Window { wall: :north, offset: 7, width: 6 }],
-    walking_width: 2,
-  }
-
+  room = Room { ..empty_room(20, 20), windows: [Window { wall: :north, offset: 7, width: 6 }] }
   rivals = [
     Object { name: "desk", width: 6, depth: 3, spot: :under_window },
     Object { name: "bench", width: 6, depth: 2, spot: :under_window },

@@ -8,7 +8,7 @@ import furnish {
 import random { Rng }
 import ./model { Item, catalog_faults, is_in_wall, kept_fault, kept_item, room_faults, stances }
 
-pub const names: List<Text> = ["a", "b", "c", "d", "e"]
+pub const object_names: List<Text> = ["a", "b", "c", "d", "e"]
 
 pub fn pick<T: Copy>(edit rng: Rng, choices: [T]) -> T { choices[rng.below(choices.size)] }
 
@@ -72,7 +72,7 @@ pub fn valid_room(edit rng: Rng, largest: Int) -> Room {
 // that are invited, so that some fit on top.
 pub fn any_catalog(edit rng: Rng) -> List<Object> {
   var catalog = List<Object>()
-  for index, name in names {
+  for index, name in object_names {
     largest = 3 - index / 2
     var object = Object {
       name,
@@ -85,9 +85,9 @@ pub fn any_catalog(edit rng: Rng) -> List<Object> {
 
     for _ in 0..rng.below(3) { object.access.push(pick(edit rng, Side.all)) }
     for _ in 0..rng.below(3) {
-      first = pick(edit rng, [0, index, min(index + 1, names.size - 1)])
+      first = pick(edit rng, [0, index, min(index + 1, object_names.size - 1)])
       object.companions.push(Companion {
-        object: pick(edit rng, names[first..]),
+        object: pick(edit rng, object_names[first..]),
         relation: if rng.chance(0.2) { :on_top } else { pick(edit rng, Relation.all) },
         count: pick(edit rng, [0, 1, 1, 1, 2]),
         is_required: rng.chance(0.4),
@@ -102,7 +102,7 @@ pub fn any_catalog(edit rng: Rng) -> List<Object> {
   // Chance alone seldom closes a ring that's allowed.
   ring_size = pick(edit rng, [0, 0, 0, 0, 0, 2, 3, 4])
   for index in 0..ring_size {
-    next = names[(index + 1) % ring_size]
+    next = object_names[(index + 1) % ring_size]
     catalog[index].companions.push(Companion {
       object: next,
       relation: pick(edit rng, Relation.all),
@@ -125,7 +125,7 @@ pub fn random_case(seed: Int, largest: Int, effort: Size) -> Case {
   var rng = random.new(seed)
   room = valid_room(edit rng, largest)
   catalog = valid_catalog(edit rng)
-  anchors = List.filled_by(rng.between(1, 4), _ => pick(edit rng, names[..3]))
+  anchors = List.filled_by(rng.between(1, 4), _ => pick(edit rng, object_names[..3]))
   options = Options { seed, effort, attempts: pick(edit rng, [1, 1, 2, 10]) }
   Case { room, catalog, anchors, plan: arrange(room, catalog, anchors, options) }
 }
@@ -135,14 +135,14 @@ pub fn random_case(seed: Int, largest: Int, effort: Size) -> Case {
 pub fn crowded_counter(seed: Int, effort: Size) -> Case {
   var rng = random.new(seed), catalog = List<Object>()
   room = valid_room(edit rng, 6)
-  for index, name in names[..4] {
+  for index, name in object_names[..4] {
     (least, most) = [(2, 3), (1, 2), (1, 2), (1, 1)][index]
     var object = Object { name, width: rng.between(least, most), depth: rng.between(least, most) }
     for _ in 0..if index == 0 { 0 } else { rng.below(3) } {
       object.access.push(pick(edit rng, Side.all))
     }
 
-    for later in names[index + 1..4] {
+    for later in object_names[index + 1..4] {
       if index > 0 and rng.chance(0.6) { continue }
       object.companions.push(Companion {
         object: later,
@@ -159,7 +159,7 @@ pub fn crowded_counter(seed: Int, effort: Size) -> Case {
     catalog.push(object)
   }
 
-  anchors = [names[0]]
+  anchors = [object_names[0]]
   plan = arrange(room, catalog, anchors, Options { seed, effort, attempts: 1 })
   Case { room, catalog, anchors, plan }
 }

@@ -1,24 +1,9 @@
 // Measuring a room in smaller cells doesn't cost its furniture. test/cafes.stet has larger rooms.
 
-import furnish { Companion, CompanionError, Door, Kept, Object, Options, Relation, Room, arrange }
+import furnish { Companion, CompanionError, Kept, Object, Options, Room, arrange }
 import random { Rng }
 import ./draws { pick }
-
-fn needs(object: Str, relation: Relation, count: Size) -> Companion {
-  Companion { object, relation, count, is_required: true }
-}
-
-fn empty_room(width: Int, depth: Int, walking_width: Int, door_width: Int) -> Room {
-  Room { width, depth, doors: [Door { wall: :south, offset: 0, width: door_width }], walking_width }
-}
-
-fn dining_set(width: Int, depth: Int, chair_size: Int, chair_count: Size) -> List<Object> {
-  chairs = needs("chair", :around, chair_count)
-  [
-    Object { name: "table", width, depth, spot: :in_the_open, companions: [chairs] },
-    Object { name: "chair", width: chair_size, depth: chair_size, access: [:back] },
-  ]
-}
+import ./helpers { dining_set, empty_room, endless_effort, needs }
 
 test "a table that just fits with its chairs is found with cells of 5 cm" {
   options = Options { seed: each(0..5) }
@@ -28,7 +13,7 @@ test "a table that just fits with its chairs is found with cells of 5 cm" {
 
 test "a kept table gets the chairs that just fit with cells of 5 cm" {
   kept = [Kept { object: "table", x: 15, y: 20 }]
-  options = Options { seed: each(0..5), attempts: each(1, 24), effort: each(2_000, 1 << 56) }
+  options = Options { seed: each(0..5), attempts: each(1, 24), effort: each(2_000, endless_effort) }
   plan = arrange(empty_room(60, 60, 10, 15), dining_set(30, 20, 10, 6), [], options, kept)
   expect plan.placements()[1..].map(it => (it.area.y, it.area.x)).sorted()
     == [(10, 15), (10, 25), (10, 35), (40, 15), (40, 25), (40, 35)]
@@ -179,8 +164,11 @@ test "a group that quick tries don't find is still searched for to the end" {
   }
 
   catalog = [shelf, Object { name: "box", width: 3, depth: 1 }]
-  plan =
-    arrange(empty_room(16, 12, 4, 4), catalog, ["shelf"], Options { attempts: 1, effort: 1 << 56 })
+  plan = arrange(empty_room(16, 12, 4, 4), catalog, ["shelf"], Options {
+    attempts: 1,
+    effort: endless_effort,
+  })
+
   expect plan.unmet.map(it => (it.misfit, it.refusal, it.gave_up)) == [("box", :overlaps, false)]
 }
 

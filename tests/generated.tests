@@ -2,7 +2,7 @@
 
 import furnish { CompanionError, Options, Plan, Rule, arrange }
 import random
-import ./draws { Case, crowded_counter, names, random_case, valid_kept }
+import ./draws { Case, crowded_counter, object_names, random_case, valid_kept }
 import ./model { broken_rule, follows_rule, invites_itself, is_access_of }
 
 pub fn expect_rules_and_accounts(case: Case) {
@@ -12,7 +12,7 @@ pub fn expect_rules_and_accounts(case: Case) {
   expect broken_rule(case.room, items) is none
   expect items.all(item => follows_rule(case.room, items, item))
 
-  for name in names {
+  for name in object_names {
     placed = items.count(it => it.object.name == name and it.rule is :anchor(_))
     missing = unmet.filter(it => it.object == name and it.rule is :anchor(_)).sum(it => it.count)
     taken = taken_out.filter(it => it.object == name and it.rule is :anchor(_)).sum(it => it.count)

@@ -1,4 +1,5 @@
-import furnish { Companion, Door, Object, Options, Plan, Relation, Room, Window, arrange }
+import furnish { Companion, Door, Object, Options, Room, Window, arrange }
+import ./helpers { names, needs }
 
 const room = Room {
   width: 10,
@@ -10,12 +11,6 @@ const room = Room {
 fn block(name: Str, width: Int, depth: Int, companions: [Companion] = []) -> Object {
   Object { name, width, depth, companions }
 }
-
-fn needs(object: Str, relation: Relation, count: Size = 1) -> Companion {
-  Companion { object, relation, count, is_required: true }
-}
-
-fn names(plan: Plan) -> List<Text> { plan.placements().map(it => it.object) }
 
 test "a group is withdrawn if a member's own required companion doesn't fit" {
   catalog = [

@@ -2,7 +2,7 @@
 
 import furnish { CatalogError, Companion, Door, Object, Room, RoomError, arrange }
 import random
-import ./draws { any_catalog, any_room, names, pick }
+import ./draws { any_catalog, any_room, object_names, pick }
 import ./model { catalog_faults, room_faults }
 
 const hall = Room {
@@ -57,10 +57,10 @@ test "a catalog is rejected exactly when something's wrong with it" (seed: Int) 
     rng.shuffle(edit catalog)
     if rng.chance(0.1) { _ = catalog.pop() }
     if rng.chance(0.1) {
-      catalog.push(Object { name: pick(edit rng, names), width: 1, depth: 1 })
+      catalog.push(Object { name: pick(edit rng, object_names), width: 1, depth: 1 })
     }
 
-    _ = judge_catalog(catalog, [pick(edit rng, names)])
+    _ = judge_catalog(catalog, [pick(edit rng, object_names)])
   }
 }
 

@@ -8,9 +8,9 @@ import random { Rng }
 import ./draws {
   Case, any_kept, crowded_counter, pick, random_case, valid_catalog, valid_kept, valid_room,
 }
+import ./helpers { endless_effort }
 import ./model { Item, Trial, kept_fault, kept_item, lacked_by }
 
-const endless_effort = 1 << 56
 const hasty = Options { effort: 0, attempts: 1 }
 
 // Checks a few lists whose last object may make no sense, and returns what was wrong with them.

@@ -1,15 +1,12 @@
 // Memory grows with a room's cells, whatever its shape, and whatever the catalog's sizes and gaps.
 
-import furnish { Companion, Door, Object, Options, Relation, Room, Spot, arrange }
+import furnish { Companion, Object, Options, Relation, Room, Spot, arrange }
 import random { Rng }
 import tasks
 import ./draws { pick }
+import ./helpers { empty_room }
 
 const huge = 1_000_000_000
-
-fn empty_room(width: Int, depth: Int) -> Room {
-  Room { width, depth, doors: [Door { wall: :south, offset: 0, width: 1 }], walking_width: 1 }
-}
 
 // How many objects are placed. The test fails if that takes much more than README.md says.
 fn count_placed(room: Room, catalog: [Object]) -> Int {
@@ -26,7 +23,7 @@ test "a companion at any distance from a long counter takes little memory" {
     Object { name: "stool", width: 1, depth: 1 },
   ]
 
-  expect count_placed(empty_room(2_000, 4), catalog) == 2
+  expect count_placed(empty_room(2_000, 4, walking_width: 1, door_width: 1), catalog) == 2
 }
 
 // A length that's tiny, near one of the room's, or huge.
@@ -44,7 +41,7 @@ test "no shape of room, and no size or gap, takes more memory for each cell" (se
   var rng = random.new(seed)
   for _ in 0..20 {
     width = pick(edit rng, [2, 4, 40, 400, 800])
-    room = empty_room(width, 1_600 / width)
+    room = empty_room(width, 1_600 / width, walking_width: 1, door_width: 1)
     wish = Companion {
       object: "guest",
       relation: pick(edit rng, Relation.all),
@@ -69,5 +66,6 @@ test "trying other orders on a top as large as the room takes little memory" {
     Object { name: "crate", width: 3, depth: 3 },
   ]
 
-  expect count_placed(empty_room(40, 40), catalog) == 1 + min(wish.count, 13 * 13)
+  expect count_placed(empty_room(40, 40, walking_width: 1, door_width: 1), catalog)
+    == 1 + min(wish.count, 13 * 13)
 }

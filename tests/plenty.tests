@@ -1,18 +1,9 @@
 // Asking for plenty of an optional companion means "as many as fit".
 
-import furnish { Companion, Door, Host, Kept, Object, Options, Relation, Room, Side, Spot, arrange }
+import furnish { Companion, Host, Kept, Object, Options, Relation, Room, Side, Spot, arrange }
 import random
 import ./draws { pick }
-
-// `cell` is how many cells make 25 cm.
-fn empty_room(width: Int, depth: Int, cell: Int) -> Room {
-  Room {
-    width: cell * width,
-    depth: cell * depth,
-    doors: [Door { wall: :south, offset: 0, width: 3 * cell }],
-    walking_width: 2 * cell,
-  }
-}
+import ./helpers { dining_set, empty_room, names }
 
 // How many of the host's one wish are placed. The rest have to be unmet.
 fn count_placed(room: Room, host: Object, guest: Object, options: Options) -> Int {
@@ -22,48 +13,36 @@ fn count_placed(room: Room, host: Object, guest: Object, options: Options) -> In
   placed
 }
 
-// A table that wishes for optional chairs, and the chair.
-fn dining_set(count: Size, cell: Int = 1) -> List<Object> {
-  [
-    Object {
-      name: "table",
-      width: 6 * cell,
-      depth: 4 * cell,
-      spot: :in_the_open,
-      companions: [Companion { object: "chair", relation: :around, count }],
-    },
-    Object { name: "chair", width: 2 * cell, depth: 2 * cell, access: [:back] },
-  ]
-}
-
 test "a table gets the ten chairs that fit, however many it asks for" {
   set_time_limit(120s)
-  cell = each(1, 5)
-  catalog = dining_set(each(10, 11, 12, 20), cell)
+  cell = each(1, 5)  // How many cells make 25 cm
+  catalog = dining_set(6 * cell, 4 * cell, 2 * cell, each(10, 11, 12, 20), is_required: false)
+  room = empty_room(20 * cell, 20 * cell, 2 * cell, 3 * cell)
   options = Options { seed: each(0..8) }
-  expect count_placed(empty_room(20, 20, cell), catalog[0], catalog[1], options) == 10
+  expect count_placed(room, catalog[0], catalog[1], options) == 10
 }
 
 test "a table fills the places that its kept chair leaves" {
-  catalog = dining_set(20)
+  catalog = dining_set(6, 4, 2, 20, is_required: false)
   host = Host { index: 0, wish: catalog[0].companions[0] }
   kept = [
     Kept { object: "table", x: 7, y: 8 },
     Kept { object: "chair", x: 8, y: 12, facing: :north, host },
   ]
 
-  plan = arrange(empty_room(20, 20, 1), catalog, [], Options { seed: each(0..10) }, kept)
+  plan = arrange(empty_room(20, 20), catalog, [], Options { seed: each(0..10) }, kept)
   expect plan.placements().count(it => it.object == "chair") == 9
   expect plan.keep_all()[..2] == kept
   expect plan.unmet.map(it => (it.object, it.count, it.refusal)) == [("chair", 11, :overlaps)]
 }
 
 test "chairs that never fitted and chairs that were taken out are reported apart" {
-  full = arrange(empty_room(20, 20, 1), dining_set(12), ["table"], Options { seed: each(0..10) })
+  catalog = dining_set(6, 4, 2, 12, is_required: false)
+  full = arrange(empty_room(20, 20), catalog, ["table"], Options { seed: each(0..10) })
   expect full.placements().size == 1 + 10
 
   plan = full.take_out(1).take_out(1)
-  expect plan.placements().map(it => it.object) == [Text("table")] + List.filled(8, Text("chair"))
+  expect names(plan) == [Text("table")] + List.filled(8, Text("chair"))
   expect plan.unmet.map(it => (it.object, it.count, it.fits_now)) == [("chair", 2, true)]
   expect plan.taken_out.map(it => (it.object, it.count)) == [("chair", 2)]
 }
@@ -75,14 +54,14 @@ test "a shelf that lists a wish twice gets all that fit, and reports the rest on
     Object { name: "box", width: 1, depth: 1 },
   ]
 
-  plan = arrange(empty_room(20, 20, 1), catalog, ["shelf"], Options { seed: each(0..10) })
+  plan = arrange(empty_room(20, 20), catalog, ["shelf"], Options { seed: each(0..10) })
   expect plan.placements().count(it => it.object == "box") == 5
   expect plan.unmet.map(it => (it.object, it.count, it.refusal)) == [("box", 1, :overlaps)]
 }
 
 test "a shelf gets the twenty boxes that fit, however many it asks for" {
   set_time_limit(120s)
-  cell = each(1, 5)
+  cell = each(1, 5)  // How many cells make 25 cm
   shelf = Object {
     name: "shelf",
     width: 20 * cell,
@@ -92,7 +71,8 @@ test "a shelf gets the twenty boxes that fit, however many it asks for" {
   }
 
   box = Object { name: "box", width: cell, depth: cell }
-  expect count_placed(empty_room(30, 10, cell), shelf, box, Options { seed: each(0..8) }) == 20
+  room = empty_room(30 * cell, 10 * cell, 2 * cell, 3 * cell)
+  expect count_placed(room, shelf, box, Options { seed: each(0..8) }) == 20
 }
 
 test "a host that's alone with one wish never gets fewer by asking for more" (seed: Int) {
@@ -123,7 +103,7 @@ test "a host that's alone with one wish never gets fewer by asking for more" (se
   options = Options { seed, attempts: rng.between(1, 2) }
   placed = [1, 2, 3, 4, 5, 6, 8, 10, 13, 20, 1 << 56].map(count => {
     asking = Object { ..host, companions: [Companion { ..wish, count }] }
-    count_placed(empty_room(22, 20, 1), asking, guest, options)
+    count_placed(empty_room(22, 20), asking, guest, options)
   })
 
   expect placed.is_sorted()
@@ -141,7 +121,8 @@ test "nor does one whose companions require their own" {
       Object { name: "cup", width: 2, depth: 2 },
     ]
 
-    arrange(empty_room(26, 22, 2), catalog, ["table"], options).placements().size
+    arrange(empty_room(52, 44, walking_width: 4, door_width: 6), catalog, ["table"], options)
+      .placements().size
   })
 
   expect placed.is_sorted()

@@ -1,9 +1,10 @@
 // Taking something out of a plan, by example.
 
 import furnish {
-  Companion, Door, Host, Kept, NoSuchPlacement, Object, Options, Placement, Plan, RequiredByHost,
-  Room, TakenOut, Window, arrange,
+  Companion, Door, Host, Kept, NoSuchPlacement, Object, Options, Plan, RequiredByHost, Room,
+  TakenOut, Window, arrange,
 }
+import ./helpers { names }
 
 const bedroom = Room {
   width: 12,
@@ -45,8 +46,6 @@ fn six_kept(seed: Int) -> Plan {
     Kept { object: "bookcase", x: 11, y: 4, facing: :west },
   ])
 }
-
-fn names(plan: Plan) -> List<Text> { plan.placements().map(it => it.object) }
 
 fn taken_nightstands(count: Size, host: Size = 0) -> List<TakenOut> {
   [TakenOut { object: "nightstand", count, rule: :companion(host, nightstands) }]

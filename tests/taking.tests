@@ -4,10 +4,9 @@ import furnish { CompanionError, Options, Placement, RequiredByHost, Rule, Unmet
 import random
 import ./draws { Case, crowded_counter, random_case, valid_kept }
 import ./generated { expect_rules_and_accounts }
+import ./helpers { endless_effort }
 import ./model { Trial, Wanted, goes_with }
 import ./pictures { expect_hosts_are_named }
-
-const endless_effort = 1 << 56
 
 // A plain room, a crowded counter, or a room with kept objects.
 fn any_case(seed: Int, largest: Int, effort: Size) -> Case {

@@ -1,6 +1,7 @@
 // An object on top of another is used from the floor, so the way to its access sides stays clear.
 
 import furnish { Companion, Door, Object, Options, Placement, Plan, Room, arrange }
+import ./helpers { needs }
 
 const kitchen = Room {
   width: 8,
@@ -19,8 +20,6 @@ const counter = Object {
 
 const microwave = Object { name: "microwave", width: 2, depth: 1, access: [:front], clearance: 1 }
 const vase = Object { name: "vase", width: 1, depth: 1 }
-
-fn needs(object: Str) -> Companion { Companion { object, relation: :on_top, is_required: true } }
 
 fn furnished(catalog: [Object], seed: Int) -> Plan {
   arrange(kitchen, catalog, ["counter"], Options { seed })
@@ -43,7 +42,7 @@ fn is_vase_behind(plan: Plan) -> Bool {
 }
 
 test "a vase that's wished for never stands in front of a microwave" (seed: Int) {
-  companions = [needs("microwave"), Companion { object: "vase", relation: :on_top }]
+  companions = [needs("microwave", :on_top), Companion { object: "vase", relation: :on_top }]
   plan = furnished([Object { ..counter, companions }, microwave, vase], seed)
   expect plan.placements()[..2].map(it => it.object) == ["counter", "microwave"]
   expect plan.unmet.map(it => (it.object, it.refusal)) == [("vase", :lacks_clearance)]
@@ -51,13 +50,18 @@ test "a vase that's wished for never stands in front of a microwave" (seed: Int)
 }
 
 test "a microwave moves to the edge for a vase that's required" (seed: Int) {
-  companions = [needs("microwave"), needs("vase")]
+  companions = [needs("microwave", :on_top), needs("vase", :on_top)]
   plan = furnished([Object { ..counter, companions }, microwave, vase], seed)
   expect plan.placements().size == 3 and is_vase_behind(plan)
 }
 
 test "both sides of a microwave stay clear, even if it asks for no clearance" (seed: Int) {
-  island = Object { ..counter, spot: :anywhere, companions: [needs("microwave"), needs("vase")] }
+  island = Object {
+    ..counter,
+    spot: :anywhere,
+    companions: [needs("microwave", :on_top), needs("vase", :on_top)],
+  }
+
   two_sided = Object { ..microwave, access: [:front, :back], clearance: 0 }
   plan = furnished([island, two_sided, vase], seed)
   expect plan.placements().is_empty()
@@ -66,8 +70,8 @@ test "both sides of a microwave stay clear, even if it asks for no clearance" (s
 }
 
 test "a vase on the counter stays behind a microwave on a tray" (seed: Int) {
-  tray = Object { name: "tray", width: 2, depth: 1, companions: [needs("microwave")] }
-  companions = [needs("tray"), needs("vase")]
+  tray = Object { name: "tray", width: 2, depth: 1, companions: [needs("microwave", :on_top)] }
+  companions = [needs("tray", :on_top), needs("vase", :on_top)]
   plan = furnished([Object { ..counter, companions }, tray, microwave, vase], seed)
   expect plan.placements().size == 4 and find(plan, "vase").surface == 0 and is_vase_behind(plan)
 }

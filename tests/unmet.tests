@@ -5,9 +5,8 @@ import furnish {
 }
 import random
 import ./draws { Case, crowded_counter, pick, random_case, valid_kept, valid_room }
+import ./helpers { endless_effort }
 import ./model { Miss, Trial, Wanted }
-
-const endless_effort = 1 << 56
 
 // Tries the wish again, with just the first few of the plan's placements.
 fn retry(case: Case, wish: Unmet, count: Size, is_enough: fn(Trial) -> Bool) -> Trial {
