@@ -10,6 +10,7 @@ import ./draws {
 }
 import ./helpers { endless_effort }
 import ./model { Item, Trial, kept_fault, kept_item, lacked_by }
+import ./trials { shows }
 
 const hasty = Options { effort: 0, attempts: 1 }
 
@@ -74,10 +75,6 @@ fn try_all(room: Room, catalog: [Object], items: [Item], is_enough: fn(Trial) ->
   var trial = Trial {}
   trial.add(room, catalog, items, lacked_by(items), is_enough)
   trial
-}
-
-fn shows(trial: Trial, error: CompanionError) -> Bool {
-  trial.misses.any(it => it.object == error.misfit and it.refusal == error.refusal)
 }
 
 // Whether an object requires the misfit, directly or through others.
@@ -149,7 +146,8 @@ test "the misfit of a lone kept object really meets its refusal" (seed: Int) {
   (kept, items) = valid_kept(edit rng, room, catalog, 1)
   options = Options { seed, effort: each(0, endless_effort), attempts: 1 }
   _ = arrange(room, catalog, [], options, kept) catch CompanionError(error) {
-    expect shows(try_all(room, catalog, items, it => shows(it, error)), error)
+    CompanionError { misfit, refusal, .. } = error
+    expect shows(try_all(room, catalog, items, it => shows(it, misfit, refusal)), misfit, refusal)
   }
 }
 

@@ -1,35 +1,11 @@
 // Furnishing around kept objects, by example.
 
 import furnish {
-  CatalogError, Companion, CompanionError, Direction, Door, Host, Kept, KeptError, KeptReason,
+  CatalogError, Companion, CompanionError, Direction, Door, Kept, KeptError, KeptReason,
   NoSuchPlacement, Object, Options, Placement, Plan, Rect, Relation, Room, RoomError, Window,
   arrange,
 }
-
-const bedroom = Room {
-  width: 12,
-  depth: 9,
-  doors: [Door { wall: :south, offset: 0, width: 3 }],
-  windows: [Window { wall: :north, offset: 4, width: 4 }],
-  walking_width: 2,
-}
-
-const nightstands = Companion { object: "nightstand", relation: :beside, count: 2 }
-const lamps = Companion { object: "lamp", relation: :on_top, is_required: true }
-
-const bedroom_catalog: List<Object> = [
-  Object {
-    name: "bed",
-    width: 4,
-    depth: 6,
-    access: [:left, :right],
-    spot: :under_window,
-    companions: [nightstands],
-  },
-  Object { name: "nightstand", width: 2, depth: 2, access: [:front], companions: [lamps] },
-  Object { name: "lamp", width: 1, depth: 1 },
-  Object { name: "bookcase", width: 3, depth: 1, access: [:front], spot: :against_wall },
-]
+import ./bedroom { bedroom, bedroom_catalog, hosted, lamps, nightstands }
 
 const study = Room {
   width: 5,
@@ -49,10 +25,6 @@ const study_catalog: List<Object> = [
 ]
 
 fn at(object: Str, x: Int, y: Int) -> Kept { Kept { object, x, y } }
-
-fn hosted(index: Int, wish: Companion, x: Int, y: Int) -> Kept {
-  Kept { object: wish.object, x, y, host: Host { index, wish } }
-}
 
 fn in_bedroom(kept: [Kept], seed: Int) -> Plan {
   arrange(bedroom, bedroom_catalog, [], Options { seed }, kept)

@@ -1,43 +1,13 @@
 // Taking something out of a plan, by example.
 
 import furnish {
-  Companion, Door, Host, Kept, NoSuchPlacement, Object, Options, Plan, RequiredByHost, Room,
-  TakenOut, Window, arrange,
+  Companion, Kept, NoSuchPlacement, Object, Options, Plan, RequiredByHost, TakenOut, arrange,
 }
+import ./bedroom { bedroom, bedroom_catalog, hosted, lamps, nightstands }
 import ./helpers { names }
 
-const bedroom = Room {
-  width: 12,
-  depth: 9,
-  doors: [Door { wall: :south, offset: 0, width: 3 }],
-  windows: [Window { wall: :north, offset: 4, width: 4 }],
-  walking_width: 2,
-}
-
-const nightstands = Companion { object: "nightstand", relation: :beside, count: 2 }
-const lamps = Companion { object: "lamp", relation: :on_top, is_required: true }
-
-const catalog: List<Object> = [
-  Object {
-    name: "bed",
-    width: 4,
-    depth: 6,
-    access: [:left, :right],
-    spot: :under_window,
-    companions: [nightstands],
-  },
-  Object { name: "nightstand", width: 2, depth: 2, access: [:front], companions: [lamps] },
-  Object { name: "lamp", width: 1, depth: 1 },
-  Object { name: "piano", width: 5, depth: 4, access: [:front] },
-  Object { name: "bookcase", width: 3, depth: 1, access: [:front], spot: :against_wall },
-]
-
-fn hosted(index: Int, wish: Companion, x: Int, y: Int) -> Kept {
-  Kept { object: wish.object, x, y, host: Host { index, wish } }
-}
-
 fn six_kept(seed: Int) -> Plan {
-  arrange(bedroom, catalog, [], Options { seed }, [
+  arrange(bedroom, bedroom_catalog, [], Options { seed }, [
     Kept { object: "bed", x: 4, y: 0 },
     hosted(0, nightstands, 2, 0),
     hosted(1, lamps, 3, 0),
@@ -94,7 +64,7 @@ test "taking out a placement that isn't there is an error" (seed: Int) {
 }
 
 test "a required companion can't be taken from its host, whether or not it's kept" {
-  plan = each(six_kept(0), arrange(bedroom, catalog, ["bed"]))
+  plan = each(six_kept(0), arrange(bedroom, bedroom_catalog, ["bed"]))
   _ = plan.take_out(4) catch RequiredByHost(error) {
     expect error == RequiredByHost { index: 4, object: "lamp", host_index: 3, host: "nightstand" }
     expect "{error}"
@@ -106,21 +76,26 @@ test "a required companion can't be taken from its host, whether or not it's kep
 }
 
 test "the error names a required companion's own host, even one that's required too" {
-  bed = Object { ..catalog[0], companions: [Companion { ..nightstands, is_required: true }] }
-  plan = arrange(bedroom, [bed][..] + catalog[1..], ["bed"])
+  bed = Object {
+    ..bedroom_catalog[0],
+    companions: [Companion { ..nightstands, is_required: true }],
+  }
+
+  plan = arrange(bedroom, [bed][..] + bedroom_catalog[1..], ["bed"])
   expect plan.take_out(3) fails RequiredByHost { object: "lamp", host_index: 1, .. }
   expect plan.take_out(1) fails RequiredByHost { object: "nightstand", host_index: 0, .. }
   expect plan.take_out(0).placements().is_empty()
 }
 
 test "furnishing again brings back what a host lacks" (seed: Int) {
-  plan = arrange(bedroom, catalog, [], Options { seed }, six_kept(seed).take_out(1).keep_all())
+  plan =
+    arrange(bedroom, bedroom_catalog, [], Options { seed }, six_kept(seed).take_out(1).keep_all())
   expect plan.placements().map(it => it.is_kept) == [true, true, true, true, false, false]
   expect plan.unmet.is_empty() and plan.taken_out.is_empty()
 }
 
 test "an anchor goes with all that it invited" (seed: Int) {
-  first = arrange(bedroom, catalog, ["bed", "bookcase"], Options { seed })
+  first = arrange(bedroom, bedroom_catalog, ["bed", "bookcase"], Options { seed })
   expect first.placements().size == 6
   bookcase = first.placements().first_where(it => it.object == "bookcase") else panic("it's there")
 
@@ -133,7 +108,7 @@ test "an anchor goes with all that it invited" (seed: Int) {
 
 test "a wish that didn't fit is still reported" (seed: Int) {
   stage = Object { name: "stage", width: 20, depth: 20 }
-  first = arrange(bedroom, catalog + [stage], ["bed", "stage"], Options { seed })
+  first = arrange(bedroom, bedroom_catalog + [stage], ["bed", "stage"], Options { seed })
   expect names(first) == ["bed", "nightstand", "lamp", "nightstand", "lamp"]
 
   plan = first.take_out(each(1, 3))
@@ -160,14 +135,14 @@ test "so does a wish that was taken out" {
     Kept { object: "bookcase", x: 11, y: 4, facing: :west },
     Kept { object: "bed", x: 4, y: 0 },
   ]
-  plan = arrange(bedroom, catalog, [], kept: kept).take_out(2)
+  plan = arrange(bedroom, bedroom_catalog, [], kept: kept).take_out(2)
   expect plan.taken_out == taken_nightstands(1, host: 1)
   expect plan.take_out(0).taken_out == taken_nightstands(1, host: 0)
   expect plan.take_out(1).taken_out.is_empty()
 }
 
 test "a wish isn't said not to fit once there's room for it, and nothing is added" (seed: Int) {
-  first = arrange(bedroom, catalog, ["bed", "piano"], Options { seed })
+  first = arrange(bedroom, bedroom_catalog, ["bed", "piano"], Options { seed })
   expect first.unmet.map(it => (it.object, it.fits_now)) == [("piano", false)]
 
   plan = first.take_out(0)
@@ -202,7 +177,7 @@ test "wishes that compete for the freed space each fit, and keep their counts" {
 
 test "a wish that still doesn't fit isn't put down to what's gone" {
   wardrobe = Object { name: "wardrobe", width: 4, depth: 1, spot: :under_window, is_tall: true }
-  first = arrange(bedroom, catalog + [wardrobe], ["wardrobe"], kept: six_kept(0).keep_all())
+  first = arrange(bedroom, bedroom_catalog + [wardrobe], ["wardrobe"], kept: six_kept(0).keep_all())
   expect first.unmet.map(it => it.refusal) == [:overlaps]
   expect first.take_out(0).unmet.map(it => (it.refusal, it.gave_up, it.fits_now))
     == [(:blocks_window, false, false)]
@@ -210,7 +185,7 @@ test "a wish that still doesn't fit isn't put down to what's gone" {
 
 test "the new search has the effort that the plan was made with" {
   cups = Companion { object: "cup", relation: :on_top, count: 3, is_required: true }
-  objects = catalog + [
+  objects = bedroom_catalog + [
     Object { name: "tray", width: 2, depth: 1, spot: :under_window, companions: [cups] },
     Object { name: "cup", width: 1, depth: 1 },
   ]

@@ -1,12 +1,13 @@
 // Random plans that are emptied one placement at a time, and judged by the model at each step.
 
-import furnish { CompanionError, Options, Placement, RequiredByHost, Rule, Unmet, arrange }
+import furnish { CompanionError, Options, Placement, RequiredByHost, Rule, arrange }
 import random
 import ./draws { Case, crowded_counter, random_case, valid_kept }
 import ./generated { expect_rules_and_accounts }
 import ./helpers { endless_effort }
-import ./model { Trial, Wanted, goes_with }
+import ./model { goes_with }
 import ./pictures { expect_hosts_are_named }
+import ./trials { can_add, is_refused_as_reported }
 
 // A plain room, a crowded counter, or a room with kept objects.
 fn any_case(seed: Int, largest: Int, effort: Size) -> Case {
@@ -94,17 +95,6 @@ test "what's left keeps every rule, and can be explained and kept" (seed: Int) {
   }
 }
 
-fn retry(case: Case, wish: Unmet, is_enough: fn(Trial) -> Bool) -> Trial {
-  var trial = Trial {}
-  wanted = Wanted { name: wish.object, rule: wish.rule }
-  trial.add(case.room, case.catalog, case.items(), [wanted], is_enough)
-  trial
-}
-
-fn shows(trial: Trial, wish: Unmet) -> Bool {
-  trial.misses.any(it => it.object == wish.misfit and it.refusal == wish.refusal)
-}
-
 test "an unmet wish fits now just if it can be added, unless the search gave up" (seed: Int) {
   set_time_limit(120s)
   effort = each(0, endless_effort)
@@ -113,12 +103,12 @@ test "an unmet wish fits now just if it can be added, unless the search gave up"
       if wish.gave_up {
         expect effort != endless_effort and not wish.fits_now
       } else {
-        expect wish.fits_now == retry(after, wish, it => it.fits).fits
+        expect wish.fits_now == can_add(after, wish)
       }
 
       // Its misfit is refused in this plan, and not just in the one before.
       if not wish.fits_now {
-        expect shows(retry(after, wish, it => shows(it, wish)), wish)
+        expect is_refused_as_reported(after, wish, after.plan.placements().size)
       }
     }
   }

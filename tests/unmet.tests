@@ -7,18 +7,7 @@ import random
 import ./draws { Case, crowded_counter, pick, random_case, valid_kept, valid_room }
 import ./helpers { endless_effort }
 import ./model { Miss, Trial, Wanted }
-
-// Tries the wish again, with just the first few of the plan's placements.
-fn retry(case: Case, wish: Unmet, count: Size, is_enough: fn(Trial) -> Bool) -> Trial {
-  var trial = Trial {}
-  wanted = Wanted { name: wish.object, rule: wish.rule }
-  trial.add(case.room, case.catalog, case.items()[..count], [wanted], is_enough)
-  trial
-}
-
-fn can_add(case: Case, wish: Unmet) -> Bool {
-  retry(case, wish, case.plan.placements().size, it => it.fits).fits
-}
+import ./trials { can_add, is_refused_as_reported, retry }
 
 // Anchors have their turn first, and then each host's optional companions. A required companion
 // has none of its own.
@@ -47,8 +36,6 @@ fn moments(case: Case, wish: Unmet) -> List<Int> {
 fn is_reported(wish: Unmet, miss: Miss?) -> Bool {
   miss?.object == wish.misfit and miss?.refusal == wish.refusal
 }
-
-fn shows(trial: Trial, wish: Unmet) -> Bool { trial.misses.any(it => is_reported(wish, it)) }
 
 fn required_by(case: Case, name: Str) -> List<Companion> {
   object = case.catalog.first_where(it => it.name == name) else panic("unknown")
@@ -102,8 +89,7 @@ test "an unmet wish's misfit really meets its refusal" (seed: Int) {
   set_time_limit(120s)
   case = random_case(seed, 6, each(0, 200))
   for wish in case.plan.unmet {
-    expect moments(case, wish)
-      .any(count => shows(retry(case, wish, count, it => shows(it, wish)), wish))
+    expect moments(case, wish).any(count => is_refused_as_reported(case, wish, count))
   }
 }
 
