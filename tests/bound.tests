@@ -91,7 +91,7 @@ fn any_group(edit rng: Rng, cell: Int) -> List<Object> {
   ]
 }
 
-test "so is any such group, at the first attempt, and again when the table is kept" (seed: Int) {
+test "a group with a bound member is found at the first attempt, and again when kept" (seed: Int) {
   set_time_limit(120s)
   var rng = random.new(seed)
   cell = rng.between(1, 2)

@@ -62,7 +62,7 @@ test "a door leads through a wall that's no thicker than the door is wide" {
   expect refusal_at(divided(11, 4), 2, 0) is none
 }
 
-test "so does a door to floor that no route reaches" {
+test "a door leads through to floor that no route reaches" {
   room = divided(16, 1)
   expect refusal_at(room, 2, 2) == blocked and refusal_at(room, 2, 1) is none
 }

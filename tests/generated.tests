@@ -42,7 +42,7 @@ test "a plan keeps every rule, and accounts for every wish" (seed: Int) {
   expect case.plan.taken_out.is_empty() and not case.plan.unmet.any(it => it.fits_now)
 }
 
-test "so does a plan around kept objects, which come first and stay where they're put" (seed: Int) {
+test "a plan with kept objects keeps every rule, and they come first and stay put" (seed: Int) {
   set_time_limit(120s)
   var rng = random.new(seed)
   Case { room, catalog, anchors, .. } = random_case(seed, 9, 0)

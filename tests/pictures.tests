@@ -118,7 +118,7 @@ test "an explanation leads from each companion to its own host" (seed: Int) {
   expect_hosts_are_named(random_case(seed, 12, 0).plan)
 }
 
-test "an explanation does so however many objects there are" (count: u8) {
+test "an explanation names each companion's host, however many objects there are" (count: u8) {
   lamps = Companion { object: "lamp", relation: :on_top, count: 2 }
   stool = Object { name: "stool", width: 1, depth: 1, companions: [lamps] }
   hall = Room { ..room, width: 20, depth: 16 }

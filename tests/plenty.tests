@@ -109,7 +109,7 @@ test "a host that's alone with one wish never gets fewer by asking for more" (se
   expect placed.is_sorted()
 }
 
-test "nor does one whose companions require their own" {
+test "a host whose companions require their own never gets fewer by asking for more" {
   set_time_limit(120s)
   cup = Companion { object: "cup", relation: :beside, is_required: true }
   options = Options { seed: 332, attempts: 1 }

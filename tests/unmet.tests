@@ -59,7 +59,7 @@ test "a wish that's said not to fit can't be added in any way" (seed: Int) {
   for wish in case.plan.unmet { expect wish.gave_up or not can_add(case, wish) }
 }
 
-test "nor can one in a plan with kept objects" (seed: Int) {
+test "a wish that's said not to fit among kept objects can't be added in any way" (seed: Int) {
   set_time_limit(120s)
   var rng = random.new(seed)
   Case { room, catalog, anchors, .. } = random_case(seed, 6, 0)

@@ -130,7 +130,7 @@ test "an unmet wish follows its host to a new position, and goes when that does"
   expect first.take_out(1).unmet.is_empty()
 }
 
-test "so does a wish that was taken out" {
+test "a wish that was taken out follows its host to a new position, and goes when that does" {
   kept = [
     Kept { object: "bookcase", x: 11, y: 4, facing: :west },
     Kept { object: "bed", x: 4, y: 0 },
@@ -183,7 +183,7 @@ test "a wish that still doesn't fit isn't put down to what's gone" {
     == [(:blocks_window, false, false)]
 }
 
-test "the new search has the effort that the plan was made with" {
+test "taking something out searches again with the effort that the plan was made with" {
   cups = Companion { object: "cup", relation: :on_top, count: 3, is_required: true }
   objects = bedroom_catalog + [
     Object { name: "tray", width: 2, depth: 1, spot: :under_window, companions: [cups] },

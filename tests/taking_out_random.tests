@@ -114,7 +114,7 @@ test "an unmet wish fits now just if it can be added, unless the search gave up"
   }
 }
 
-test "the random steps include the rarer kinds" {
+test "the random steps of taking out include the rarer kinds" {
   set_time_limit(120s)
   steps = List.filled_by(200, seed => steps_from(any_case(seed, 6, 200), seed)).join([])
   plans = steps.map(it => it.after.plan)

@@ -137,7 +137,7 @@ test "what's beside its host but off the floor lacks space" {
   ]) fails KeptError { index: 1, object: "stool", reason: :refused(:no_space) }
 }
 
-test "no coordinates are too wild" {
+test "no coordinates of a kept object are too wild" {
   wild = each(Int.min_value(), -1 << 40, 1 << 40, Int.max_value())
   (x, y) = each((wild, 0), (3, wild), (wild, wild))
   facing = each(Direction.all)
@@ -324,7 +324,7 @@ test "an anchor can't cut off a kept object's access side" (seed: Int) {
   expect plan.unmet.map(it => (it.object, it.refusal)) == [("plant", :cuts_walkway)]
 }
 
-test "the errors are written for people too" {
+test "the errors about kept objects are written for people too" {
   expect "{KeptError { index: 2, object: "bed", reason: :refused(:blocks_door) }}"
     == "kept object 2 (bed) can't be added: it would be in a door's swing"
 
