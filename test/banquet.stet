@@ -2,19 +2,11 @@
 // takes a table out, and keeps just the tables, which have to get their chairs and candles again.
 
 import furnish { Companion, Door, Object, Options, Room }
+import ./dining { chair, chairs, dining_table }
 
 const catalog: List<Object> = [
-  Object {
-    name: "table",
-    width: 6,
-    depth: 4,
-    spot: :in_the_open,
-    companions: [
-      Companion { object: "chair", relation: :around, count: 6, is_required: true },
-      Companion { object: "candle", relation: :on_top, count: 2 },
-    ],
-  },
-  Object { name: "chair", width: 2, depth: 2, access: [:back] },
+  dining_table(1, [chairs(6), Companion { object: "candle", relation: :on_top, count: 2 }]),
+  chair(1),
   Object { name: "candle", width: 1, depth: 1 },
 ]
 

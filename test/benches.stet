@@ -2,8 +2,8 @@
 // under the window. The bench is listed after the chairs, and then before them.
 
 import furnish { Companion, Door, Object, Options, Room, Window }
+import ./dining { chair, chairs, dining_table }
 
-const chairs = Companion { object: "chair", relation: :around, count: 4, is_required: true }
 const bench = Companion { object: "bench", relation: :around, is_required: true }
 
 fn is_furnished(width: Int, depth: Int, companions: [Companion], seed: Int) -> Bool {
@@ -16,8 +16,8 @@ fn is_furnished(width: Int, depth: Int, companions: [Companion], seed: Int) -> B
   }
 
   catalog = [
-    Object { name: "table", width: 30, depth: 20, companions },
-    Object { name: "chair", width: 10, depth: 10, access: [:back] },
+    Object { ..dining_table(5, companions), spot: :anywhere },
+    chair(5),
     Object { name: "bench", width: 30, depth: 10, spot: :under_window },
   ]
 
@@ -26,7 +26,7 @@ fn is_furnished(width: Int, depth: Int, companions: [Companion], seed: Int) -> B
 
 fn main() -> u8 {
   for (width, depth) in [(150, 100), (200, 150)] {
-    for companions in [[chairs, bench], [bench, chairs]] {
+    for companions in [[chairs(4), bench], [bench, chairs(4)]] {
       for seed in 0..20 {
         if is_furnished(width, depth, companions, seed) { continue }
         Console.print("{width} by {depth}, {companions[0].object} first, seed {seed}: no table")

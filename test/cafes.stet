@@ -1,9 +1,8 @@
 // Furnishes two cafes that are measured in cells of 5 cm. The second's sizes have no common factor.
 // Then it keeps just the tables, which have to get their chairs again.
 
-import furnish { Companion, Door, Object, Options, Room }
-
-const chairs = Companion { object: "chair", relation: :around, count: 6, is_required: true }
+import furnish { Door, Object, Options, Room }
+import ./dining { chair, chairs, dining_table }
 
 // The room is larger by `spare` cells, and the door and the furniture are smaller by as many.
 fn is_furnished(spare: Int, seed: Int) -> Bool {
@@ -14,16 +13,11 @@ fn is_furnished(spare: Int, seed: Int) -> Bool {
     walking_width: 15,
   }
 
-  catalog = [
-    Object {
-      name: "table",
-      width: 30 - spare,
-      depth: 20 - spare,
-      spot: :in_the_open,
-      companions: [chairs],
-    },
-    Object { name: "chair", width: 10 - spare, depth: 10 - spare, access: [:back] },
-  ]
+  catalog = [dining_table(5, [chairs(6)]), chair(5)].map(it => Object {
+    ..it,
+    width: it.width - spare,
+    depth: it.depth - spare,
+  })
 
   plan = furnish.arrange(cafe, catalog, List.filled(8, Text("table")), Options { seed })
   tables = plan.placements().count(it => it.object == "table")

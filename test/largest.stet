@@ -2,6 +2,7 @@
 // Then it takes those out, one by one.
 
 import furnish { Companion, Door, Kept, Object, Options, Room }
+import ./dining { chair }
 
 const hall = Room {
   width: 2_000,
@@ -25,8 +26,6 @@ const desk = Object {
   companions: [Companion { object: "chair", relation: :facing, is_required: true }],
 }
 
-const chair = Object { name: "chair", width: 10, depth: 10, access: [:back] }
-
 fn main() -> u8 {
   plan = furnish.arrange(hall, [stage], ["stage"])
   Console.print(plan.explain())
@@ -38,7 +37,7 @@ fn main() -> u8 {
     y: 500 + 100 * (i / 10),
   })
 
-  again = furnish.arrange(hall, [stage, desk, chair], [], kept: plan.keep_all() + desks)
+  again = furnish.arrange(hall, [stage, desk, chair(5)], [], kept: plan.keep_all() + desks)
   if again.placements().size != 201 { return 1 }
 
   var barer = again

@@ -1,8 +1,7 @@
 // Keeps 16 tables in rows so tight that their 96 chairs only just fit.
 
-import furnish { Companion, CompanionError, Door, Kept, Object, Options, Room }
-
-const chairs = Companion { object: "chair", relation: :around, count: 6, is_required: true }
+import furnish { CompanionError, Door, Kept, Options, Room }
+import ./dining { chair, chairs, dining_table }
 
 // `cell` is how many cells make 25 cm. It fails unless it finds a plan or says that it gave up.
 fn is_seated(cell: Int, seed: Int) -> Bool {
@@ -13,17 +12,7 @@ fn is_seated(cell: Int, seed: Int) -> Bool {
     walking_width: 2 * cell,
   }
 
-  catalog = [
-    Object {
-      name: "table",
-      width: 6 * cell,
-      depth: 4 * cell,
-      spot: :in_the_open,
-      companions: [chairs],
-    },
-    Object { name: "chair", width: 2 * cell, depth: 2 * cell, access: [:back] },
-  ]
-
+  catalog = [dining_table(cell, [chairs(6)]), chair(cell)]
   kept = List.filled_by(16, i => Kept {
     object: "table",
     x: cell * (4 + 11 * (i % 4)),

@@ -1,19 +1,19 @@
 // Draws tables in tight rows, and lets them take as many optional chairs as they can. Then it keeps
 // just the tables, each of which requires as many chairs as it got. Those are known to fit.
 
-import furnish { Companion, Door, Kept, Object, Options, Plan, Room }
+import furnish { Door, Kept, Object, Options, Plan, Room }
 import random { Rng }
+import ./dining { chair, chairs, dining_table }
 
 // The table that's named "3" wishes for three chairs, and so on.
 fn catalog_with(is_required: Bool) -> List<Object> {
   tables = List.filled_by(11, count => Object {
+    ..dining_table(1, [chairs(count, is_required)]),
     name: "{count}",
-    width: 6,
-    depth: 4,
-    companions: [Companion { object: "chair", relation: :around, count, is_required }],
+    spot: :anywhere,
   })
 
-  tables + [Object { name: "chair", width: 2, depth: 2, access: [:back] }]
+  tables + [chair(1)]
 }
 
 // The fullest of several plans, each of which keeps most of the chairs of the fullest so far.
@@ -50,7 +50,7 @@ fn is_seated_again(seed: Int) -> Bool {
   rng.shuffle(edit kept)
   known = crowded(room, kept, edit rng)
   for index, edit it in kept {
-    count = known.placements().count(chair => chair.rule is :companion(host, _) and host == index)
+    count = known.placements().count(other => other.rule is :companion(host, _) and host == index)
     it.object = "{count}"
   }
 

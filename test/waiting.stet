@@ -1,14 +1,13 @@
 // Furnishes large rooms with wishes that can't be met, which mustn't take much longer for it.
 
 import furnish { Companion, Door, Object, Options, Plan, Room, Window }
-
-const chairs = Companion { object: "chair", relation: :around, count: 6, is_required: true }
+import ./dining { chair, chairs, dining_table }
 
 // `cell` is how many cells make 25 cm.
 fn catalog_with(companions: [Companion], cell: Int) -> List<Object> {
   [
-    Object { name: "table", width: 6 * cell, depth: 4 * cell, spot: :in_the_open, companions },
-    Object { name: "chair", width: 2 * cell, depth: 2 * cell, access: [:back] },
+    dining_table(cell, companions),
+    chair(cell),
     Object { name: "bench", width: 6 * cell, depth: 2 * cell, spot: :under_window },
     Object { name: "plate", width: cell, depth: cell, access: [:front] },
   ]
@@ -33,7 +32,7 @@ fn is_hall_quick() -> Bool {
     walking_width: 2,
   }
 
-  catalog = catalog_with([chairs], 1)
+  catalog = catalog_with([chairs(6)], 1)
   tables = List.filled(100, Text("table"))
   (_, usual) = timed(hall, catalog, tables, Options {})
   (plan, time) = timed(hall, catalog, tables + ["bench"], Options {})
@@ -52,7 +51,7 @@ fn is_one_window_quick() -> Bool {
     walking_width: 2,
   }
 
-  catalog = catalog_with([chairs], 1)
+  catalog = catalog_with([chairs(6)], 1)
   anchors = List.filled(36, Text("table")) + ["bench"]
   (_, usual) = timed(hall, catalog, anchors, Options {})
   (plan, time) = timed(hall, catalog, anchors + ["bench"], Options {})
@@ -68,7 +67,7 @@ fn is_restaurant_quick() -> Bool {
     walking_width: 15,
   }
 
-  catalog = catalog_with([chairs, Companion { object: "plate", relation: :on_top, count: 6 }], 5)
+  catalog = catalog_with([chairs(6), Companion { object: "plate", relation: :on_top, count: 6 }], 5)
   tables = List.filled(25, Text("table"))
   (_, once) = timed(restaurant, catalog, tables, Options { attempts: 1 })
   (plan, time) = timed(restaurant, catalog, tables, Options {})
