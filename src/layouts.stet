@@ -129,7 +129,7 @@ fn Layout.nearby_refusal(self, object: Object, position: Position, rule: Rule) -
   Position { area, surface, .. } = position
   if not @is_on_surface(area, surface) { return :no_space }
   if @is_taken(area, surface) { return :overlaps }
-  if @room.doors.any(door => @room.blocks_door(area, door)) { return :blocks_door }
+  if @room.blocks_door(area) { return :blocks_door }
   if object.is_tall and @is_at_window(area) { return :blocks_window }
 
   placement = @placement_of(object, position, rule)

@@ -85,8 +85,9 @@ pub fn Room.swing(self, door: Door) -> Rect {
 }
 
 // Whether the area takes any of the floor that a door keeps clear, on either side of it.
-internal fn Room.blocks_door(self, area: Rect, door: Door) -> Bool {
-  @swing(door).overlaps(area) or @is_in_strip_behind(door, area)
+internal fn Room.blocks_door(self, area: Rect) -> Bool {
+  @doors.any(door => @swing(door).overlaps(area))
+    or @doors.any(door => @is_in_strip_behind(door, area))
 }
 
 // Whether the area is where a person comes out behind the door. A door leads through to the first
