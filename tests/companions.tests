@@ -1,4 +1,5 @@
-import furnish { Companion, Door, Object, Plan, Rect, Room, Unmet, Window, arrange }
+import furnish { Companion, Door, Kept, Object, Plan, Rect, Room, Unmet, Window, arrange }
+import ./helpers { empty_room }
 
 // The only spot under the window is (4, 0), so a host's position is known.
 const room = Room {
@@ -85,4 +86,27 @@ test "an object that invites itself grows until there's no space" {
   row = Object { ..stool, companions: [Companion { object: "stool", relation: :beside }] }
   plan = grown(Companion { object: "stool", relation: :beside, count: 2 }, [row])
   expect corners(plan) == [(0, 0), (2, 0), (10, 0), (12, 0)]
+}
+
+test "a bed and a nightstand that invite each other fill a wall" {
+  catalog = [
+    Object {
+      name: "bed",
+      width: 4,
+      depth: 6,
+      spot: :against_wall,
+      companions: [Companion { object: "nightstand", relation: :beside }],
+    },
+    Object {
+      name: "nightstand",
+      width: 2,
+      depth: 2,
+      spot: :against_wall,
+      companions: [Companion { object: "bed", relation: :beside }],
+    },
+  ]
+
+  plan = arrange(empty_room(24, 12), catalog, [], kept: [Kept { object: "bed", x: 0, y: 0 }])
+  expect plan.placements().map(it => (it.area.x, it.area.y))
+    == [0, 4, 6, 10, 12, 16, 18, 22].map(x => (x, 0))
 }

@@ -1,6 +1,8 @@
 // An object on top of another is used from the floor, so the way to its access sides stays clear.
 
-import furnish { Companion, Door, Object, Options, Placement, Plan, Room, arrange }
+import furnish {
+  Companion, Door, Host, Kept, KeptError, Object, Options, Placement, Plan, Room, arrange,
+}
 import ./helpers { needs }
 
 const kitchen = Room {
@@ -74,4 +76,28 @@ test "a vase on the counter stays behind a microwave on a tray" (seed: Int) {
   companions = [needs("tray", :on_top), needs("vase", :on_top)]
   plan = furnished([Object { ..counter, companions }, tray, microwave, vase], seed)
   expect plan.placements().size == 4 and find(plan, "vase").surface == 0 and is_vase_behind(plan)
+}
+
+test "a chair blocks what's on its own desk, unless that has no access side" {
+  wishes = [needs("chair", :facing), needs("laptop", :on_top)]
+  furniture: List<Object> = [
+    Object { name: "desk", width: 4, depth: 2, companions: wishes },
+    Object { name: "chair", width: 2, depth: 2 },
+  ]
+
+  laptop = Object { name: "laptop", width: 2, depth: 1 }
+  kept = [
+    Kept { object: "desk", x: 2, y: 0 },
+    Kept { object: "chair", x: 3, y: 2, facing: :north, host: Host { index: 0, wish: wishes[0] } },
+    Kept { object: "laptop", x: 3, y: 1, host: Host { index: 0, wish: wishes[1] } },
+  ]
+
+  expect arrange(kitchen, furniture + [laptop], [], kept: kept).placements().size == 3
+
+  catalog = furniture + [Object { ..laptop, access: [:front] }]
+  expect arrange(kitchen, catalog, [], kept: kept) fails KeptError {
+    index: 2,
+    object: "laptop",
+    reason: :refused(:cuts_walkway),
+  }
 }
