@@ -8,12 +8,17 @@ part of groups
 // placement from before the search that it's wanted for, directly or through other members.
 data Miss { object: Text, placed: Int, refusal: Refusal, owner: Size? }
 
-// It's higher for a try that came closer.
-fn Miss.closeness(self) -> (Int, Int) { (@placed, Int(@refusal)) }
+// Whether another try came closer: it placed more, or as many and met a later refusal.
+fn Miss.is_beaten_by(self, placed: Int, refusal: Refusal) -> Bool {
+  (placed, Int(refusal)) > (@placed, Int(@refusal))
+}
 
 // The first wins a tie.
 fn nearer(take first: Miss?, take second: Miss?) -> Miss? {
-  if first is some(a) and second is some(b) and b.closeness() > a.closeness() { return second }
+  if first is some(a) and second is some(b) and a.is_beaten_by(b.placed, b.refusal) {
+    return second
+  }
+
   first else second
 }
 
@@ -159,8 +164,9 @@ fn Search.try_member(edit self, edit layout: Layout, wish: Wish, position: Posit
 
 fn Search.note_miss(edit self, layout: Layout, wish: Wish, refusal: Refusal) {
   placed = layout.placements.size - @turns.start
-  owner = @owner_of(layout, wish.rule)
-  @nearest = nearer(@nearest, Miss { object: wish.object.name, placed, refusal, owner })
+  if @nearest is some(it) and not it.is_beaten_by(placed, refusal) { return }
+
+  @nearest = Miss { object: wish.object.name, placed, refusal, owner: @owner_of(layout, wish.rule) }
 }
 
 fn Search.owner_of(self, layout: Layout, rule: Rule) -> Size? {
