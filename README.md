@@ -253,8 +253,8 @@ promise less than you might expect, as [Limits](#limits) explains.
 The proofs say that a plan breaks none of those rules, and not that it's any good. They'd still hold
 if every input were rejected, or every wish reported as unmet. So the following are only tested, on
 random rooms of up to 12 by 12 cells, against the cell-by-cell model in tests/model.tests.
-- A room or a catalog is rejected just when it breaks one of the rules, and the error names one that
-  it breaks.
+- A room or a catalog is rejected just when it makes no sense, and the error names a fault that it
+  really has.
 - A wish that's said not to fit can't be added, and a search with effort to spare never gives up.
   This is tried in rooms of up to 6 by 6.
 - An unmet wish's `misfit` really met its `refusal`, though maybe before later objects were placed.
