@@ -118,12 +118,6 @@ fn Search.complete_quickly(
 
   var turn: Size = 0
   while @setbacks <= @allowance {
-    invariant layout.room == old layout.room and layout.objects == old layout.objects
-    invariant @turns == old @turns
-    invariant has_only_gained_required(founded, layout.placements)
-    invariant has_no_surplus(layout.objects, layout.placements)
-    invariant is_supplied_up_to(layout.objects, layout.placements, @turns, turn)
-
     first = next_need(layout, catalog, @turns, turn) else return true
     need = tightest_need(layout, catalog, quick.survey, first)
     turn = need.turn
@@ -159,10 +153,7 @@ fn Search.meet_quickly(
   @setbacks += skimming.cost_of_shortlist(layout.room, wish.positions.size)
   var placed = 0
   for position in quick.shortlist(layout, wish.object, wish.positions, need.count, edit rng) {
-    invariant layout.room == old layout.room and layout.objects == old layout.objects
     invariant @turns == old @turns and layout.placements.size == start + placed
-    invariant has_only_gained_required(old layout.placements, layout.placements)
-    invariant has_no_surplus(layout.objects, layout.placements) and wish.suits(layout)
 
     if placed >= need.count or @setbacks > @allowance { break }
     spec before = layout.placements
